@@ -1,0 +1,83 @@
+// Eight tiles, four across and two down, which are worked on together in the lanes of a vector.
+// A row of a block is 32 pixels, so its coverage is one word.
+import ./tile { Depth, Tile, far_depth, tile_height, tile_width }
+
+pub const block_width = 32
+pub const block_height = 8
+
+// Where each lane's tile starts in its block.
+pub const lane_left: [i32; 8] = [0, 8, 16, 24, 0, 8, 16, 24]
+pub const lane_top: [i32; 8] = [0, 0, 0, 0, 4, 4, 4, 4]
+
+pub type Lane = Int where 0 <= it < 8
+
+// Each of a tile's fields has its own array, so that one instruction loads it for all eight.
+pub data Block { masks: [u32; 8], partial: [Depth; 8], guaranteed: [Depth; 8] }
+
+pub const empty_block = Block { masks: [0; 8], partial: [far_depth; 8], guaranteed: [far_depth; 8] }
+
+pub inline fn Block.tile(self, lane: Lane) -> Tile {
+  Tile { mask: @masks[lane], partial: @partial[lane], guaranteed: @guaranteed[lane] }
+}
+
+// The tile that has a pixel of the screen, within that pixel's block.
+pub fn lane_of(x: Size, y: Size) -> Lane {
+  y % block_height / tile_height * 4 + x % block_width / tile_width
+}
+
+// A pixel's bit in its tile's mask.
+pub fn bit_of(x: Size, y: Size) -> Int { y % tile_height * tile_width + x % tile_width }
+
+// Adds a blocker, given its coverage and its farthest depth in each tile.
+pub inline fn Block.add_blocker(edit self, coverage: [u32; 8], depths: [Depth; 8]) {
+  claim every lane in 0..8 {
+    @tile(lane) == (old self).tile(lane).with_blocker(coverage[lane], depths[lane])
+  }
+
+  claim every lane in 0..8 { @guaranteed[lane] <= (old self).guaranteed[lane] }
+
+  var next = empty_block
+  for lane in 0..8 {
+    tile = @tile(lane).with_blocker(coverage[lane], depths[lane])
+    next.masks[lane] = tile.mask
+    next.partial[lane] = tile.partial
+    next.guaranteed[lane] = tile.guaranteed
+  }
+
+  self = next
+}
+
+// Whether something at `depth` could be seen at any of `pixels`, which has a mask for each tile.
+pub inline fn Block.is_open(self, pixels: [u32; 8], depth: Depth) -> Bool {
+  claim result == any lane in 0..8 { @tile(lane).open_pixels(pixels[lane], depth) != 0 }
+
+  var open: u32 = 0
+  for lane in 0..8 { open |= @tile(lane).open_pixels(pixels[lane], depth) }
+  open != 0
+}
+
+// The bits of a word from `start` up. Any start is allowed, since a span may begin or end outside
+// the block.
+pub inline fn bits_from(start: i32) -> u32 {
+  claim every bit in 0..32 { has_bit32(result, bit) == (bit >= start) }
+
+  if start >= 32 { 0 } else { u32.max_value() <<% Int(max(start, 0) & 31) }
+}
+
+// Regroups a word for each row of a block into a mask for each tile.
+pub inline fn tile_masks(rows: [u32; 8]) -> [u32; 8] {
+  claim every y in 0..8 {
+    every x in 0..32 {
+      has_bit32(result[lane_of(x, y)], bit_of(x, y)) == has_bit32(rows[y], x)
+    }
+  }
+
+  var masks = [u32(0); 8]
+  for row in 0..tile_height {
+    for lane in 0..8 {
+      masks[lane] |= ((rows[(lane & 4) + row] >> (tile_width * (lane & 3))) & 0xff) << (8 * row)
+    }
+  }
+
+  masks
+}
