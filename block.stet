@@ -58,10 +58,16 @@ pub inline fn Block.is_open(self, pixels: [u32; 8], depth: Depth) -> Bool {
 
 // The bits of a word from `start` up. Any start is allowed, since a span may begin or end outside
 // the block.
-pub inline fn bits_from(start: i32) -> u32 {
+inline fn bits_from(start: i32) -> u32 {
   claim every bit in 0..32 { has_bit32(result, bit) == (bit >= start) }
 
   if start >= 32 { 0 } else { u32.max_value() <<% Int(max(start, 0) & 31) }
+}
+
+pub inline fn bits_between(start: i32, end: i32) -> u32 {
+  claim every bit in 0..32 { has_bit32(result, bit) == (start <= bit < end) }
+
+  bits_from(start) & ~bits_from(end)
 }
 
 // Regroups a word for each row of a block into a mask for each tile.
@@ -80,4 +86,26 @@ pub inline fn tile_masks(rows: [u32; 8]) -> [u32; 8] {
   }
 
   masks
+}
+
+// For each tile, its pixels in rows `top..bottom` of the block.
+pub inline fn row_masks(top: i32, bottom: i32) -> [u32; 8] {
+  require -65_536 <= top <= 65_536, -65_536 <= bottom <= 65_536
+
+  var masks = [u32(0); 8]
+  for lane in 0..8 {
+    masks[lane] = bits_between((top - lane_top[lane]) * 8, (bottom - lane_top[lane]) * 8)
+  }
+
+  masks
+}
+
+// Keeps those of each tile's pixels whose columns are in `columns`, which is a row of the block.
+pub inline fn within_columns(masks: [u32; 8], columns: u32) -> [u32; 8] {
+  var kept = [u32(0); 8]
+  for lane in 0..8 {
+    kept[lane] = masks[lane] & (((columns >> (tile_width * (lane & 3))) & 0xff) * 0x0101_0101)
+  }
+
+  kept
 }

@@ -1,0 +1,85 @@
+// The tiles of a whole screen. This module knows about pixels, and nothing about cameras.
+import ./block {
+  Block, bit_of, bits_between, block_height, block_width, empty_block, lane_of, row_masks,
+  tile_masks, within_columns,
+}
+import ./polygon { Coordinate, Polygon, Scanner, Side }
+import ./tile { Depth }
+
+// The pixels in columns `left..right` of rows `top..bottom`.
+pub data Rectangle { left: Coordinate, top: Coordinate, right: Coordinate, bottom: Coordinate }
+
+// The blocks are stored a strip at a time from the top, and a strip is one block high.
+pub type Grid { pub readonly width: Side, pub readonly height: Side, blocks: List<Block> }
+  where blocks.size == blocks_across(width) * blocks_down(height)
+
+inline fn blocks_across(columns: Size) -> Size { (columns + block_width - 1) / block_width }
+inline fn blocks_down(rows: Size) -> Size { (rows + block_height - 1) / block_height }
+
+pub fn Grid.new(width: Side, height: Side) -> Grid {
+  blocks = List.filled(blocks_across(width) * blocks_down(height), empty_block)
+  Grid { width, height, blocks }
+}
+
+pub simd fn Grid.clear(edit self) {
+  for edit block in @blocks { block = empty_block }
+}
+
+// The guaranteed depth of the tile that has this pixel.
+pub fn Grid.guaranteed_depth(self, x: Size, y: Size) -> Depth {
+  require x < @width, y < @height
+
+  @blocks[@block_of(x, y)].guaranteed[lane_of(x, y)]
+}
+
+// The depth beyond which nothing can be seen at this pixel.
+pub fn Grid.depth_at(self, x: Size, y: Size) -> Depth {
+  require x < @width, y < @height
+
+  @blocks[@block_of(x, y)].tile(lane_of(x, y)).depth_at(bit_of(x, y))
+}
+
+fn Grid.block_of(self, x: Size, y: Size) -> Size {
+  require x < @width, y < @height
+
+  y / block_height * blocks_across(@width) + x / block_width
+}
+
+pub simd fn Grid.draw(edit self, polygon: Polygon) {
+  require polygon.bottom <= @height
+
+  scanner = Scanner(polygon, @width, @height)
+  across = blocks_across(@width)
+  for strip in Int(polygon.top) / block_height..blocks_down(polygon.bottom) {
+    top = strip * block_height
+    spans = scanner.spans(top)
+    (start, end) = spans.reach()
+    for column in Int(start) / block_width..min(blocks_across(end), across) {
+      left = column * block_width
+      var rows = [u32(0); 8]
+      for k in 0..block_height {
+        rows[k] = bits_between(spans.starts[k] - i32(left), spans.ends[k] - i32(left))
+      }
+
+      @blocks[strip * across + column].add_blocker(tile_masks(rows), scanner.tile_depths(left, top))
+    }
+  }
+}
+
+// Whether something at `depth` could be seen at any pixel of `area`.
+pub simd fn Grid.is_open(self, area: Rectangle, depth: Depth) -> Bool {
+  require area.right <= @width, area.bottom <= @height
+
+  across = blocks_across(@width)
+  for strip in Int(area.top) / block_height..blocks_down(area.bottom) {
+    top = i32(strip * block_height)
+    rows = row_masks(area.top - top, area.bottom - top)
+    for column in Int(area.left) / block_width..blocks_across(area.right) {
+      left = i32(column * block_width)
+      pixels = within_columns(rows, bits_between(area.left - left, area.right - left))
+      if @blocks[strip * across + column].is_open(pixels, depth) { return true }
+    }
+  }
+
+  false
+}
