@@ -1,0 +1,46 @@
+// Takes a game's points to clip space. It works in F64 and keeps a bound on its rounding, so that
+// the rest of the package can tell when an answer is in doubt.
+import vectors { Vec3, Vec4, vec4 }
+import extra/space { Mat4 }
+
+// Where a projection matrix puts z / w for the near plane, and then for the far one. Direct3D,
+// Metal, Vulkan and WebGPU use `zero_to_one`, OpenGL uses `minus_one_to_one`, and `one_to_zero` is
+// known as reversed Z.
+pub type DepthRange = zero_to_one | minus_one_to_one | one_to_zero
+
+// The columns of a matrix whose z / w goes from 0 to 1, whatever range the game uses. Each weight
+// is the total size of the numbers that went into its column, before any of them canceled.
+pub data Projection { columns: [Vec4<F64>; 4], weights: [F64; 4] }
+
+// A coordinate goes through at most nine roundings, each of 2^-53 of its terms' total size. This is
+// 2^-49.
+pub const relative_error = 1.0 / F64(1 << 49)
+
+pub fn Projection.new(matrix: Mat4<F32>, range: DepthRange) -> Projection {
+  var projection = Projection { columns: [Vec4.zero(); 4], weights: [0.0; 4] }
+  for i, column in matrix.columns {
+    (x, y, z, w) = (F64(column[0]), F64(column[1]), F64(column[2]), F64(column[3]))
+    depth = match range {
+      :zero_to_one => z
+      :minus_one_to_one => (z + w) / 2.0
+      :one_to_zero => w - z
+    }
+
+    projection.columns[i] = vec4(x, y, depth, w)
+    projection.weights[i] = x.abs() + y.abs() + z.abs() + w.abs()
+  }
+
+  projection
+}
+
+pub inline fn Projection.apply(self, x: F64, y: F64, z: F64) -> Vec4<F64> {
+  @columns[0] * x + @columns[1] * y + @columns[2] * z + @columns[3]
+}
+
+// How far rounding can move a coordinate in clip space, for this point or one that's nearer to 0 on
+// each axis. It's infinite or NaN if the point or the matrix is.
+pub inline fn Projection.error_at(self, point: Vec3<F64>) -> F64 {
+  size = point.abs()
+  (@weights[0] * size.x + @weights[1] * size.y + @weights[2] * size.z + @weights[3])
+    * relative_error
+}
