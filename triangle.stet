@@ -1,0 +1,159 @@
+// Turns a blocking triangle into a polygon on the screen.
+//
+// Its edges come straight from clip space, as in Olano and Greer's homogeneous rasterization. So
+// nothing is cut up, a corner may be behind the camera, and the near plane is just a fourth edge.
+import vectors { Vec3, Vec4, vec3 }
+import ./polygon { Coordinate, Linear, Polygon, Side, greater, lesser }
+import ./projection { Projection, relative_error }
+import ./tile { far_depth }
+
+// Which triangles block, by the order of their corners as the camera sees them, with y up. This has
+// to match the game's own back-face culling, since a face that isn't drawn hides nothing.
+pub type Facing = both | counterclockwise | clockwise
+
+// A corner in clip space, and how far rounding may have moved each of its coordinates.
+pub data Vertex { at: Vec4<F64>, error: F64 }
+
+// A triangle is left out if rounding could move its edges by more of a pixel than this, which is
+// what graphics cards round to. Only one that's seen edge-on or is absurdly large comes near it.
+const max_edge_error = 1.0 / 256.0
+
+// Pixels are sampled a hair to the right of their centers, and far less than that below. So a
+// center that's exactly on an edge goes by the top-left rule, and not by how the edge was rounded.
+const nudge_right = 1.0 / F64(1 << 24)
+const nudge_down = 1.0 / F64(1 << 33)
+
+pub inline fn Vertex.of(point: Vec3<F32>, projection: Projection) -> Vertex {
+  exact = point.to_f64()
+  Vertex { at: projection.apply(exact.x, exact.y, exact.z), error: projection.error_at(exact) }
+}
+
+// Returns none if the triangle can't be relied on to block anything.
+pub inline fn to_polygon(
+  corners: [Vertex; 3],
+  facing: Facing,
+  width: Side,
+  height: Side,
+) -> Polygon? {
+  claim if result is some(polygon) { polygon.bottom <= height }
+
+  (a, b, c) = (corners[0].at, corners[1].at, corners[2].at)
+  if (sides_beyond(a) & sides_beyond(b) & sides_beyond(c)) != 0 { return none }
+
+  // Each of these is 0 along the edge that's opposite one corner.
+  (facing_a, facing_b, facing_c) = (line_through(b, c), line_through(c, a), line_through(a, b))
+  volume = facing_a.dot(vec3(a.x, a.y, a.w))
+  if facing is :counterclockwise and volume < 0.0 { return none }
+  if facing is :clockwise and volume > 0.0 { return none }
+
+  // A NaN or an infinity anywhere in the triangle fails this test.
+  scale = 1.0 / volume
+  doubt = volume_error(corners) * scale.abs()
+  if not (doubt * F64(max(width, height)) < max_edge_error) { return none }
+
+  depth = (facing_a * a.z + facing_b * b.z + facing_c * c.z) * scale
+  margin = vec3(0.0, 0.0, doubt)
+  inward = F64(1.0).copysign(volume)
+  pixels = Pixels.of(width, height)
+  extent = Extent.of([a, b, c])
+  Polygon {
+    edges: [
+      pixels.linear(facing_a * inward),
+      pixels.linear(facing_b * inward),
+      pixels.linear(facing_c * inward),
+      pixels.linear(depth - margin),
+    ],
+    depth: pixels.linear((depth + margin) * F64(far_depth)),
+    farthest: (extent.farthest + doubt) * F64(far_depth),
+    top: row_at(extent.highest, height, 0.0),
+    bottom: row_at(extent.lowest, height, 1.0),
+  }
+}
+
+// A bit for each side of the view that a point is outside of.
+inline fn sides_beyond(point: Vec4<F64>) -> Int {
+  Int(point.x < -point.w)
+    | (Int(point.x > point.w) << 1)
+    | (Int(point.y < -point.w) << 2)
+    | (Int(point.y > point.w) << 3)
+    | (Int(point.z < 0.0) << 4)
+    | (Int(point.z > point.w) << 5)
+}
+
+// The factors of x / w, y / w and 1 in a line's equation. Swapping the points flips the signs and
+// changes no other bit, which is what keeps a shared edge free of cracks. A fused multiply-add
+// would spoil that.
+inline fn line_through(from: Vec4<F64>, to: Vec4<F64>) -> Vec3<F64> {
+  vec3(from.y * to.w - from.w * to.y, from.w * to.x - from.x * to.w, from.x * to.y - from.y * to.x)
+}
+
+// Divided by the volume, this bounds the error in a depth or an edge anywhere on the screen.
+//
+// Both come from determinants of the corners. Moving one corner changes those by at most 24 times
+// the move, times the other two corners' leverage. Working them out adds under 16 times
+// `relative_error` of the product of the corners' sizes.
+inline fn volume_error(corners: [Vertex; 3]) -> F64 {
+  [a, b, c] = corners
+  moved =
+    a.error * leverage(b.at, c.at) + b.error * leverage(c.at, a.at) + c.error * leverage(a.at, b.at)
+  32.0 * (moved + relative_error * size_of(a.at) * size_of(b.at) * size_of(c.at))
+}
+
+inline fn leverage(a: Vec4<F64>, b: Vec4<F64>) -> F64 {
+  lesser(size_of(a), size_of(b)) * size_of(a - b)
+}
+
+inline fn size_of(v: Vec4<F64>) -> F64 {
+  greater(greater(v.x.abs(), v.y.abs()), greater(v.z.abs(), v.w.abs()))
+}
+
+// A pixel's center is at x / w = `first_x + step_x * column`, and likewise for y.
+data Pixels { first_x: F64, step_x: F64, first_y: F64, step_y: F64 }
+
+inline fn Pixels.of(width: Side, height: Side) -> Pixels {
+  (step_x, step_y) = (2.0 / F64(width), -2.0 / F64(height))
+  first_x = step_x * (0.5 + nudge_right) - 1.0
+  first_y = step_y * (0.5 + nudge_down) + 1.0
+  Pixels { first_x, step_x, first_y, step_y }
+}
+
+inline fn Pixels.linear(self, line: Vec3<F64>) -> Linear {
+  Linear {
+    per_column: line.x * @step_x,
+    per_row: line.y * @step_y,
+    at_origin: line.x * @first_x + line.y * @first_y + line.z,
+  }
+}
+
+// The range of y / w and the greatest z / w, over the part of a triangle that's past the near
+// plane.
+data Extent { lowest: F64, highest: F64, farthest: F64 }
+
+inline fn Extent.of(corners: [Vec4<F64>; 3]) -> Extent {
+  var extent = Extent { lowest: 1.0, highest: -1.0, farthest: 0.0 }
+  for i in 0..3 {
+    (from, to) = (corners[i], corners[(i + 1) % 3])
+    if from.z >= 0.0 { extent.include(from) }
+    if (from.z >= 0.0) != (to.z >= 0.0) { extent.include(from.mix(to, from.z / (from.z - to.z))) }
+  }
+
+  extent
+}
+
+inline fn Extent.include(edit self, point: Vec4<F64>) {
+  // With a tilted near plane, a point can be past it and yet behind the camera.
+  if point.w <= 0.0 {
+    self = Extent { lowest: -1.0, highest: 1.0, farthest: 1.0 }
+    return
+  }
+
+  scale = 1.0 / point.w
+  @lowest = lesser(point.y * scale, @lowest)
+  @highest = greater(point.y * scale, @highest)
+  @farthest = greater(point.z * scale, @farthest)
+}
+
+// The row that has y / w, counted on by `extra` rows.
+inline fn row_at(y: F64, height: Side, extra: F64) -> Coordinate {
+  i32(((1.0 - y) * 0.5 * F64(height) + extra).to_int_clamped(0, height))
+}
