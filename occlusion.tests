@@ -1,0 +1,87 @@
+import math { pi }
+import vectors { vec3 }
+
+// The camera is at the origin and looks down -z, with its planes at 0.5 and 100.
+fn new_frame(width: Side = 96, height: Side = 64) -> Buffer {
+  var buffer = Buffer(width, height, :zero_to_one)
+  buffer.begin_frame(Mat4<F32>.perspective(F32(pi / 2.0), 1.5, 0.5, 100))
+  buffer
+}
+
+fn Buffer.add_wall(edit self, left: F32, right: F32, distance: F32, half_height: F32 = 3) {
+  (low, high, z) = (-half_height, half_height, -distance)
+  @add_triangle([vec3(left, low, z), vec3(right, low, z), vec3(right, high, z)])
+  @add_triangle([vec3(left, low, z), vec3(right, high, z), vec3(left, high, z)])
+}
+
+// A box of side 1.
+fn crate_at(x: F32, distance: F32) -> Bounds<F32> {
+  Bounds { low: vec3(x - 0.5, -0.5, -distance - 0.5), high: vec3(x + 0.5, 0.5, -distance + 0.5) }
+}
+
+test "a wall hides only what's wholly behind it" {
+  var buffer = new_frame()
+  expect buffer.is_visible(crate_at(0, 8))
+  buffer.add_wall(-3, 3, 5)
+  expect not buffer.is_visible(crate_at(0, 8))
+  expect not buffer.is_visible(crate_at(0, 5.51))
+  expect buffer.is_visible(crate_at(0, 5.49))
+  expect buffer.is_visible(crate_at(0, 3))
+  expect buffer.is_visible(crate_at(4.5, 8))
+}
+
+test "two walls together hide what neither does alone" {
+  var buffer = new_frame()
+  buffer.add_wall(-3, 0.1, 5)
+  expect buffer.is_visible(crate_at(0, 9))
+  buffer.add_wall(0, 4, 7)
+  expect not buffer.is_visible(crate_at(0, 9))
+}
+
+test "a slit of one pixel shows what's behind it" {
+  var buffer = new_frame()
+  buffer.add_wall(-3, 0.07, 5)
+  buffer.add_wall(0.09, 3, 5)
+  expect buffer.is_visible(crate_at(0, 9))
+}
+
+test "a wall doesn't hide its own box" (steps: u8) {
+  var buffer = new_frame()
+  distance = 0.6 + F32(steps) * 0.37
+  buffer.add_wall(-900, 900, distance, 900)
+  expect buffer.is_visible(Bounds { low: vec3(-1, -1, -distance), high: vec3(1, 1, -distance) })
+}
+
+test "a wall across the view hides all that's behind it, on a screen of any size" {
+  var buffer = new_frame(each(1, 7, 32, 33, 100), each(1, 4, 9, 100))
+  half: F32 = each(8.0, 1e6)
+  buffer.add_wall(-half, half, 5, half)
+  expect not buffer.is_visible(Bounds { low: vec3(-99, -99, -99), high: vec3(99, 99, -5.1) })
+}
+
+test "a box that crosses the near plane is visible, whatever is in front of the camera" {
+  var buffer = new_frame()
+  buffer.add_wall(-9, 9, 0.500_01)
+  expect not buffer.is_visible(crate_at(0, 1.1))
+  expect buffer.is_visible(crate_at(each(0.0, 50.0), each(0.9, 0.5, 0.1)))
+}
+
+test "a new frame forgets the blockers, and before the first one all is visible" {
+  var buffer = new_frame()
+  buffer.add_wall(-3, 3, 5)
+  buffer.begin_frame(Mat4<F32>.perspective(1, 1.5, 0.5, 100))
+  expect buffer.is_visible(crate_at(0, 8))
+
+  var unused = Buffer(8, 8, each(DepthRange.all))
+  unused.add_wall(-3, 3, 5)
+  expect unused.is_visible(crate_at(0, 8))
+}
+
+test "a pixel's depth is the wall's, and its tile's is too once the wall fills it" {
+  var buffer = new_frame()
+  buffer.add_wall(-3, 3, 5)
+  wall = (1.0 - 0.5 / 5.0) * 100.0 / 99.5
+  expect buffer.guaranteed_depth(48, 32).is_near(wall, 1e-6)
+  expect buffer.depth_at(66, 32).is_near(wall, 1e-6) and buffer.guaranteed_depth(66, 32) == 1.0
+  expect buffer.depth_at(67, 32) == 1.0
+}
