@@ -23,6 +23,15 @@ pub type Facing = triangle.Facing
 
 pub type Buffer { grid: Grid, depth_range: DepthRange, camera: Projection }
 
+// A mesh's triangle names a vertex that the mesh doesn't have. Both are counted from 0.
+pub data MissingVertex { triangle: Size, vertex: u32 }
+
+MissingVertex is Shown {
+  fn text(self) -> Text {
+    "triangle {@triangle} names vertex {@vertex}, which isn't in the mesh"
+  }
+}
+
 // `depth_range` says where the game's matrices put the near and far planes. Until the first frame
 // begins there's no camera, and every box is visible.
 pub fn Buffer.new(width: Side, height: Side, depth_range: DepthRange) -> Buffer {
@@ -44,6 +53,26 @@ pub simd fn Buffer.add_triangle(edit self, corners: [Vec3<F32>; 3], facing: Faci
   draw(edit @grid, corners, @camera, facing)
 }
 
+// Adds a mesh of blockers. Each triangle has the positions of its corners in `vertices`, and
+// `placement` takes those to the world. If a position is out of range, nothing is added.
+pub simd fn Buffer.add_mesh(
+  edit self,
+  vertices: [Vec3<F32>],
+  triangles: [[u32; 3]],
+  facing: Facing = :both,
+  placement: Mat4<F32> = Mat4.identity(),
+) fails MissingVertex {
+  for at, [a, b, c] in triangles {
+    vertex = max(a, max(b, c))
+    if vertex >= vertices.size { fail MissingVertex { triangle: at, vertex } }
+  }
+
+  camera = @camera.placed(placement)
+  for [a, b, c] in triangles {
+    draw(edit @grid, [vertices[a], vertices[b], vertices[c]], camera, facing)
+  }
+}
+
 inline fn draw(edit grid: Grid, corners: [Vec3<F32>; 3], camera: Projection, facing: Facing) {
   [a, b, c] = corners
   vertices = [Vertex.of(a, camera), Vertex.of(b, camera), Vertex.of(c, camera)]
@@ -51,8 +80,15 @@ inline fn draw(edit grid: Grid, corners: [Vec3<F32>; 3], camera: Projection, fac
 }
 
 // Returns false only if no part of the box can be seen, as it's behind blockers or out of view.
-pub simd fn Buffer.is_visible(self, box: Bounds<F32>) -> Bool {
-  match Footprint.of(box, @camera, @grid.width, @grid.height) {
+pub simd fn Buffer.is_visible(self, box: Bounds<F32>) -> Bool { @shows(box, @camera) }
+
+// The same for a box around a model, which `placement` takes to the world.
+pub simd fn Buffer.is_visible_at(self, box: Bounds<F32>, placement: Mat4<F32>) -> Bool {
+  @shows(box, @camera.placed(placement))
+}
+
+inline fn Buffer.shows(self, box: Bounds<F32>, camera: Projection) -> Bool {
+  match Footprint.of(box, camera, @grid.width, @grid.height) {
     :out_of_view => false
     :unbounded => true
     :within(area, nearest) => @grid.is_open(area, nearest)

@@ -85,3 +85,37 @@ test "a pixel's depth is the wall's, and its tile's is too once the wall fills i
   expect buffer.depth_at(66, 32).is_near(wall, 1e-6) and buffer.guaranteed_depth(66, 32) == 1.0
   expect buffer.depth_at(67, 32) == 1.0
 }
+
+// A square of side 2 that faces +z.
+const square: [Vec3<F32>; 4] = [vec3(-1, -1, 0), vec3(1, -1, 0), vec3(1, 1, 0), vec3(-1, 1, 0)]
+const square_triangles: [[u32; 3]; 2] = [[0, 1, 2], [0, 2, 3]]
+
+fn scaled_and_moved(scale: F32, x: F32, z: F32) -> Mat4<F32> {
+  Mat4 { columns: [[scale, 0, 0, 0], [0, scale, 0, 0], [0, 0, scale, 0], [x, 0, z, 1]] }
+}
+
+test "a mesh blocks where it's placed, if it faces the right way" {
+  var buffer = new_frame()
+  facing = each(Facing.all)
+  buffer.add_mesh(square, square_triangles, facing, scaled_and_moved(3, 2, -5))
+  expect buffer.is_visible(crate_at(4, 8)) == (facing is :clockwise)
+  expect buffer.is_visible(crate_at(-4, 8))
+}
+
+test "a box is tested where it's placed" {
+  var buffer = new_frame()
+  buffer.add_wall(-3, 3, 5)
+  expect not buffer.is_visible_at(crate_at(0, 0), scaled_and_moved(2, 0, -8))
+  expect buffer.is_visible_at(crate_at(0, 0), scaled_and_moved(7, 0, -8))
+}
+
+test "a mesh with a missing vertex is refused whole" {
+  var buffer = new_frame()
+  expect buffer.add_mesh(
+    square,
+    [[0, 1, 2], [0, 4, 3]],
+    placement: scaled_and_moved(3, 0, -5),
+  ) fails MissingVertex { triangle: 1, vertex: 4 }
+
+  expect buffer.grid == new_frame().grid
+}

@@ -33,6 +33,20 @@ pub fn Projection.new(matrix: Mat4<F32>, range: DepthRange) -> Projection {
   projection
 }
 
+// The projection for a model, given the matrix that takes its points to the world.
+pub inline fn Projection.placed(self, placement: Mat4<F32>) -> Projection {
+  var placed = Projection { columns: [Vec4.zero(); 4], weights: [0.0; 4] }
+  for i in 0..4 {
+    for j in 0..4 {
+      factor = F64(placement.columns[i][j])
+      placed.columns[i] += @columns[j] * factor
+      placed.weights[i] += @weights[j] * factor.abs()
+    }
+  }
+
+  placed
+}
+
 pub inline fn Projection.apply(self, x: F64, y: F64, z: F64) -> Vec4<F64> {
   @columns[0] * x + @columns[1] * y + @columns[2] * z + @columns[3]
 }
