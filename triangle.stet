@@ -18,8 +18,9 @@ pub data Vertex { at: Vec4<F64>, error: F64 }
 // what graphics cards round to. Only one that's seen edge-on or is absurdly large comes near it.
 const max_edge_error = 1.0 / 256.0
 
-// Pixels are sampled a hair to the right of their centers, and far less than that below. So a
+// Edges are sampled a hair to the right of each pixel's center, and far less than that below. So a
 // center that's exactly on an edge goes by the top-left rule, and not by how the edge was rounded.
+// Depth is sampled at the center itself, since on a steep slope even a hair would make it too near.
 const nudge_right = 1.0 / F64(1 << 24)
 const nudge_down = 1.0 / F64(1 << 33)
 
@@ -58,9 +59,9 @@ pub inline fn to_polygon(
   extent = Extent.of([a, b, c])
   Polygon {
     edges: [
-      pixels.linear(facing_a * inward),
-      pixels.linear(facing_b * inward),
-      pixels.linear(facing_c * inward),
+      nudged(pixels.linear(facing_a * inward)),
+      nudged(pixels.linear(facing_b * inward)),
+      nudged(pixels.linear(facing_c * inward)),
       pixels.linear(depth - margin),
     ],
     depth: pixels.linear((depth + margin) * F64(far_depth)),
@@ -112,9 +113,7 @@ data Pixels { first_x: F64, step_x: F64, first_y: F64, step_y: F64 }
 
 inline fn Pixels.of(width: Side, height: Side) -> Pixels {
   (step_x, step_y) = (2.0 / F64(width), -2.0 / F64(height))
-  first_x = step_x * (0.5 + nudge_right) - 1.0
-  first_y = step_y * (0.5 + nudge_down) + 1.0
-  Pixels { first_x, step_x, first_y, step_y }
+  Pixels { first_x: step_x * 0.5 - 1.0, step_x, first_y: step_y * 0.5 + 1.0, step_y }
 }
 
 inline fn Pixels.linear(self, line: Vec3<F64>) -> Linear {
@@ -123,6 +122,11 @@ inline fn Pixels.linear(self, line: Vec3<F64>) -> Linear {
     per_row: line.y * @step_y,
     at_origin: line.x * @first_x + line.y * @first_y + line.z,
   }
+}
+
+inline fn nudged(edge: Linear) -> Linear {
+  shift = edge.per_column * nudge_right + edge.per_row * nudge_down
+  Linear { ..edge, at_origin: edge.at_origin + shift }
 }
 
 // The range of y / w and the greatest z / w, over the part of a triangle that's past the near

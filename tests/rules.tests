@@ -1,0 +1,191 @@
+// Tries the rules in NOTES.md on random scenes, beside a full depth buffer.
+import arrays
+import occlusion { Buffer, DepthRange, Facing }
+import random { Rng }
+import vectors { Vec3, vec3 }
+import extra/space { Bounds, Mat4, Quat }
+import ./full_buffer { FullBuffer }
+
+type Lens = perspective | endless | orthographic
+
+// The same blockers go into both buffers. They're placed around `focus`, which the camera faces.
+data Scene { rng: Rng, focus: Vec3<F32>, masked: Buffer, full: FullBuffer }
+
+const in_place = Mat4<F32>.identity()
+
+fn Scene.new(seed: u64) -> Scene {
+  var rng = random.new(seed)
+  (width, height) = (1 + rng.below(90), 1 + rng.below(50))
+  eye = scatter(edit rng, [F32(0), 10, 50_000][rng.below(3)])
+  turn = F32(rng.float() * 6.3)
+  focus = eye + vec3(turn.sin(), F32(rng.float() - 0.5), turn.cos()) * 8
+  lens = match Lens.all[rng.below(3)] {
+    :perspective => Mat4<F32>.perspective(1.2, 1.5, 0.5, 16)
+    :endless => Mat4<F32>.perspective(1.8, 1, 0.01, F32.infinity())
+    :orthographic => Mat4<F32>.orthographic(-9, 9, -6, 6, 1, 16)
+  }
+
+  range = DepthRange.all[rng.below(3)]
+  view =
+    Mat4.look_at(eye, focus, vec3(F32(0), 1, 0)) else panic("the camera never looks straight up")
+  Scene.seen_by(rng, focus, width, height, in_range(lens, range).times(view), range)
+}
+
+fn Scene.seen_by(
+  rng: Rng,
+  focus: Vec3<F32>,
+  width: Size,
+  height: Size,
+  camera: Mat4<F32>,
+  range: DepthRange,
+) -> Scene {
+  var masked = Buffer(width, height, range)
+  masked.begin_frame(camera)
+  Scene { rng, focus, masked, full: FullBuffer(width, height, camera, range) }
+}
+
+fn in_range(lens: Mat4<F32>, range: DepthRange) -> Mat4<F32> {
+  var changed = lens
+  for edit column in changed.columns {
+    column[2] = match range {
+      :zero_to_one => column[2]
+      :minus_one_to_one => 2.0 * column[2] - column[3]
+      :one_to_zero => column[3] - column[2]
+    }
+  }
+
+  changed
+}
+
+fn scatter(edit rng: Rng, reach: F32) -> Vec3<F32> {
+  vec3(F32(rng.float() - 0.5), F32(rng.float() - 0.5), F32(rng.float() - 0.5)) * (2.0 * reach)
+}
+
+fn Scene.random_placement(edit self) -> Mat4<F32> {
+  turn = Quat.from_rotation_vector(scatter(edit @rng, 3))
+  Mat4.from_scale_rotation_translation(vec3(1, 1, 1), turn, @focus + scatter(edit @rng, 9))
+}
+
+// Adds two triangles that share an edge, and returns their corners' box and their placement.
+fn Scene.add_random_wall(edit self) -> (Bounds<F32>, Mat4<F32>) {
+  reach = [F32(1), 5, 12, 300][@rng.below(4)]
+  (across, up) = (scatter(edit @rng, reach), scatter(edit @rng, reach))
+  vertices = [across, up, -across, -up]
+  placement = @random_placement()
+  facing = [Facing.both, :both, :clockwise, :counterclockwise][@rng.below(4)]
+  for [a, b, c] in [[u32(0), 1, 2], [u32(0), 2, 3]] {
+    @masked.add_mesh(vertices, [[a, b, c]], facing, placement) catch e { panic("{e}") }
+    @full.draw([vertices[a], vertices[b], vertices[c]], facing, placement)
+  }
+
+  (Bounds.from_points(vertices), placement)
+}
+
+fn Scene.random_box(edit self) -> (Bounds<F32>, Mat4<F32>) {
+  corner = scatter(edit @rng, [F32(0.2), 1, 4][@rng.below(3)])
+  (Bounds.from_points([corner, -corner]), @random_placement())
+}
+
+fn Scene.guaranteed_depths(self) -> List<F64> {
+  List.filled_by(@full.depths.size, i => @masked.guaranteed_depth(i % @full.width, i / @full.width))
+}
+
+// The pixels that the masked buffer has nearer than the full one does.
+fn Scene.rash_pixels(self) -> List<(Int, Int)> {
+  var pixels = List<(Int, Int)>()
+  for i, depth in @full.depths {
+    (x, y) = (i % @full.width, i / @full.width)
+    if @masked.depth_at(x, y) < depth { pixels.push((x, y)) }
+  }
+
+  pixels
+}
+
+test "a box that the full buffer shows, or that crosses the near plane, is visible" (seed: u64) {
+  var scene = Scene(seed)
+  var boxes = List.filled_by(1 + scene.rng.below(8), _ => scene.add_random_wall())
+  for _ in 0..30 { boxes.push(scene.random_box()) }
+  for (box, placement) in boxes {
+    if scene.full.crosses_near_plane(box, placement) or scene.full.shows(box, placement) {
+      expect scene.masked.is_visible_at(box, placement)
+    }
+  }
+}
+
+test "each blocker leaves every pixel cautious, and no tile's guarantee farther" (seed: u64) {
+  expect_cautious_depths(seed)
+}
+
+test "depth is sampled at a pixel's center, and not at its nudged one" {
+  expect_cautious_depths(10)
+}
+
+fn expect_cautious_depths(seed: u64) {
+  var scene = Scene(seed)
+  for _ in 0..6 {
+    before = scene.guaranteed_depths()
+    _ = scene.add_random_wall()
+    after = scene.guaranteed_depths()
+    expect scene.rash_pixels() == []
+    expect every i, depth in after { depth <= before[i] }
+  }
+}
+
+// Corners lie on a lattice of half pixels, so edges often pass exactly through centers.
+type Step = Int where -4 <= it <= 52
+
+test "a triangle covers the same pixels in both buffers, ties included" (steps: [(Step, Step); 3]) {
+  camera = Mat4<F32> { columns: [[1, 0, 0, 0], [0, 1, 0, 0], [0, 0, 1, 0], [-24, -24, 0, 24]] }
+  var scene = Scene.seen_by(random.new(0), Vec3.zero(), 24, 24, camera, :zero_to_one)
+  corners = arrays.map(steps, ((x, y)) => vec3(F32(x), F32(y), 12))
+  scene.masked.add_triangle(corners)
+  scene.full.draw(corners, :both, in_place)
+  for i, depth in scene.full.depths {
+    expect (scene.masked.depth_at(i % 24, i / 24) < 1.0) == (depth < 1.0)
+  }
+}
+
+// The faces are drawn one at a time, since a tile where they meet may discard one's coverage.
+test "each pixel of a closed room around the camera belongs to exactly one face" (seed: u64) {
+  var rng = random.new(seed), buffer = Buffer(1 + rng.below(200), 1 + rng.below(100), :zero_to_one)
+  axes: [Vec3<F32>; 3] = [vec3(4, 0, 0), vec3(0, 4, 0), vec3(0, 0, 4)]
+  corners = axes.flat_map(axis => [axis, -axis])
+  turn = Quat.from_rotation_vector(scatter(edit rng, [F32(0), 3][rng.below(2)]))
+  placement = Mat4.from_scale_rotation_translation(vec3(F32(1), 1, 1), turn, Vec3.zero())
+  var faces_at = List.filled(buffer.width() * buffer.height(), 0)
+  for face in u32(0)..8 {
+    buffer.begin_frame(Mat4<F32>.perspective(1.5, 1.5, 0.1, 100))
+    buffer.add_mesh(corners, [[face % 2, 2 + face / 2 % 2, 4 + face / 4]], placement: placement)
+    for i, edit count in faces_at {
+      count += Int(buffer.depth_at(i % buffer.width(), i / buffer.width()) < 1.0)
+    }
+  }
+
+  expect faces_at.all(count => count == 1)
+}
+
+test "a wall of many slivers hides what's behind it, in whatever order they come" (seed: u64) {
+  var rng = random.new(seed), buffer = Buffer(1 + rng.below(200), 1 + rng.below(100), :zero_to_one)
+  buffer.begin_frame(Mat4<F32>.perspective(1.5, 1.5, 0.1, 100))
+  hub = Vec3.of(scatter(edit rng, 3).xy(), -5)
+  rim = List.filled_by(
+    40,
+    i => vec3(30.0 * (F32(i) * 0.157).cos(), 30.0 * (F32(i) * 0.157).sin(), -5),
+  )
+  var slivers = List.filled_by(40, i => [hub, rim[i], rim[(i + 1) % 40]])
+  rng.shuffle(edit slivers)
+  for sliver in slivers { buffer.add_triangle(sliver) }
+  expect not buffer.is_visible(Bounds { low: vec3(-99, -99, -60), high: vec3(99, 99, -5.01) })
+}
+
+test "no numbers cause a panic" (
+  camera: Mat4<F32>,
+  triangles: List<[Vec3<F32>; 3]>,
+  box: Bounds<F32>,
+) {
+  var buffer = Buffer(37, 11, each(DepthRange.all))
+  buffer.begin_frame(each(camera, Mat4<F32>.perspective(1, 1, 0.1, 100)))
+  for corners in triangles { buffer.add_triangle(corners) }
+  is_visible = buffer.is_visible(box)
+  expect is_visible or (box.low.is_finite() and box.high.is_finite())
+}
