@@ -47,6 +47,16 @@ pub inline fn Block.add_blocker(edit self, coverage: [u32; 8], depths: [Depth; 8
   self = next
 }
 
+// Whether a blocker at these depths would be in front of any tile's guarantee.
+pub inline fn Block.could_gain(self, depths: [Depth; 8]) -> Bool {
+  var lanes: u8 = 0
+  for lane in 0..8 {
+    lanes |= if depths[lane] < @guaranteed[lane] { u8(1) << lane } else { 0 }
+  }
+
+  lanes != 0
+}
+
 // Whether something at `depth` could be seen at any of `pixels`, which has a mask for each tile.
 pub inline fn Block.is_open(self, pixels: [u32; 8], depth: Depth) -> Bool {
   claim result == any lane in 0..8 { @tile(lane).open_pixels(pixels[lane], depth) != 0 }

@@ -50,6 +50,15 @@ pub inline fn Footprint.of(
   if behind == 0xff { return :out_of_view }
   if in_front != 0xff { return :unbounded }
 
+  // Most boxes are off to one side, and this spares them the division.
+  var past_left: u8 = 0, past_right: u8 = 0
+  for k in 0..8 {
+    past_left |= if xs[k] < -ws[k] { u8(1) << k } else { 0 }
+    past_right |= if xs[k] > ws[k] { u8(1) << k } else { 0 }
+  }
+
+  if (past_left == 0xff) | (past_right == 0xff) { return :out_of_view }
+
   (half_width, half_height) = (F64(width) / 2.0, F64(height) / 2.0)
   var left = i32(width), top = i32(height), right: i32 = 0, bottom: i32 = 0
   var nearest: i32 = far_depth + 1

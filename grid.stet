@@ -56,12 +56,16 @@ pub simd fn Grid.draw(edit self, polygon: Polygon) {
     (start, end) = spans.reach()
     for column in Int(start) / block_width..min(blocks_across(end), across) {
       left = column * block_width
+      depths = scanner.tile_depths(left, top)
+      edit block = @blocks[strip * across + column]
+      if not block.could_gain(depths) { continue }
+
       var rows = [u32(0); 8]
       for k in 0..block_height {
         rows[k] = bits_between(spans.starts[k] - i32(left), spans.ends[k] - i32(left))
       }
 
-      @blocks[strip * across + column].add_blocker(tile_masks(rows), scanner.tile_depths(left, top))
+      block.add_blocker(tile_masks(rows), depths)
     }
   }
 }
