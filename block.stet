@@ -22,6 +22,9 @@ pub inline fn Block.tile(self, lane: Lane) -> Tile {
 
 // The tile that has a pixel of the screen, within that pixel's block.
 pub fn lane_of(x: Size, y: Size) -> Lane {
+  claim lane_left[result] + bit_of(x, y) % tile_width == x % block_width
+  claim lane_top[result] + bit_of(x, y) / tile_width == y % block_height
+
   y % block_height / tile_height * 4 + x % block_width / tile_width
 }
 
@@ -60,6 +63,11 @@ pub inline fn Block.could_gain(self, depths: [Depth; 8]) -> Bool {
 // Whether something at `depth` could be seen at any of `pixels`, which has a mask for each tile.
 pub inline fn Block.is_open(self, pixels: [u32; 8], depth: Depth) -> Bool {
   claim result == any lane in 0..8 { @tile(lane).open_pixels(pixels[lane], depth) != 0 }
+  claim result or every lane in 0..8 {
+    every bit in 0..32 {
+      not has_bit32(pixels[lane], bit) or @tile(lane).depth_at(bit) < depth
+    }
+  }
 
   var open: u32 = 0
   for lane in 0..8 { open |= @tile(lane).open_pixels(pixels[lane], depth) }
@@ -98,24 +106,24 @@ pub inline fn tile_masks(rows: [u32; 8]) -> [u32; 8] {
   masks
 }
 
-// For each tile, its pixels in rows `top..bottom` of the block.
-pub inline fn row_masks(top: i32, bottom: i32) -> [u32; 8] {
+// For each tile, its pixels in columns `left..right` of rows `top..bottom`. Those are counted from
+// the block's corner, and may lie outside it.
+pub inline fn rectangle_masks(left: i32, top: i32, right: i32, bottom: i32) -> [u32; 8] {
   require -65_536 <= top <= 65_536, -65_536 <= bottom <= 65_536
 
+  claim every lane in 0..8 {
+    every bit in 0..32 {
+      has_bit32(result[lane], bit)
+        == (left <= lane_left[lane] + bit % 8 < right and top <= lane_top[lane] + bit / 8 < bottom)
+    }
+  }
+
+  columns = bits_between(left, right)
   var masks = [u32(0); 8]
   for lane in 0..8 {
-    masks[lane] = bits_between((top - lane_top[lane]) * 8, (bottom - lane_top[lane]) * 8)
+    rows = bits_between((top - lane_top[lane]) * 8, (bottom - lane_top[lane]) * 8)
+    masks[lane] = rows & (((columns >> (tile_width * (lane & 3))) & 0xff) * 0x0101_0101)
   }
 
   masks
-}
-
-// Keeps those of each tile's pixels whose columns are in `columns`, which is a row of the block.
-pub inline fn within_columns(masks: [u32; 8], columns: u32) -> [u32; 8] {
-  var kept = [u32(0); 8]
-  for lane in 0..8 {
-    kept[lane] = masks[lane] & (((columns >> (tile_width * (lane & 3))) & 0xff) * 0x0101_0101)
-  }
-
-  kept
 }

@@ -1,6 +1,7 @@
 // Finds where an object's bounding box lies on the screen.
 import vectors { Vec4 }
 import extra/space { Bounds }
+import ./block { Lane }
 import ./grid { Rectangle }
 import ./polygon { Side, max_side }
 import ./projection { Projection }
@@ -26,46 +27,66 @@ pub inline fn corner(projection: Projection, box: Bounds<F32>, k: Int) -> Vec4<F
   )
 }
 
-// The eight corners are worked on together, in the lanes of a vector.
-pub inline fn Footprint.of(
-  box: Bounds<F32>,
-  projection: Projection,
-  width: Side,
-  height: Side,
-) -> Footprint {
-  error = projection.error_at(box.low.to_f64().abs() + box.high.to_f64().abs())
+// A box's corners in clip space. They're worked on together, in the lanes of a vector.
+data Corners { xs: [F64; 8], ys: [F64; 8], zs: [F64; 8], ws: [F64; 8] }
+
+inline fn Corners.of(box: Bounds<F32>, projection: Projection) -> Corners {
+  claim every k in 0..8 { identical(result.zs[k], corner(projection, box, k).z) }
+
   var xs = [0.0; 8], ys = [0.0; 8], zs = [0.0; 8], ws = [0.0; 8]
   for k in 0..8 {
     point = corner(projection, box, k)
     (xs[k], ys[k], zs[k], ws[k]) = (point.x, point.y, point.z, point.w)
   }
 
-  // A NaN fails both tests.
-  var in_front: u8 = 0, behind: u8 = 0
+  Corners { xs, ys, zs, ws }
+}
+
+// Unlike `all`, this has no branches.
+inline fn at_every_corner(holds: pure fn(Lane) -> Bool) -> Bool {
+  claim result == every k in 0..8 { holds(k) }
+
+  var lanes: u8 = 0
   for k in 0..8 {
-    in_front |= if (zs[k] > error) & (ws[k] > error * needed_precision) { u8(1) << k } else { 0 }
-    behind |= if zs[k] < -error { u8(1) << k } else { 0 }
+    lanes |= if holds(k) { u8(1) << k } else { 0 }
   }
 
-  if behind == 0xff { return :out_of_view }
-  if in_front != 0xff { return :unbounded }
+  lanes == 0xff
+}
+
+pub inline fn Footprint.of(
+  box: Bounds<F32>,
+  projection: Projection,
+  width: Side,
+  height: Side,
+) -> Footprint {
+  claim if crosses_near_plane(box, projection) { result is :unbounded }
+
+  corners = Corners.of(box, projection)
+  error = projection.error_at(box.low.to_f64().abs() + box.high.to_f64().abs())
+
+  // A NaN fails both of these tests.
+  if at_every_corner(k => corners.zs[k] < -error) { return :out_of_view }
+  least_w = error * needed_precision
+  if not at_every_corner(k => (corners.zs[k] > error) & (corners.ws[k] > least_w)) {
+    return :unbounded
+  }
 
   // Most boxes are off to one side, and this spares them the division.
-  var past_left: u8 = 0, past_right: u8 = 0
-  for k in 0..8 {
-    past_left |= if xs[k] < -ws[k] { u8(1) << k } else { 0 }
-    past_right |= if xs[k] > ws[k] { u8(1) << k } else { 0 }
-  }
+  is_left = at_every_corner(k => corners.xs[k] < -corners.ws[k])
+  is_right = at_every_corner(k => corners.xs[k] > corners.ws[k])
+  if is_left | is_right { :out_of_view } else { corners.on_screen(width, height) }
+}
 
-  if (past_left == 0xff) | (past_right == 0xff) { return :out_of_view }
-
+// Every corner has to be in front of the camera.
+inline fn Corners.on_screen(self, width: Side, height: Side) -> Footprint {
   (half_width, half_height) = (F64(width) / 2.0, F64(height) / 2.0)
   var left = i32(width), top = i32(height), right: i32 = 0, bottom: i32 = 0
   var nearest: i32 = far_depth + 1
   for k in 0..8 {
-    scale = 1.0 / ws[k]
-    x = (half_width - 0.5) + xs[k] * scale * half_width
-    y = (half_height - 0.5) - ys[k] * scale * half_height
+    scale = 1.0 / @ws[k]
+    x = (half_width - 0.5) + @xs[k] * scale * half_width
+    y = (half_height - 0.5) - @ys[k] * scale * half_height
     left = min(left, pixel_from(x - border))
     right = max(right, pixel_from(x + border))
     top = min(top, pixel_from(y - border))
@@ -73,7 +94,7 @@ pub inline fn Footprint.of(
 
     // The step that's taken off covers rounding, both here and in a 24-bit depth buffer.
     nearest =
-      min(nearest, i32((zs[k] * scale * F64(far_depth) - 1.0).to_int_clamped(0, far_depth + 1)))
+      min(nearest, i32((@zs[k] * scale * F64(far_depth) - 1.0).to_int_clamped(0, far_depth + 1)))
   }
 
   area = Rectangle { left, top, right: min(right, i32(width)), bottom: min(bottom, i32(height)) }
@@ -86,3 +107,9 @@ pub inline fn Footprint.of(
 
 // The first column or row at or after a position.
 inline fn pixel_from(position: F64) -> i32 { i32(position.ceil().to_int_clamped(0, max_side)) }
+
+// The box has a corner on each side of the near plane, or one that's on it.
+pub spec fn crosses_near_plane(box: Bounds<F32>, projection: Projection) -> Bool {
+  (any k in 0..8 { corner(projection, box, k).z <= 0.0 })
+    and any k in 0..8 { corner(projection, box, k).z >= 0.0 }
+}

@@ -1,7 +1,7 @@
 // The tiles of a whole screen. This module knows about pixels, and nothing about cameras.
 import ./block {
-  Block, bit_of, bits_between, block_height, block_width, empty_block, lane_of, row_masks,
-  tile_masks, within_columns,
+  Block, bit_of, bits_between, block_height, block_width, empty_block, lane_of, rectangle_masks,
+  tile_masks,
 }
 import ./polygon { Coordinate, Polygon, Scanner, Side }
 import ./tile { Depth }
@@ -48,13 +48,19 @@ fn Grid.block_of(self, x: Size, y: Size) -> Size {
 pub simd fn Grid.draw(edit self, polygon: Polygon) {
   require polygon.bottom <= @height
 
+  claim @is_no_farther_than(old self)
+
   scanner = Scanner(polygon, @width, @height)
   across = blocks_across(@width)
   for strip in Int(polygon.top) / block_height..blocks_down(polygon.bottom) {
+    invariant @is_no_farther_than(old self)
+
     top = strip * block_height
     spans = scanner.spans(top)
     (start, end) = spans.reach()
     for column in Int(start) / block_width..min(blocks_across(end), across) {
+      invariant @is_no_farther_than(old self)
+
       left = column * block_width
       depths = scanner.tile_depths(left, top)
       edit block = @blocks[strip * across + column]
@@ -74,16 +80,76 @@ pub simd fn Grid.draw(edit self, polygon: Polygon) {
 pub simd fn Grid.is_open(self, area: Rectangle, depth: Depth) -> Bool {
   require area.right <= @width, area.bottom <= @height
 
-  across = blocks_across(@width)
+  claim result or @is_closed(area.left, area.top, area.right, area.bottom, depth)
+
   for strip in Int(area.top) / block_height..blocks_down(area.bottom) {
-    top = i32(strip * block_height)
-    rows = row_masks(area.top - top, area.bottom - top)
+    invariant @is_closed(
+      area.left,
+      area.top,
+      area.right,
+      min(Int(area.bottom), strip * block_height),
+      depth,
+    )
+
     for column in Int(area.left) / block_width..blocks_across(area.right) {
-      left = i32(column * block_width)
-      pixels = within_columns(rows, bits_between(area.left - left, area.right - left))
-      if @blocks[strip * across + column].is_open(pixels, depth) { return true }
+      invariant @is_closed(
+        area.left,
+        max(Int(area.top), strip * block_height),
+        min(Int(area.right), column * block_width),
+        min(Int(area.bottom), (strip + 1) * block_height),
+        depth,
+      )
+
+      if @is_open_in_block(area, column, strip, depth) { return true }
     }
   }
 
   false
+}
+
+inline fn Grid.is_open_in_block(
+  self,
+  area: Rectangle,
+  column: Size,
+  strip: Size,
+  depth: Depth,
+) -> Bool {
+  proved require area.right <= @width, area.bottom <= @height
+  proved require column < blocks_across(@width), strip < blocks_down(@height)
+
+  claim result or every y in Int(area.top)..Int(area.bottom) {
+    every x in Int(area.left)..Int(area.right) {
+      if x / block_width == column and y / block_height == strip { @depth_at(x, y) < depth }
+    }
+  }
+
+  (left, top) = (i32(column * block_width), i32(strip * block_height))
+  pixels = rectangle_masks(area.left - left, area.top - top, area.right - left, area.bottom - top)
+  @blocks[strip * blocks_across(@width) + column].is_open(pixels, depth)
+}
+
+// The screen is the same size, and no tile's guaranteed depth is farther than it was.
+pub spec fn Grid.is_no_farther_than(self, before: Grid) -> Bool {
+  @width == before.width
+    and @height == before.height
+    and @blocks.size == before.blocks.size
+    and every i in 0..@blocks.size {
+      every lane in 0..8 {
+        @blocks[i].guaranteed[lane] <= before.blocks[i].guaranteed[lane]
+      }
+    }
+}
+
+// Nothing at `depth` can be seen in columns `left..right` of rows `top..bottom`.
+pub spec fn Grid.is_closed(
+  self,
+  left: Int,
+  top: Int,
+  right: Int,
+  bottom: Int,
+  depth: Depth,
+) -> Bool {
+  left >= 0 and top >= 0 and right <= @width and bottom <= @height and every y in top..bottom {
+    every x in left..right { @depth_at(x, y) < depth }
+  }
 }

@@ -5,7 +5,7 @@ pub module
 
 import vectors { Vec3 }
 import extra/space { Bounds, Mat4 }
-import ./footprint { Footprint }
+import ./footprint { Footprint, crosses_near_plane }
 import ./grid { Grid }
 import ./polygon
 import ./projection { Projection }
@@ -22,6 +22,8 @@ pub type DepthRange = projection.DepthRange
 pub type Facing = triangle.Facing
 
 pub type Buffer { grid: Grid, depth_range: DepthRange, camera: Projection }
+  // Only a new frame can move a tile's guaranteed depth farther away.
+  claim every method except [begin_frame] { @grid.is_no_farther_than((old self).grid) }
 
 // A mesh's triangle names a vertex that the mesh doesn't have. Both are counted from 0.
 pub data MissingVertex { triangle: Size, vertex: u32 }
@@ -62,6 +64,9 @@ pub simd fn Buffer.add_mesh(
   facing: Facing = :both,
   placement: Mat4<F32> = Mat4.identity(),
 ) fails MissingVertex {
+  claim fails == triangles.any(corners => corners.any(vertex => vertex >= vertices.size))
+  claim if fails { identical(self, old self) }
+
   for at, [a, b, c] in triangles {
     vertex = max(a, max(b, c))
     if vertex >= vertices.size { fail MissingVertex { triangle: at, vertex } }
@@ -69,21 +74,31 @@ pub simd fn Buffer.add_mesh(
 
   camera = @camera.placed(placement)
   for [a, b, c] in triangles {
+    invariant @grid.is_no_farther_than((old self).grid)
+
     draw(edit @grid, [vertices[a], vertices[b], vertices[c]], camera, facing)
   }
 }
 
 inline fn draw(edit grid: Grid, corners: [Vec3<F32>; 3], camera: Projection, facing: Facing) {
+  claim grid.is_no_farther_than(old grid)
+
   [a, b, c] = corners
   vertices = [Vertex.of(a, camera), Vertex.of(b, camera), Vertex.of(c, camera)]
   if to_polygon(vertices, facing, grid.width, grid.height) is some(shape) { grid.draw(shape) }
 }
 
 // Returns false only if no part of the box can be seen, as it's behind blockers or out of view.
-pub simd fn Buffer.is_visible(self, box: Bounds<F32>) -> Bool { @shows(box, @camera) }
+pub simd fn Buffer.is_visible(self, box: Bounds<F32>) -> Bool {
+  claim if crosses_near_plane(box, @camera) { result }
+
+  @shows(box, @camera)
+}
 
 // The same for a box around a model, which `placement` takes to the world.
 pub simd fn Buffer.is_visible_at(self, box: Bounds<F32>, placement: Mat4<F32>) -> Bool {
+  claim if crosses_near_plane(box, @camera.placed(placement)) { result }
+
   @shows(box, @camera.placed(placement))
 }
 
