@@ -63,7 +63,8 @@ pub inline fn Footprint.of(
   claim if crosses_near_plane(box, projection) { result is :unbounded }
 
   corners = Corners.of(box, projection)
-  error = projection.error_at(box.low.to_f64().abs() + box.high.to_f64().abs())
+  reach = box.low.to_f64().map(n => n.abs()) + box.high.to_f64().map(n => n.abs())
+  error = projection.error_at(reach)
 
   // A NaN fails both of these tests.
   if at_every_corner(k => corners.zs[k] < -error) { return :out_of_view }

@@ -3,6 +3,8 @@
 
 pub module
 
+must not panic
+
 import vectors { Vec3 }
 import extra/space { Bounds, Mat4 }
 import ./footprint { Footprint, crosses_near_plane }
@@ -46,12 +48,16 @@ pub fn Buffer.height(self) -> Side { @grid.height }
 
 // Forgets every blocker, and moves the camera. The matrix takes the world to clip space.
 pub fn Buffer.begin_frame(edit self, view_projection: Mat4<F32>) {
+  claim never allocates
+
   @grid.clear()
   @camera = Projection(view_projection, @depth_range)
 }
 
 // Adds one blocker. Adding the nearest first is faster and hides more, but any order is safe.
 pub simd fn Buffer.add_triangle(edit self, corners: [Vec3<F32>; 3], facing: Facing = :both) {
+  claim never allocates
+
   draw(edit @grid, corners, @camera, facing)
 }
 
@@ -66,6 +72,7 @@ pub simd fn Buffer.add_mesh(
 ) fails MissingVertex {
   claim fails == triangles.any(corners => corners.any(vertex => vertex >= vertices.size))
   claim if fails { identical(self, old self) }
+  claim never allocates
 
   for at, [a, b, c] in triangles {
     vertex = max(a, max(b, c))
@@ -91,6 +98,7 @@ inline fn draw(edit grid: Grid, corners: [Vec3<F32>; 3], camera: Projection, fac
 // Returns false only if no part of the box can be seen, as it's behind blockers or out of view.
 pub simd fn Buffer.is_visible(self, box: Bounds<F32>) -> Bool {
   claim if crosses_near_plane(box, @camera) { result }
+  claim never allocates
 
   @shows(box, @camera)
 }
@@ -98,6 +106,7 @@ pub simd fn Buffer.is_visible(self, box: Bounds<F32>) -> Bool {
 // The same for a box around a model, which `placement` takes to the world.
 pub simd fn Buffer.is_visible_at(self, box: Bounds<F32>, placement: Mat4<F32>) -> Bool {
   claim if crosses_near_plane(box, @camera.placed(placement)) { result }
+  claim never allocates
 
   @shows(box, @camera.placed(placement))
 }

@@ -10,10 +10,7 @@ pub type DepthRange = zero_to_one | minus_one_to_one | one_to_zero
 
 // The columns of a matrix whose z / w goes from 0 to 1, whatever range the game uses. Each weight
 // is the total size of the numbers that went into its column, before any of them canceled.
-pub data Projection { columns: [Vec4<F64>; 4], weights: [Weight; 4] }
-
-// It may be NaN.
-pub type Weight = F64 where not it < 0.0
+pub data Projection { columns: [Vec4<F64>; 4], weights: [F64; 4] }
 
 // A coordinate goes through at most nine roundings, each of 2^-53 of its terms' total size. This is
 // 2^-49.
@@ -59,7 +56,8 @@ pub inline fn Projection.apply(self, x: F64, y: F64, z: F64) -> Vec4<F64> {
 pub inline fn Projection.error_at(self, point: Vec3<F64>) -> F64 {
   claim not result < 0.0
 
-  size = point.abs()
-  (@weights[0] * size.x + @weights[1] * size.y + @weights[2] * size.z + @weights[3])
-    * relative_error
+  // The total can't be negative. The last `abs` spares the proof from having to follow each weight.
+  size = point.map(n => n.abs())
+  total = @weights[0] * size.x + @weights[1] * size.y + @weights[2] * size.z + @weights[3]
+  (total * relative_error).abs()
 }
