@@ -189,3 +189,29 @@ test "no numbers cause a panic" (
   is_visible = buffer.is_visible(box)
   expect is_visible or (box.low.is_finite() and box.high.is_finite())
 }
+
+// The wall's corners are exactly in the plane z = -5, however large they are.
+test "a wall of any size doesn't hide a box that touches it" (seed: u64) {
+  var rng = random.new(seed), buffer = Buffer(64, 48, :zero_to_one)
+  spot = Vec3.of(scatter(edit rng, 4).xy(), -5)
+  view = Mat4.look_at(scatter(edit rng, 3), spot, vec3(F32(0), 1, 0)) else panic("it's not upright")
+  box = Bounds { low: spot - vec3(F32(0.2), 0.2, 0), high: spot + vec3(F32(0.2), 0.2, 0) }
+  for power in 0..=38 {
+    buffer.begin_frame(Mat4<F32>.perspective(1, 1.3, 0.1, 100).times(view))
+    corners: [Vec3<F32>; 3] = arrays.filled_by(_ => {
+      reach = F32(10).powi(if rng.chance(0.7) { power } else { rng.below(power + 1) })
+      Vec3.of(scatter(edit rng, reach).xy(), -5)
+    })
+
+    buffer.add_triangle(corners)
+    expect buffer.is_visible(box)
+  }
+}
+
+test "a box of any size is visible if it reaches into the open view" (seed: u64) {
+  var scene = Scene(seed)
+  for power in 0..=38 {
+    corner = scene.focus + scatter(edit scene.rng, F32(10).powi(power))
+    expect scene.masked.is_visible(Bounds.from_points([scene.focus, corner]))
+  }
+}
