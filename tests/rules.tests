@@ -215,3 +215,22 @@ test "a box of any size is visible if it reaches into the open view" (seed: u64)
     expect scene.masked.is_visible(Bounds.from_points([scene.focus, corner]))
   }
 }
+
+// A buffer that called everything visible would be safe too.
+test "most boxes that a full buffer hides are hidden, even on these tiny screens" {
+  var could_hide = 0, hidden = 0
+  for seed in u64(0)..60 {
+    var scene = Scene(seed)
+    boxes = List.filled_by(30, _ => scene.random_box()).filter(((box, placement)) => {
+      scene.full.shows(box, placement) and not scene.full.crosses_near_plane(box, placement)
+    })
+
+    for _ in 0..8 { _ = scene.add_random_wall() }
+    for (box, placement) in boxes {
+      could_hide += Int(not scene.full.shows(box, placement))
+      hidden += Int(not scene.masked.is_visible_at(box, placement))
+    }
+  }
+
+  expect could_hide > 200 and 2 * hidden > could_hide
+}
