@@ -15,6 +15,21 @@
    box.
 2. A box that crosses the camera's near plane counts as visible.
 3. Adding a blocker never moves a tile's guaranteed depth farther away.
-4. A wall hides what is well behind it, with no cracks between its triangles or at the screen's
+4. A flat wall hides what is well behind it, with no cracks between its triangles or at the screen's
    edges.
 5. Odd numbers, such as NaN or huge coordinates, never crash the game or make an object vanish.
+
+## Other rules
+- A screen's sides are from 1 to 32,768 pixels, and needn't be whole numbers of tiles.
+- A box that only touches the near plane is visible. One that's wholly before the near plane, beyond
+  the far one or off the screen isn't.
+- A box is judged by the rectangle around it on the screen, at the depth of its nearest corner.
+- Depths have 24 bits. A box has to be two or three steps behind a blocker to be hidden, so a wall
+  never hides its own box. That holds for reversed Z too.
+- The part of a blocker that's before the near plane or beyond the far one blocks nothing.
+- A triangle blocks nothing if it has a NaN or an infinity, or if rounding leaves its edges in doubt
+  by 1/256 of a pixel, as when it's seen edge-on. A box with such numbers is visible.
+- Where blockers at very different depths meet in a tile, it may discard some coverage, so what's
+  hidden can depend on their order. A later blocker can even make a hidden box visible again, though
+  never one that's behind its tiles' guaranteed depths.
+- Until the first frame begins, every box is visible.
