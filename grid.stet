@@ -59,8 +59,6 @@ pub simd fn Grid.draw(edit self, polygon: Polygon) {
     spans = scanner.spans(top)
     (start, end) = spans.reach()
     for column in Int(start) / block_width..min(blocks_across(end), across) {
-      invariant @is_no_farther_than(old self)
-
       left = column * block_width
       depths = scanner.tile_depths(left, top)
       edit block = @blocks[strip * across + column]

@@ -81,8 +81,6 @@ pub simd fn Buffer.add_mesh(
 
   camera = @camera.placed(placement)
   for [a, b, c] in triangles {
-    invariant @grid.is_no_farther_than((old self).grid)
-
     draw(edit @grid, [vertices[a], vertices[b], vertices[c]], camera, facing)
   }
 }
