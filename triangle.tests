@@ -1,4 +1,3 @@
-import arrays
 import extra/space { Mat4 }
 import ./grid { Grid }
 
@@ -11,8 +10,10 @@ fn picture(triangles: [[Point; 3]], facing: Facing = :both) -> List<Text> {
   projection = Projection(matrix, :zero_to_one)
   var grid = Grid(12, 6)
   for points in triangles {
-    corners = arrays.map(points, ((x, y, z)) => Vertex.of(vec3(x, y, z), projection))
-    if to_polygon(corners, facing, 12, 6) is some(polygon) { grid.draw(polygon) }
+    corners = points.map(((x, y, z)) => Vertex.of(vec3(x, y, z), projection))
+    if to_polygon([corners[0], corners[1], corners[2]], facing, 12, 6) is some(polygon) {
+      grid.draw(polygon)
+    }
   }
 
   List.filled_by(6, y => {

@@ -1,6 +1,5 @@
 // A plain depth buffer, with a depth for every pixel. It clips and rasterizes as a textbook does,
 // and shares no code with the package.
-import arrays
 import occlusion { DepthRange, Facing }
 import vectors { Vec3, Vec4, vec3, vec4 }
 import extra/space { Bounds, Mat4 }
@@ -70,7 +69,12 @@ fn FullBuffer.to_clip(self, point: Vec3<F32>, placement: Mat4<F32>) -> Vec4<F64>
 }
 
 fn widened(matrix: Mat4<F32>) -> Mat4<F64> {
-  Mat4 { columns: arrays.map(matrix.columns, column => arrays.map(column, n => F64(n))) }
+  var wide = Mat4<F64>.identity()
+  for i in 0..4 {
+    for j in 0..4 { wide.columns[i][j] = F64(matrix.columns[i][j]) }
+  }
+
+  wide
 }
 
 // Fragments beyond the far plane are included, since they fail every depth test.

@@ -1,5 +1,4 @@
 // Tries the rules in NOTES.md on random scenes, beside a full depth buffer.
-import arrays
 import occlusion { Buffer, DepthRange, Facing }
 import random { Rng }
 import vectors { Vec3, vec3 }
@@ -137,7 +136,8 @@ type Step = Int where -4 <= it <= 52
 test "a triangle covers the same pixels in both buffers, ties included" (steps: [(Step, Step); 3]) {
   camera = Mat4<F32> { columns: [[1, 0, 0, 0], [0, 1, 0, 0], [0, 0, 1, 0], [-24, -24, 0, 24]] }
   var scene = Scene.seen_by(random.new(0), Vec3.zero(), 24, 24, camera, :zero_to_one)
-  corners = arrays.map(steps, ((x, y)) => vec3(F32(x), F32(y), 12))
+  var corners = [Vec3<F32>.zero(); 3]
+  for i, (x, y) in steps { corners[i] = vec3(F32(x), F32(y), 12) }
   scene.masked.add_triangle(corners)
   scene.full.draw(corners, :both, in_place)
   for i, depth in scene.full.depths {
@@ -198,10 +198,11 @@ test "a wall of any size doesn't hide a box that touches it" (seed: u64) {
   box = Bounds { low: spot - vec3(F32(0.2), 0.2, 0), high: spot + vec3(F32(0.2), 0.2, 0) }
   for power in 0..=38 {
     buffer.begin_frame(Mat4<F32>.perspective(1, 1.3, 0.1, 100).times(view))
-    corners: [Vec3<F32>; 3] = arrays.filled_by(_ => {
+    var corners = [Vec3<F32>.zero(); 3]
+    for edit corner in corners {
       reach = F32(10).powi(if rng.chance(0.7) { power } else { rng.below(power + 1) })
-      Vec3.of(scatter(edit rng, reach).xy(), -5)
-    })
+      corner = Vec3.of(scatter(edit rng, reach).xy(), -5)
+    }
 
     buffer.add_triangle(corners)
     expect buffer.is_visible(box)
