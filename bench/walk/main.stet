@@ -1,0 +1,69 @@
+// Times 1,000 frames of a walk through a furnished building and its streets, at two resolutions.
+// The answers go to standard output, so that two builds can be compared, and the times to the log.
+import occlusion { Buffer, Side }
+import ./town { Town }
+import ./view { View, camera_at }
+
+const frame_count = 1000
+
+// The game chooses its blockers and objects again after this many frames.
+const frames_per_view = 10
+
+fn draw(edit buffer: Buffer, town: Town, view: View) {
+  for shape in view.shapes {
+    match shape {
+      :lone(corners) => buffer.add_triangle(corners)
+      :placed(at, placement) => {
+        mesh = town.meshes[at]
+        buffer.add_mesh(mesh.vertices, mesh.triangles, :counterclockwise, placement)
+      }
+    }
+  }
+}
+
+// Lists the objects that the game would draw.
+fn ask(buffer: Buffer, view: View, edit visible: List<Int>) {
+  visible.clear()
+  for i, box in view.boxes {
+    if buffer.is_visible(box) { visible.push(i) }
+  }
+
+  for i, model in view.models {
+    if buffer.is_visible_at(model.box, model.placement) { visible.push(view.boxes.size + i) }
+  }
+}
+
+fn time_walk(town: Town, width: Side, height: Side) {
+  var buffer = Buffer(width, height, :zero_to_one), visible = List<Int>()
+  var drawing = 0s, asking = 0s, triangles = 0, in_view = 0, seen = 0, checksum = 0
+  for first in 0..frame_count by frames_per_view {
+    view = View(town, F32(first) / F32(frame_count), 100_000)
+    buffer.begin_frame(camera_at(F32(first) / F32(frame_count)))
+    ask(buffer, view, edit visible)
+    in_view += visible.size * frames_per_view
+    for frame in first..first + frames_per_view {
+      start = Clock.monotonic()
+      buffer.begin_frame(camera_at(F32(frame) / F32(frame_count)))
+      draw(edit buffer, town, view)
+      drawn = Clock.monotonic()
+      ask(buffer, view, edit visible)
+      asking += Clock.monotonic() - drawn
+      drawing += drawn - start
+      triangles += view.triangles
+      seen += visible.size
+      for i in visible { checksum = checksum *% 31 +% i }
+    }
+  }
+
+  Console.print(
+    "{width}x{height}: {triangles / frame_count} triangles, {seen / frame_count} boxes visible of "
+      + "{in_view / frame_count} in view, checksum {checksum}"
+  )
+
+  Log.line("{width}x{height}: blockers {drawing / frame_count}, boxes {asking / frame_count}")
+}
+
+fn main() {
+  town = Town(200_000)
+  for (width, height) in [(1920, 1080), (640, 360)] { time_walk(town, width, height) }
+}
