@@ -3,26 +3,32 @@ import ./block {
   Block, bit_of, bits_between, block_height, block_width, empty_block, lane_of, rectangle_masks,
   tile_masks,
 }
-import ./polygon { Coordinate, Polygon, Scanner, Side }
+import ./polygon { Coordinate, Polygon, Scanner, Side, max_side }
+import ./pyramid { Pyramid, cell_side }
 import ./tile { Depth }
 
 // The pixels in columns `left..right` of rows `top..bottom`.
 pub data Rectangle { left: Coordinate, top: Coordinate, right: Coordinate, bottom: Coordinate }
 
 // The blocks are stored a strip at a time from the top, and a strip is one block high.
-pub type Grid { pub readonly width: Side, pub readonly height: Side, blocks: List<Block> }
-  where blocks.size == blocks_across(width) * blocks_down(height)
+pub type Grid {
+  pub readonly width: Side,
+  pub readonly height: Side,
+  blocks: List<Block>,
+  pyramid: Pyramid,
+} where blocks.size == blocks_across(width) * blocks_down(height)
 
 inline fn blocks_across(columns: Size) -> Size { (columns + block_width - 1) / block_width }
 inline fn blocks_down(rows: Size) -> Size { (rows + block_height - 1) / block_height }
 
 pub fn Grid.new(width: Side, height: Side) -> Grid {
   blocks = List.filled(blocks_across(width) * blocks_down(height), empty_block)
-  Grid { width, height, blocks }
+  Grid { width, height, blocks, pyramid: Pyramid(width, height) }
 }
 
 pub simd fn Grid.clear(edit self) {
   for edit block in @blocks { block = empty_block }
+  @pyramid.clear()
 }
 
 // The guaranteed depth of the tile that has this pixel.
@@ -52,6 +58,7 @@ pub simd fn Grid.draw(edit self, polygon: Polygon) {
 
   scanner = Scanner(polygon, @width, @height)
   across = blocks_across(@width)
+  var changed = Rectangle { left: max_side, top: max_side, right: 0, bottom: 0 }
   for strip in Int(polygon.top) / block_height..blocks_down(polygon.bottom) {
     invariant @is_no_farther_than(old self)
 
@@ -70,7 +77,32 @@ pub simd fn Grid.draw(edit self, polygon: Polygon) {
       }
 
       block.add_blocker(tile_masks(rows), depths)
+      @summarize(column, strip / 2)
+      changed = Rectangle {
+        left: min(changed.left, i32(2 * column)),
+        top: min(changed.top, i32(strip / 2)),
+        right: max(changed.right, i32(2 * column + 1)),
+        bottom: i32(strip / 2),
+      }
     }
+  }
+
+  if changed.left <= changed.right {
+    @pyramid.spread(changed.left, changed.top, changed.right, changed.bottom)
+  }
+}
+
+// Sets the two cells of the pyramid that a column of blocks has in a band of two strips.
+inline fn Grid.summarize(edit self, column: Size, band: Size) {
+  across = blocks_across(@width)
+  upper = @blocks[2 * band * across + column].guaranteed
+  lower = @blocks[min(2 * band + 1, blocks_down(@height) - 1) * across + column].guaranteed
+  var farthest: [Depth; 8] = [0; 8]
+  for lane in 0..8 { farthest[lane] = max(upper[lane], lower[lane]) }
+  for half in 0..2 {
+    at = 2 * half
+    depth = max(max(farthest[at], farthest[at + 1]), max(farthest[at + 4], farthest[at + 5]))
+    @pyramid.set(2 * column + half, band, depth)
   }
 }
 
@@ -78,27 +110,28 @@ pub simd fn Grid.draw(edit self, polygon: Polygon) {
 pub simd fn Grid.is_open(self, area: Rectangle, depth: Depth) -> Bool {
   require area.right <= @width, area.bottom <= @height
 
-  claim result or @is_closed(area.left, area.top, area.right, area.bottom, depth)
+  tested claim result or @is_closed(area.left, area.top, area.right, area.bottom, depth)
 
-  for strip in Int(area.top) / block_height..blocks_down(area.bottom) {
-    invariant @is_closed(
-      area.left,
-      area.top,
-      area.right,
-      min(Int(area.bottom), strip * block_height),
-      depth,
-    )
+  if area.left >= area.right or area.top >= area.bottom { return false }
 
-    for column in Int(area.left) / block_width..blocks_across(area.right) {
-      invariant @is_closed(
-        area.left,
-        max(Int(area.top), strip * block_height),
-        min(Int(area.right), column * block_width),
-        min(Int(area.bottom), (strip + 1) * block_height),
-        depth,
-      )
+  // Most boxes that can be seen are open in the middle.
+  (middle_x, middle_y) = (Int(area.left + area.right) / 2, Int(area.top + area.bottom) / 2)
+  if depth <= @depth_at(middle_x, middle_y) { return true }
 
-      if @is_open_in_block(area, column, strip, depth) { return true }
+  (first, end) = (Int(area.left) / cell_side, Int(area.right).ceil_div(cell_side))
+  for band in Int(area.top) / cell_side..Int(area.bottom).ceil_div(cell_side) {
+    for x in first..end by 8 {
+      var open = u64(@pyramid.open_cells(x, band, depth)) & ((u64(1) << min(end - x, 8)) - 1)
+      while open != 0 {
+        column = (x + open.trailing_zeros()) / 2
+        lower = min(2 * band + 1, blocks_down(@height) - 1)
+        if @is_open_in_block(area, column, 2 * band, depth)
+            | @is_open_in_block(area, column, lower, depth) {
+          return true
+        }
+
+        open &= open - 1
+      }
     }
   }
 
