@@ -15,7 +15,7 @@ pub type Grid {
   pub readonly width: Side,
   pub readonly height: Side,
   blocks: List<Block>,
-  pyramid: Pyramid,
+  pub readonly pyramid: Pyramid,
 } where blocks.size == blocks_across(width) * blocks_down(height)
 
 inline fn blocks_across(columns: Size) -> Size { (columns + block_width - 1) / block_width }

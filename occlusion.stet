@@ -5,8 +5,10 @@ pub module
 
 must not panic
 
+import hint
 import vectors { Vec3 }
 import extra/space { Bounds, Mat4 }
+import ./estimate { Estimator }
 import ./footprint { Footprint, crosses_near_plane }
 import ./grid { Grid }
 import ./polygon
@@ -23,7 +25,8 @@ pub type DepthRange = projection.DepthRange
 // Which triangles block: `:both`, or just those that look `:counterclockwise` or `:clockwise`.
 pub type Facing = triangle.Facing
 
-pub type Buffer { grid: Grid, depth_range: DepthRange, camera: Projection }
+pub type Buffer { grid: Grid, depth_range: DepthRange, camera: Projection, estimator: Estimator }
+  claim identical(@estimator, Estimator(@camera, @grid.width, @grid.height))
   // Only a new frame can move a tile's guaranteed depth farther away.
   claim every method except [begin_frame] { @grid.is_no_farther_than((old self).grid) }
 
@@ -40,7 +43,12 @@ MissingVertex is Shown {
 // begins there's no camera, and every box is visible.
 pub fn Buffer.new(width: Side, height: Side, depth_range: DepthRange) -> Buffer {
   camera = Projection(Mat4 { columns: [[0; 4]; 4] }, depth_range)
-  Buffer { grid: Grid(width, height), depth_range, camera }
+  Buffer {
+    grid: Grid(width, height),
+    depth_range,
+    camera,
+    estimator: Estimator(camera, width, height),
+  }
 }
 
 pub fn Buffer.width(self) -> Side { @grid.width }
@@ -52,6 +60,7 @@ pub fn Buffer.begin_frame(edit self, view_projection: Mat4<F32>) {
 
   @grid.clear()
   @camera = Projection(view_projection, @depth_range)
+  @estimator = Estimator(@camera, @width(), @height())
 }
 
 // Adds one blocker. Adding the nearest first is faster and hides more, but any order is safe.
@@ -95,17 +104,29 @@ inline fn draw(edit grid: Grid, corners: [Vec3<F32>; 3], camera: Projection, fac
 
 // Returns false only if no part of the box can be seen, as it's behind blockers or out of view.
 pub simd fn Buffer.is_visible(self, box: Bounds<F32>) -> Bool {
-  claim if crosses_near_plane(box, @camera) { result }
+  tested claim if crosses_near_plane(box, @camera) { result }
   claim never allocates
 
-  @shows(box, @camera)
+  not @estimator.rules_out(@estimator.of(box), @grid.pyramid) and @shows_in_place(box)
 }
 
 // The same for a box around a model, which `placement` takes to the world.
 pub simd fn Buffer.is_visible_at(self, box: Bounds<F32>, placement: Mat4<F32>) -> Bool {
-  claim if crosses_near_plane(box, @camera.placed(placement)) { result }
+  tested claim if crosses_near_plane(box, @camera.placed(placement)) { result }
   claim never allocates
 
+  not @estimator.rules_out(@estimator.of_placed(box, placement), @grid.pyramid)
+    and @shows_at(box, placement)
+}
+
+// Few boxes get this far, so these are kept apart from the estimate, which then needs no stack.
+simd fn Buffer.shows_in_place(self, box: Bounds<F32>) -> Bool {
+  hint.no_inline()
+  @shows(box, @camera)
+}
+
+simd fn Buffer.shows_at(self, box: Bounds<F32>, placement: Mat4<F32>) -> Bool {
+  hint.no_inline()
   @shows(box, @camera.placed(placement))
 }
 

@@ -3,68 +3,117 @@
 import ./polygon { Side }
 import ./tile { Depth, far_depth }
 
-// A cell of level 0 is 16 pixels square, and each level's cells are twice as wide as the last's.
 pub const cell_side = 16
 
-// The levels share one table, and are numbered like a binary heap. Level 0 starts at `first_row`,
-// which is a power of two, and the cell above (x, row) is (x / 2, row / 2). Cells that are off the
-// screen hold 0. Row 0 stands for the levels that don't fit, and always holds `far_depth`.
-pub type Pyramid { across: Count, down: Count, first_row: Row, stride: Stride, cells: List<Depth> }
-  where cells.size == (first_row + down + 2) * stride + 16, across < stride, down <= first_row
+// Positions here are in 128ths of a pixel, so a cell is 2^11 wide.
+const cell_bits = 11
 
-type Count = Int where 1 <= it <= 2048
-type Row = Int where 1 <= it <= 2048
-type Stride = Int where 2 <= it <= 2050
+// Level `n` has a window at each multiple of 2^n across and down, that's twice that wide. As they
+// overlap by half, any rectangle that's under 2^n wide lies inside a single one. The lowest windows
+// are two cells wide, and the level below them holds the cells themselves.
+const cell_level = cell_bits - 1
+
+type Level = Int where 0 <= it <= 32
+
+// `depths` begins with a 0, and then has each level's rows. Those are padded with zeros, both at
+// the right and by two more rows. Level `top` has just one window, which the higher ones share.
+pub type Pyramid {
+  across: Size,
+  down: Size,
+  top: Level,
+  starts: [Size; 33],
+  strides: [Size; 33],
+  depths: List<Depth>,
+}
+
+// How many windows a level has along a side of so many cells.
+inline fn windows_along(cells: Size, level: Level) -> Size {
+  ((cells - 1) >> max(level - cell_bits, 0)) + 1
+}
 
 pub fn Pyramid.new(width: Side, height: Side) -> Pyramid {
   // A block is two cells wide, and the last one may hang over the screen's edge.
   (across, down) = (2 * width.ceil_div(2 * cell_side), height.ceil_div(cell_side))
-  first_row = 1 << (down - 1).bit_width()
-  stride = across + 2
-  cells = List<Depth>.filled((first_row + down + 2) * stride + 16, 0)
-  var pyramid = Pyramid { across, down, first_row, stride, cells }
+  top = cell_bits + (max(across, down) - 1).bit_width()
+  var starts: [Size; 33] = [0; 33], strides: [Size; 33] = [0; 33], size = 1
+  for level in cell_level..=top {
+    (starts[level], strides[level]) = (size, windows_along(across, level).round_up(16) + 2)
+    size += strides[level] * (windows_along(down, level) + 2)
+  }
+
+  for level in top..=32 {
+    (starts[level], strides[level]) = (starts[top], strides[top])
+  }
+
+  var pyramid = Pyramid { across, down, top, starts, strides, depths: List.filled(size, 0) }
   pyramid.clear()
   pyramid
 }
 
+inline fn Pyramid.index(self, level: Level, x: Size, y: Size) -> Size {
+  @starts[level] + y * @strides[level] + x
+}
+
 pub simd fn Pyramid.clear(edit self) {
-  var right = @across - 1, top: Int = @first_row, bottom = @first_row + @down - 1
-  while top > 0 {
-    for row in top..=bottom { @cells[row * @stride..][..=right].fill(far_depth) }
-    (right, top, bottom) = (right / 2, top / 2, bottom / 2)
-  }
-
-  @cells[..@stride].fill(far_depth)
-}
-
-// Sets a cell of level 0. The levels above it are out of date until `spread` is called.
-pub inline fn Pyramid.set(edit self, x: Size, y: Size, depth: Depth) {
-  @cells[(@first_row + y) * @stride + x] = depth
-}
-
-// Brings the upper levels up to date, for the cells of level 0 from (left, top) to (right, bottom).
-pub inline fn Pyramid.spread(edit self, left: Size, top: Size, right: Size, bottom: Size) {
-  var from = left, to = right, first = @first_row + top, last = @first_row + bottom
-  while first > 1 {
-    (from, to, first, last) = (from / 2, to / 2, first / 2, last / 2)
-    for row in first..=last {
-      (here, below) = (row * @stride, 2 * row * @stride)
-      for x in from..=to {
-        upper = max(@cells[below + 2 * x], @cells[below + 2 * x + 1])
-        lower = max(@cells[below + @stride + 2 * x], @cells[below + @stride + 2 * x + 1])
-        @cells[here + x] = max(upper, lower)
-      }
+  for level in cell_level..=@top {
+    across = windows_along(@across, level)
+    for y in 0..windows_along(@down, level) {
+      row = @index(level, 0, y)
+      @depths[row..row + across].fill(far_depth)
     }
   }
 }
 
-// A bit for each of eight cells of level 0, from (x, y) to the right, that reaches `depth`.
+// Sets a cell. The windows are out of date, though still cautious, until `spread` is called.
+pub inline fn Pyramid.set(edit self, x: Size, y: Size, depth: Depth) {
+  @depths[@index(cell_level, x, y)] = depth
+}
+
+// Brings the windows up to date, for the cells from (left, top) to (right, bottom).
+pub simd fn Pyramid.spread(edit self, left: Size, top: Size, right: Size, bottom: Size) {
+  var from = max(left - 1, 0), to = right, first = max(top - 1, 0), last = bottom
+  for y in first..=last {
+    for x in from / 8 * 8..=to by 8 { @join<8>(cell_bits, x, y) }
+  }
+
+  for level in cell_bits + 1..=@top {
+    (from, to, first, last) = (max(from - 1, 0) / 2, to / 2, max(first - 1, 0) / 2, last / 2)
+    for y in first..=last {
+      for x in from / 8 * 8..=to by 8 { @join<16>(level, x, y) }
+    }
+  }
+}
+
+// Works out eight windows from `n` columns of the level below. That's 8 cells, or 16 windows of
+// which every other one is used.
+inline fn Pyramid.join<n>(edit self, level: Level, x: Size, y: Size) {
+  step = n / 8
+  upper = @depths[@index(level - 1, step * x, step * y)..][..n + step]
+  lower = @depths[@index(level - 1, step * x, step * y + step)..][..n + step]
+  var farthest: [Depth; n] = [0; n]
+  for k in 0..n {
+    farthest[k] = max(max(upper[k], upper[k + step]), max(lower[k], lower[k + step]))
+  }
+
+  edit windows = @depths[@index(level, x, y)..][..8]
+  for k in 0..8 { windows[k] = farthest[step * k] }
+}
+
+// A bit for each of eight cells, from (x, y) to the right, that reaches `depth`.
 pub inline fn Pyramid.open_cells(self, x: Size, y: Size, depth: Depth) -> u8 {
-  cells = @cells[(@first_row + y) * @stride + x..][..8]
+  cells = @depths[@index(cell_level, x, y)..][..8]
   var open: u8 = 0
   for k in 0..8 {
     open |= if depth <= cells[k] { u8(1) << k } else { 0 }
   }
 
   open
+}
+
+// A depth that no tile's guarantee is beyond, in the square of this size from (x, y). That has to
+// start on the screen or at its edge, unless it `is_outside`, which gives 0 without a branch.
+pub inline fn Pyramid.farthest(self, x: u32, y: u32, size: u32, is_outside: Bool) -> Depth? {
+  level = (size | ((1 << cell_bits) - 1)).bit_width()
+  index = @index(level, Int(x) >> level, Int(y) >> level)
+  @depths.get(if is_outside { 0 } else { index })
 }

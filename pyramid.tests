@@ -2,10 +2,6 @@ type Extent = Int where 1 <= it <= 300
 
 data Change { x: u8, y: u8, depth: Depth }
 
-fn Pyramid.at(self, x: Int, y: Int, level: Int) -> Depth {
-  @cells[((@first_row + y) >> level) * @stride + (x >> level)]
-}
-
 // Every cell of level 0 is set to 1, and then the changes are made one at a time.
 fn pyramid_after(width: Extent, height: Extent, changes: [Change]) -> Pyramid {
   var pyramid = Pyramid(width, height)
@@ -23,22 +19,27 @@ fn pyramid_after(width: Extent, height: Extent, changes: [Change]) -> Pyramid {
   pyramid
 }
 
-test "each cell holds the farthest of those under it" (
+test "each window holds the farthest of the cells in it" (
   width: Extent,
   height: Extent,
   changes: List<Change>,
 ) {
   pyramid = pyramid_after(width, height, changes)
-  for level in 0..pyramid.first_row.bit_width() {
-    var farthest = Map<(Int, Int), Depth>()
-    for y in 0..pyramid.down {
-      for x in 0..pyramid.across {
-        edit depth = farthest.get_or_insert((x >> level, y >> level), 0)
-        depth = max(depth, pyramid.at(x, y, 0))
+  for level in cell_bits..=pyramid.top + 1 {
+    step = 1 << (level - cell_bits)
+    for top in 0..pyramid.down by step {
+      for left in 0..pyramid.across by step {
+        var farthest: Depth = 0
+        for y in top..min(top + 2 * step, pyramid.down) {
+          for x in left..min(left + 2 * step, pyramid.across) {
+            farthest = max(farthest, pyramid.depths[pyramid.index(cell_level, x, y)])
+          }
+        }
+
+        (x, y, size) = (u32(left << cell_bits), u32(top << cell_bits), u32((1 << level) - 1))
+        expect pyramid.farthest(x, y, size, false) == farthest
       }
     }
-
-    for (x, y), depth in farthest { expect pyramid.at(x << level, y << level, level) == depth }
   }
 }
 
