@@ -29,9 +29,9 @@ const relative_error = 1.0 / F32(1 << 20)
 const underflow_error = 1.0 / F32(1 << 16)
 
 // How much of the projection's weight goes into each lane's. A footprint's numbers are in doubt by
-// 2^-49 of that, and it's unbounded unless its w is over 2^-23 of it. The lanes for w outweigh the
-// rest, so they're the first to overflow, and then the box is on neither side of the near plane.
-const shares = [1e-6, 1e-6, 1e-6, 1e-6, 1e-6, 1e-6, 2.0, 2.0]
+// 2^-49 of that, and it's unbounded unless its w is over 2^-23 of it. The lane for -w outweighs the
+// rest, so it's the first to overflow, and then the box is on neither side of the near plane.
+const shares = [1e-6, 1e-6, 1e-6, 1e-6, 1e-6, 1e-6, 1e-6, 2.0]
 
 // A footprint's pixels have centers within 1.008 of the box, so they overlap this much of a border.
 const border: F32 = 0.55
@@ -65,7 +65,8 @@ pub fn Estimator.new(projection: Projection, width: Side, height: Side) -> Estim
   // Scaling the camera changes no ratio, and this makes `underflow_error` too small to matter.
   factor = F64(1 << 24) / (projection.weights[0] + projection.weights[1] + projection.weights[2])
   var columns = [[F32(0); 8]; 4], weights = [[F32(0); 8]; 4], placing_columns = [[F32(0); 8]; 4]
-  for i, at in projection.columns {
+  for i in 0..4 {
+    at = projection.column(i)
     values = [at.x * factor, at.y * factor, (at.w - at.z) * factor, at.w * factor]
     for k in 0..8 {
       value = values[sources[k]]
@@ -204,7 +205,7 @@ pub inline fn Estimator.rules_out(self, estimate: Estimate, pyramid: Pyramid) ->
   var sizes = [u32(0); 8], size = [u32(0); 8]
   for k in 0..8 { sizes[k] = at[k ^ 2] -% at[k] }
   for k in 0..8 { size[k] = sizes[k] | sizes[k ^ 1] }
-  farthest = pyramid.farthest(at[0], at[1], size[0], outside != 0) else return false
+  farthest = pyramid.farthest(at[0], at[1], size[0], outside) else return false
 
   // The depth lane counts in double steps. Adding `outside` lifts it above the 0 that that gives.
   farthest < 2 * Int(at[4]) + Int(outside)

@@ -1,4 +1,5 @@
 // The tiles of a whole screen. This module knows about pixels, and nothing about cameras.
+import hint
 import ./block {
   Block, bit_of, bits_between, block_height, block_width, empty_block, lane_of, rectangle_masks,
   tile_masks,
@@ -39,7 +40,7 @@ pub fn Grid.guaranteed_depth(self, x: Size, y: Size) -> Depth {
 }
 
 // The depth beyond which nothing can be seen at this pixel.
-pub fn Grid.depth_at(self, x: Size, y: Size) -> Depth {
+pub inline fn Grid.depth_at(self, x: Size, y: Size) -> Depth {
   require x < @width, y < @height
 
   @blocks[@block_of(x, y)].tile(lane_of(x, y)).depth_at(bit_of(x, y))
@@ -107,7 +108,7 @@ inline fn Grid.summarize(edit self, column: Size, band: Size) {
 }
 
 // Whether something at `depth` could be seen at any pixel of `area`.
-pub simd fn Grid.is_open(self, area: Rectangle, depth: Depth) -> Bool {
+pub inline fn Grid.is_open(self, area: Rectangle, depth: Depth) -> Bool {
   require area.right <= @width, area.bottom <= @height
 
   tested claim result or @is_closed(area.left, area.top, area.right, area.bottom, depth)
@@ -117,22 +118,46 @@ pub simd fn Grid.is_open(self, area: Rectangle, depth: Depth) -> Bool {
   // Most boxes that can be seen are open in the middle.
   (middle_x, middle_y) = (Int(area.left + area.right) / 2, Int(area.top + area.bottom) / 2)
   if depth <= @depth_at(middle_x, middle_y) { return true }
+  if @pyramid.farthest_in(area.left, area.top, area.right - 1, area.bottom - 1) < depth {
+    return false
+  }
 
+  @search(area, depth)
+}
+
+simd fn Grid.search(self, area: Rectangle, depth: Depth) -> Bool {
+  hint.no_inline()
   (first, end) = (Int(area.left) / cell_side, Int(area.right).ceil_div(cell_side))
-  for band in Int(area.top) / cell_side..Int(area.bottom).ceil_div(cell_side) {
-    for x in first..end by 8 {
-      var open = u64(@pyramid.open_cells(x, band, depth)) & ((u64(1) << min(end - x, 8)) - 1)
-      while open != 0 {
-        column = (x + open.trailing_zeros()) / 2
-        lower = min(2 * band + 1, blocks_down(@height) - 1)
-        if @is_open_in_block(area, column, 2 * band, depth)
-            | @is_open_in_block(area, column, lower, depth) {
-          return true
-        }
-
-        open &= open - 1
-      }
+  for x in first..end by 8 {
+    wanted = (u64(1) << min(end - x, 8)) - 1
+    for band in Int(area.top) / cell_side..Int(area.bottom).ceil_div(cell_side) {
+      open = u64(@pyramid.open_cells(x, band, depth)) & wanted
+      if open != 0 and @is_open_in_cells(area, x, band, open, depth) { return true }
     }
+  }
+
+  false
+}
+
+simd fn Grid.is_open_in_cells(
+  self,
+  area: Rectangle,
+  x: Size,
+  band: Size,
+  cells: u64,
+  depth: Depth,
+) -> Bool {
+  hint.no_inline()
+  lower = min(2 * band + 1, blocks_down(@height) - 1)
+  var open = cells
+  while open != 0 {
+    column = (x + open.trailing_zeros()) / 2
+    if @is_open_in_block(area, column, 2 * band, depth)
+        | @is_open_in_block(area, column, lower, depth) {
+      return true
+    }
+
+    open &= open - 1
   }
 
   false

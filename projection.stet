@@ -10,14 +10,14 @@ pub type DepthRange = zero_to_one | minus_one_to_one | one_to_zero
 
 // The columns of a matrix whose z / w goes from 0 to 1, whatever range the game uses. Each weight
 // is the total size of the numbers that went into its column, before any of them canceled.
-pub data Projection { columns: [Vec4<F64>; 4], weights: [F64; 4] }
+pub data Projection { entries: [F64; 16], weights: [F64; 4] }
 
 // A coordinate goes through at most nine roundings, each of 2^-53 of its terms' total size. This is
 // 2^-49.
 pub const relative_error = 1.0 / F64(1 << 49)
 
 pub fn Projection.new(matrix: Mat4<F32>, range: DepthRange) -> Projection {
-  var projection = Projection { columns: [Vec4.zero(); 4], weights: [0.0; 4] }
+  var projection = Projection { entries: [0.0; 16], weights: [0.0; 4] }
   for i, column in matrix.columns {
     (x, y, z, w) = (F64(column[0]), F64(column[1]), F64(column[2]), F64(column[3]))
     depth = match range {
@@ -26,7 +26,7 @@ pub fn Projection.new(matrix: Mat4<F32>, range: DepthRange) -> Projection {
       :one_to_zero => w - z
     }
 
-    projection.columns[i] = vec4(x, y, depth, w)
+    for row, entry in [x, y, depth, w] { projection.entries[4 * i + row] = entry }
     projection.weights[i] = x.abs() + y.abs() + z.abs() + w.abs()
   }
 
@@ -35,20 +35,32 @@ pub fn Projection.new(matrix: Mat4<F32>, range: DepthRange) -> Projection {
 
 // The projection for a model, given the matrix that takes its points to the world.
 pub inline fn Projection.placed(self, placement: Mat4<F32>) -> Projection {
-  var placed = Projection { columns: [Vec4.zero(); 4], weights: [0.0; 4] }
-  for i in 0..4 {
-    for j in 0..4 {
-      factor = F64(placement.columns[i][j])
-      placed.columns[i] += @columns[j] * factor
-      placed.weights[i] += @weights[j] * factor.abs()
-    }
+  var camera = [0.0; 16], factors = [0.0; 16], entries = [0.0; 16], weights = [0.0; 4]
+  for k in 0..16 {
+    (camera[k], factors[k]) = (@entries[k], F64(placement.columns[k / 4][k % 4]))
   }
 
-  placed
+  for k in 0..16 { entries[k] = camera[k % 4] * factors[k / 4 * 4] }
+  for j in 1..4 {
+    for k in 0..16 { entries[k] += camera[4 * j + k % 4] * factors[k / 4 * 4 + j] }
+  }
+
+  for i in 0..4 { weights[i] = @weights[0] * factors[4 * i].abs() }
+  for j in 1..4 {
+    for i in 0..4 { weights[i] += @weights[j] * factors[4 * i + j].abs() }
+  }
+
+  Projection { entries, weights }
+}
+
+pub inline fn Projection.column(self, i: Int) -> Vec4<F64> {
+  require 0 <= i < 4
+
+  vec4(@entries[4 * i], @entries[4 * i + 1], @entries[4 * i + 2], @entries[4 * i + 3])
 }
 
 pub inline fn Projection.apply(self, x: F64, y: F64, z: F64) -> Vec4<F64> {
-  @columns[0] * x + @columns[1] * y + @columns[2] * z + @columns[3]
+  @column(0) * x + @column(1) * y + @column(2) * z + @column(3)
 }
 
 // How far rounding can move a coordinate in clip space, for this point or one that's nearer to 0 on

@@ -1,6 +1,6 @@
 // The farthest guaranteed depth in each square of the screen, at every scale. Most boxes and
 // blockers are well behind the walls, and this settles them without looking at a tile.
-import ./polygon { Side }
+import ./polygon { Side, max_side }
 import ./tile { Depth, far_depth }
 
 pub const cell_side = 16
@@ -14,20 +14,23 @@ const cell_bits = 11
 const cell_level = cell_bits - 1
 
 type Level = Int where 0 <= it <= 32
+type Count = Int where 1 <= it <= max_side / cell_side
+type Stride = Int where 0 <= it <= max_side / cell_side + 2
+type Start = Int where 0 <= it <= 1 << 27
 
 // `depths` begins with a 0, and then has each level's rows. Those are padded with zeros, both at
 // the right and by two more rows. Level `top` has just one window, which the higher ones share.
 pub type Pyramid {
-  across: Size,
-  down: Size,
+  across: Count,
+  down: Count,
   top: Level,
-  starts: [Size; 33],
-  strides: [Size; 33],
+  starts: [Start; 33],
+  strides: [Stride; 33],
   depths: List<Depth>,
 }
 
 // How many windows a level has along a side of so many cells.
-inline fn windows_along(cells: Size, level: Level) -> Size {
+inline fn windows_along(cells: Count, level: Level) -> Count {
   ((cells - 1) >> max(level - cell_bits, 0)) + 1
 }
 
@@ -35,7 +38,7 @@ pub fn Pyramid.new(width: Side, height: Side) -> Pyramid {
   // A block is two cells wide, and the last one may hang over the screen's edge.
   (across, down) = (2 * width.ceil_div(2 * cell_side), height.ceil_div(cell_side))
   top = cell_bits + (max(across, down) - 1).bit_width()
-  var starts: [Size; 33] = [0; 33], strides: [Size; 33] = [0; 33], size = 1
+  var starts: [Start; 33] = [0; 33], strides: [Stride; 33] = [0; 33], size = 1
   for level in cell_level..=top {
     (starts[level], strides[level]) = (size, windows_along(across, level).round_up(16) + 2)
     size += strides[level] * (windows_along(down, level) + 2)
@@ -50,7 +53,7 @@ pub fn Pyramid.new(width: Side, height: Side) -> Pyramid {
   pyramid
 }
 
-inline fn Pyramid.index(self, level: Level, x: Size, y: Size) -> Size {
+inline fn Pyramid.index(self, level: Level, x: Size, y: Size) -> Int {
   @starts[level] + y * @strides[level] + x
 }
 
@@ -111,9 +114,22 @@ pub inline fn Pyramid.open_cells(self, x: Size, y: Size, depth: Depth) -> u8 {
 }
 
 // A depth that no tile's guarantee is beyond, in the square of this size from (x, y). That has to
-// start on the screen or at its edge, unless it `is_outside`, which gives 0 without a branch.
-pub inline fn Pyramid.farthest(self, x: u32, y: u32, size: u32, is_outside: Bool) -> Depth? {
+// start on the screen or at its edge, unless `outside` has a bit set. That gives 0, by a mask,
+// since a branch would go the wrong way half the time.
+pub inline fn Pyramid.farthest(self, x: u32, y: u32, size: u32, outside: u8) -> Depth? {
   level = (size | ((1 << cell_bits) - 1)).bit_width()
   index = @index(level, Int(x) >> level, Int(y) >> level)
-  @depths.get(if is_outside { 0 } else { index })
+  @depths.get(index & Int((u64(outside) -% 1) >> 8))
+}
+
+// The same for the pixels from (left, top) to (right, bottom). It reads four smaller windows, and
+// so takes in less of what's around them.
+pub inline fn Pyramid.farthest_in(self, left: Size, top: Size, right: Size, bottom: Size) -> Depth {
+  size = (max(right - left, bottom - top) * 43) | ((1 << cell_bits) - 1)
+  level = size.bit_width()
+  shift = level - 7
+  (x, y) = (left >> shift, top >> shift)
+  (last_x, last_y) = (max((right >> shift) - 1, x), max((bottom >> shift) - 1, y))
+  upper = max(@depths[@index(level, x, y)], @depths[@index(level, last_x, y)])
+  max(upper, max(@depths[@index(level, x, last_y)], @depths[@index(level, last_x, last_y)]))
 }

@@ -37,7 +37,7 @@ test "each window holds the farthest of the cells in it" (
         }
 
         (x, y, size) = (u32(left << cell_bits), u32(top << cell_bits), u32((1 << level) - 1))
-        expect pyramid.farthest(x, y, size, false) == farthest
+        expect pyramid.farthest(x, y, size, 0) == farthest
       }
     }
   }
