@@ -7,12 +7,14 @@ import ./polygon { Side }
 import ./projection { Projection }
 import ./pyramid { Pyramid }
 import ./tile { far_depth }
+import ./triangle { max_overshoot }
 
 // The lanes are eight linear functions of a point in clip space: -x, y, x, -y, q, -q, w and -w,
 // where q is w - z. Divided by w, the first four grow toward the screen's left, top, right and
 // bottom, and q grows toward the near plane. Unlike z / w, it keeps its precision far away.
 type Lanes = [F32; 8]
 
+const q_lane = 4
 const w_lane = 6
 
 // A placement is applied to just x, y, q and w, which leaves four lanes for the point in the world.
@@ -56,6 +58,7 @@ pub type Estimator {
   offset: Lanes,
   // A box is out of view if a lane, divided by w, stays below its limit.
   limits: Lanes,
+  overshoot: F32,
 }
 
 // Over the whole box, twice each lane is within `spread + weight * relative_error` of `center`.
@@ -101,6 +104,7 @@ pub fn Estimator.new(projection: Projection, width: Side, height: Side) -> Estim
     scale: [-across, -down, across, down, -bias, 0, 0, 0],
     offset: [left, top, right, bottom, bias * (2.0 - step), 0, 0, 0],
     limits: [beside, above, beside, above, -step, -1, no_limit, no_limit],
+    overshoot: F32(max_overshoot(width, height)),
   }
 }
 
@@ -174,9 +178,17 @@ inline fn Estimator.apply(self, point: [F32; 4]) -> Lanes {
   lanes
 }
 
+// What a box stands for. Blockers are ruled out if drawing them would change no tile.
+pub type Contents = object | blockers
+
 // Whether the box is surely out of view or behind guaranteed depths. Which of those it is can't be
 // predicted, so they share one branch.
-pub inline fn Estimator.rules_out(self, estimate: Estimate, pyramid: Pyramid) -> Bool {
+pub inline fn Estimator.rules_out(
+  self,
+  estimate: Estimate,
+  pyramid: Pyramid,
+  contents: Contents,
+) -> Bool {
   var most = [F32(0); 8], least = [F32(0); 8]
   for k in 0..8 {
     radius = estimate.weight[k].mul_add(relative_error, estimate.spread[k])
@@ -193,10 +205,22 @@ pub inline fn Estimator.rules_out(self, estimate: Estimate, pyramid: Pyramid) ->
 
   if sides < 0b0110_0000 { return false }
 
-  var outside: u8 = 0, at = [u32(0); 8]
+  var outside: u8 = 0, ratios = [F32(0); 8], at = [u32(0); 8]
   for k in 0..8 {
     ratio = most[k] / if most[k] > 0.0 { least[w_lane] } else { most[w_lane] }
     outside |= if ratio < @limits[k] { u8(1) << k } else { 0 }
+    ratios[k] = ratio
+  }
+
+  for k in 0..8 {
+    // For q, this is the range of depths that's in the box.
+    range = ratios[k] + ratios[k ^ 1]
+    ratio = if contents is :blockers and k == q_lane {
+      range.mul_add(@overshoot, ratios[k])
+    } else {
+      ratios[k]
+    }
+
     position = ratio.mul_add(@scale[k], @offset[k])
     at[k] = (if position > bias { position } else { bias }).bits() -% bias.bits()
   }

@@ -19,11 +19,11 @@ fn is_ruled_out(x: F32, distance: F32, half: F32 = 0.25) -> Bool {
   center = if is_placed { vec3(distance - 3.0, 0, x) } else { vec3(x, 0, -distance) }
   box = Bounds { low: center - vec3(half, half, half), high: center + vec3(half, half, half) }
   estimate = if is_placed { estimator.of_placed(box, moved) } else { estimator.of(box) }
-  estimator.rules_out(estimate, grid.pyramid)
+  estimator.rules_out(estimate, grid.pyramid, each(Contents.all))
 }
 
 test "a box is ruled out if it's behind a wall, beside the view, behind it or beyond it" {
-  (x, distance) = each((F32(-4), F32(5.26)), (-30, 80), (20, 9), (-20, 3), (0, -4), (9, 101))
+  (x, distance) = each((F32(-4), F32(5.6)), (-30, 80), (20, 9), (-20, 3), (0, -4), (9, 101))
   expect is_ruled_out(x, distance)
 }
 

@@ -11,6 +11,7 @@ import extra/space { Bounds, Mat4 }
 import ./estimate { Estimator }
 import ./footprint { Footprint, crosses_near_plane }
 import ./grid { Grid }
+import ./mesh { bounds_of }
 import ./polygon
 import ./projection { Projection }
 import ./tile { far_depth }
@@ -88,6 +89,12 @@ pub simd fn Buffer.add_mesh(
     if vertex >= vertices.size { fail MissingVertex { triangle: at, vertex } }
   }
 
+  // If the triangles use only a small part of the vertices, those aren't worth measuring.
+  if vertices.size / 4 <= triangles.size {
+    estimate = @estimator.of_placed(bounds_of(vertices), placement)
+    if @estimator.rules_out(estimate, @grid.pyramid, :blockers) { return }
+  }
+
   camera = @camera.placed(placement)
   for [a, b, c] in triangles {
     draw(edit @grid, [vertices[a], vertices[b], vertices[c]], camera, facing)
@@ -107,7 +114,7 @@ pub simd fn Buffer.is_visible(self, box: Bounds<F32>) -> Bool {
   tested claim if crosses_near_plane(box, @camera) { result }
   claim never allocates
 
-  not @estimator.rules_out(@estimator.of(box), @grid.pyramid) and @shows_in_place(box)
+  not @estimator.rules_out(@estimator.of(box), @grid.pyramid, :object) and @shows_in_place(box)
 }
 
 // The same for a box around a model, which `placement` takes to the world.
@@ -115,7 +122,7 @@ pub simd fn Buffer.is_visible_at(self, box: Bounds<F32>, placement: Mat4<F32>) -
   tested claim if crosses_near_plane(box, @camera.placed(placement)) { result }
   claim never allocates
 
-  not @estimator.rules_out(@estimator.of_placed(box, placement), @grid.pyramid)
+  not @estimator.rules_out(@estimator.of_placed(box, placement), @grid.pyramid, :object)
     and @shows_at(box, placement)
 }
 

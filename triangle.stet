@@ -24,6 +24,17 @@ const max_edge_error = 1.0 / 256.0
 const nudge_right = 1.0 / F64(1 << 24)
 const nudge_down = 1.0 / F64(1 << 33)
 
+// Because of the nudge, a pixel's center may be just outside a triangle that covers it, and so
+// nearer than any of its corners. This bounds how much, as a share of the range of their depths.
+//
+// A triangle that isn't left out has a volume of over 2^-36 of its corners' sizes multiplied, times
+// the screen's longer side. Crossing half the screen changes two corners' weights by at most 4 over
+// that.
+pub fn max_overshoot(width: Side, height: Side) -> F64 {
+  nudge = 2.0 * (nudge_right / F64(width) + nudge_down / F64(height))
+  4.0 * nudge * F64(1 << 36) / F64(max(width, height))
+}
+
 pub inline fn Vertex.of(point: Vec3<F32>, projection: Projection) -> Vertex {
   exact = point.to_f64()
   Vertex { at: projection.apply(exact.x, exact.y, exact.z), error: projection.error_at(exact) }

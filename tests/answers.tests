@@ -1,4 +1,8 @@
 // The package's shortcuts mustn't change an answer. test/answers.stet tries larger screens.
+import occlusion { Buffer }
+import vectors { Vec3, vec3 }
+import extra/space { Mat4 }
+import ./plain { PlainBuffer }
 import ./twins { Twins }
 
 type Width = Int where 1 <= it <= 150
@@ -13,4 +17,20 @@ test "every depth and every answer is the plain version's" (
   for _ in 0..8 { twins.add_blocker() }
   expect twins.differing_pixel() is none
   for _ in 0..12 { expect twins.differing_box() is none }
+}
+
+// The sliver lies wholly behind the wall, a hair to the right of pixel 7's center. The nudge gives
+// it that pixel, where its plane is in front of the wall.
+test "a hidden sliver isn't skipped if its plane would change a tile" {
+  wall: [Vec3<F32>; 3] = [vec3(-9, -9, 0.46), vec3(9, -9, 0.46), vec3(0, 9, 0.46)]
+  sliver: [Vec3<F32>; 3] = [vec3(2e-9, -1, 0.5), vec3(2e-9, 1, 0.5), vec3(1.2e-8, 0, 0.9)]
+  var fast = Buffer(15, 1, :zero_to_one), plain = PlainBuffer(15, 1, Mat4.identity(), :zero_to_one)
+  fast.begin_frame(Mat4.identity())
+  for corners in [wall, sliver] {
+    if each(false, true) { fast.add_triangle(corners) } else { fast.add_mesh(corners, [[0, 1, 2]]) }
+    plain.add(corners, :both, none)
+  }
+
+  expect plain.depth_at(7, 0) < 0.45
+  expect fast.depth_at(7, 0) == plain.depth_at(7, 0)
 }
