@@ -51,10 +51,10 @@ pub inline fn Block.add_blocker(edit self, coverage: [u32; 8], depths: [Depth; 8
 }
 
 // Whether a blocker at these depths would be in front of any tile's guarantee.
-pub inline fn Block.could_gain(self, depths: [Depth; 8]) -> Bool {
+pub inline fn could_gain(guaranteed: [Depth; 8], depths: [Depth; 8]) -> Bool {
   var lanes: u8 = 0
   for lane in 0..8 {
-    lanes |= if depths[lane] < @guaranteed[lane] { u8(1) << lane } else { 0 }
+    lanes |= if depths[lane] < guaranteed[lane] { u8(1) << lane } else { 0 }
   }
 
   lanes != 0

@@ -1,12 +1,12 @@
 // The tiles of a whole screen. This module knows about pixels, and nothing about cameras.
 import hint
 import ./block {
-  Block, bit_of, bits_between, block_height, block_width, empty_block, lane_of, rectangle_masks,
-  tile_masks,
+  bit_of, bits_between, block_height, block_width, could_gain, lane_of, rectangle_masks, tile_masks,
 }
 import ./polygon { Coordinate, Polygon, Scanner, Side, max_side }
 import ./pyramid { Pyramid, cell_side }
-import ./tile { Depth }
+import ./tile { Depth, all_pixels }
+import ./tiles { Tiles }
 
 // The pixels in columns `left..right` of rows `top..bottom`.
 pub data Rectangle { left: Coordinate, top: Coordinate, right: Coordinate, bottom: Coordinate }
@@ -15,20 +15,20 @@ pub data Rectangle { left: Coordinate, top: Coordinate, right: Coordinate, botto
 pub type Grid {
   pub readonly width: Side,
   pub readonly height: Side,
-  blocks: List<Block>,
+  tiles: Tiles,
   pub readonly pyramid: Pyramid,
-} where blocks.size == blocks_across(width) * blocks_down(height)
+} where tiles.guaranteed.size == blocks_across(width) * blocks_down(height)
 
 inline fn blocks_across(columns: Size) -> Size { (columns + block_width - 1) / block_width }
 inline fn blocks_down(rows: Size) -> Size { (rows + block_height - 1) / block_height }
 
 pub fn Grid.new(width: Side, height: Side) -> Grid {
-  blocks = List.filled(blocks_across(width) * blocks_down(height), empty_block)
-  Grid { width, height, blocks, pyramid: Pyramid(width, height) }
+  tiles = Tiles(blocks_across(width) * blocks_down(height))
+  Grid { width, height, tiles, pyramid: Pyramid(width, height) }
 }
 
 pub simd fn Grid.clear(edit self) {
-  for edit block in @blocks { block = empty_block }
+  @tiles.clear()
   @pyramid.clear()
 }
 
@@ -36,14 +36,14 @@ pub simd fn Grid.clear(edit self) {
 pub fn Grid.guaranteed_depth(self, x: Size, y: Size) -> Depth {
   require x < @width, y < @height
 
-  @blocks[@block_of(x, y)].guaranteed[lane_of(x, y)]
+  @tiles.guaranteed[@block_of(x, y)][lane_of(x, y)]
 }
 
 // The depth beyond which nothing can be seen at this pixel.
 pub inline fn Grid.depth_at(self, x: Size, y: Size) -> Depth {
   require x < @width, y < @height
 
-  @blocks[@block_of(x, y)].tile(lane_of(x, y)).depth_at(bit_of(x, y))
+  @tiles.block(@block_of(x, y)).tile(lane_of(x, y)).depth_at(bit_of(x, y))
 }
 
 fn Grid.block_of(self, x: Size, y: Size) -> Size {
@@ -69,15 +69,22 @@ pub simd fn Grid.draw(edit self, polygon: Polygon) {
     for column in Int(start) / block_width..min(blocks_across(end), across) {
       left = column * block_width
       depths = scanner.tile_depths(left, top)
-      edit block = @blocks[strip * across + column]
-      if not block.could_gain(depths) { continue }
+      at = strip * across + column
+      if not could_gain(@tiles.guaranteed[at], depths) { continue }
 
       var rows = [u32(0); 8]
       for k in 0..block_height {
         rows[k] = bits_between(spans.starts[k] - i32(left), spans.ends[k] - i32(left))
       }
 
-      block.add_blocker(tile_masks(rows), depths)
+      var everywhere = all_pixels
+      for k in 0..block_height { everywhere &= rows[k] }
+      if everywhere == all_pixels {
+        @tiles.cover(at, depths)
+      } else {
+        @tiles.add_blocker(at, tile_masks(rows), depths)
+      }
+
       @summarize(column, strip / 2)
       changed = Rectangle {
         left: min(changed.left, i32(2 * column)),
@@ -96,8 +103,8 @@ pub simd fn Grid.draw(edit self, polygon: Polygon) {
 // Sets the two cells of the pyramid that a column of blocks has in a band of two strips.
 inline fn Grid.summarize(edit self, column: Size, band: Size) {
   across = blocks_across(@width)
-  upper = @blocks[2 * band * across + column].guaranteed
-  lower = @blocks[min(2 * band + 1, blocks_down(@height) - 1) * across + column].guaranteed
+  upper = @tiles.guaranteed[2 * band * across + column]
+  lower = @tiles.guaranteed[min(2 * band + 1, blocks_down(@height) - 1) * across + column]
   var farthest: [Depth; 8] = [0; 8]
   for lane in 0..8 { farthest[lane] = max(upper[lane], lower[lane]) }
   for half in 0..2 {
@@ -181,17 +188,17 @@ inline fn Grid.is_open_in_block(
 
   (left, top) = (i32(column * block_width), i32(strip * block_height))
   pixels = rectangle_masks(area.left - left, area.top - top, area.right - left, area.bottom - top)
-  @blocks[strip * blocks_across(@width) + column].is_open(pixels, depth)
+  @tiles.block(strip * blocks_across(@width) + column).is_open(pixels, depth)
 }
 
 // The screen is the same size, and no tile's guaranteed depth is farther than it was.
 pub spec fn Grid.is_no_farther_than(self, before: Grid) -> Bool {
   @width == before.width
     and @height == before.height
-    and @blocks.size == before.blocks.size
-    and every i in 0..@blocks.size {
+    and @tiles.guaranteed.size == before.tiles.guaranteed.size
+    and every i in 0..@tiles.guaranteed.size {
       every lane in 0..8 {
-        @blocks[i].guaranteed[lane] <= before.blocks[i].guaranteed[lane]
+        @tiles.guaranteed[i][lane] <= before.tiles.guaranteed[i][lane]
       }
     }
 }

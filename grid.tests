@@ -84,5 +84,7 @@ test "tiles that hang over the screen's edge still fill, and clearing empties th
 
   expect grid.guaranteed_depth(width - 1, height - 1) == 5
   grid.clear()
-  expect grid.blocks == Grid(width, height).blocks
+  expect every y in 0..height {
+    every x in 0..width { grid.depth_at(x, y) == far_depth }
+  }
 }

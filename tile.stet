@@ -12,7 +12,7 @@ pub type Depth = i32 where 0 <= it <= far_depth
 pub const all_pixels: u32 = 0xffff_ffff
 
 // Every pixel has a blocker at `guaranteed` or nearer, and those in `mask` have one at `partial` or
-// nearer. If the two depths are equal, the mask adds nothing.
+// nearer. Unless `partial` is the nearer of the two, the mask adds nothing.
 pub data Tile { mask: u32, partial: Depth, guaranteed: Depth }
 
 // The depth beyond which nothing can be seen at one of the tile's pixels.

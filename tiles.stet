@@ -1,0 +1,64 @@
+// Stores the blocks of a screen. Most blocks are either bare or wholly covered by each blocker, so
+// only their guaranteed depths are kept. The others are given a layer when they first need one.
+import ./block { Block }
+import ./tile { Depth, far_depth }
+
+// The masks of a block's tiles, and the depths that go with them.
+data Layer { masks: [u32; 8], partial: [Depth; 8] }
+
+const no_layer = Layer { masks: [0; 8], partial: [0; 8] }
+
+// Block i's layer is `layers[slots[i]]`, and layer 0 stays empty. There's room for every block to
+// have one, so a frame needn't allocate. They're used in order, so the rest of that memory is never
+// touched.
+pub type Tiles {
+  pub readonly guaranteed: List<[Depth; 8]>,
+  slots: List<u32>,
+  layers: List<Layer>,
+  used: u32,
+} where slots.size == guaranteed.size, layers.size == slots.size + 1
+
+pub fn Tiles.new(block_count: Size) -> Tiles {
+  Tiles {
+    guaranteed: List.filled(block_count, [far_depth; 8]),
+    slots: List.filled(block_count, 0),
+    layers: List.filled(block_count + 1, no_layer),
+    used: 0,
+  }
+}
+
+pub simd fn Tiles.clear(edit self) {
+  for edit depths in @guaranteed { depths = [far_depth; 8] }
+  @slots.fill(0)
+  @used = 0
+}
+
+pub inline fn Tiles.block(self, i: Size) -> Block {
+  require i < @guaranteed.size
+
+  layer = @layers[@slots[i]]
+  Block { masks: layer.masks, partial: layer.partial, guaranteed: @guaranteed[i] }
+}
+
+// Adds a blocker to a block, given its coverage and its farthest depth in each tile.
+pub inline fn Tiles.add_blocker(edit self, i: Size, coverage: [u32; 8], depths: [Depth; 8]) {
+  require i < @guaranteed.size
+
+  var block = @block(i)
+  block.add_blocker(coverage, depths)
+  is_new = u32(@slots[i] == 0)
+  @used += is_new
+  @slots[i] += is_new * @used
+  @layers[@slots[i]] = Layer { masks: block.masks, partial: block.partial }
+  @guaranteed[i] = block.guaranteed
+}
+
+// The same for a blocker that covers the whole block. The layer can stay as it is, since a tile
+// ignores a mask that's behind its guarantee.
+pub inline fn Tiles.cover(edit self, i: Size, depths: [Depth; 8]) {
+  require i < @guaranteed.size
+
+  var nearer = depths
+  for lane in 0..8 { nearer[lane] = min(depths[lane], @guaranteed[i][lane]) }
+  @guaranteed[i] = nearer
+}
