@@ -14,6 +14,7 @@ fn is_ruled_out(x: F32, distance: F32, half: F32 = 0.25) -> Bool {
   var grid = Grid(300, 200)
   wall = to_polygon([a, b, c], :both, 300, 200)
   grid.draw(wall else panic("it's in view"))
+  grid.settle()
   estimator = Estimator(projection, 300, 200)
   is_placed = each(false, true)
   center = if is_placed { vec3(distance - 3.0, 0, x) } else { vec3(x, 0, -distance) }

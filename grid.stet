@@ -3,7 +3,7 @@ import hint
 import ./block {
   bit_of, bits_between, block_height, block_width, could_gain, lane_of, rectangle_masks, tile_masks,
 }
-import ./polygon { Coordinate, Polygon, Scanner, Side, max_side }
+import ./polygon { Coordinate, Polygon, Scanner, Side }
 import ./pyramid { Pyramid, cell_side }
 import ./tile { Depth, all_pixels }
 import ./tiles { Tiles }
@@ -52,66 +52,90 @@ fn Grid.block_of(self, x: Size, y: Size) -> Size {
   y / block_height * blocks_across(@width) + x / block_width
 }
 
+// Call `settle` afterward, or else the pyramid's windows won't know of the polygon.
 pub simd fn Grid.draw(edit self, polygon: Polygon) {
   require polygon.bottom <= @height
 
-  claim @is_no_farther_than(old self)
+  tested claim @is_no_farther_than(old self)
 
   scanner = Scanner(polygon, @width, @height)
-  across = blocks_across(@width)
-  var changed = Rectangle { left: max_side, top: max_side, right: 0, bottom: 0 }
-  for strip in Int(polygon.top) / block_height..blocks_down(polygon.bottom) {
-    invariant @is_no_farther_than(old self)
+  (first, end) = (Int(polygon.left) / block_width, blocks_across(min(Int(polygon.right), @width)))
+  (first_strip, end_strip) = (Int(polygon.top) / block_height, blocks_down(polygon.bottom))
+  for band in first_strip / 2..(end_strip + 1) / 2 {
+    // A band is two strips, and so one cell high. Its blocks that the polygon is behind are passed
+    // over.
+    nearest = max(polygon.nearest, scanner.nearest_depth(first, end, band))
+    (from, to) = @pyramid.columns_beyond(first, end, band, nearest)
+    if from >= to { continue }
 
-    top = strip * block_height
-    spans = scanner.spans(top)
-    (start, end) = spans.reach()
-    for column in Int(start) / block_width..min(blocks_across(end), across) {
-      left = column * block_width
-      depths = scanner.tile_depths(left, top)
-      at = strip * across + column
-      if not could_gain(@tiles.guaranteed[at], depths) { continue }
+    var left = to, right = from
+    for strip in max(2 * band, first_strip)..min(2 * band + 2, end_strip) {
+      (start, stop) = @draw_strip(scanner, strip, from, to)
+      (left, right) = (min(left, start), max(right, stop))
+    }
 
+    @summarize(left, right, band)
+  }
+}
+
+pub inline fn Grid.settle(edit self) { @pyramid.spread() }
+
+// Draws in a range of one strip's blocks, and returns the part of it that the polygon reaches.
+inline fn Grid.draw_strip(
+  edit self,
+  scanner: Scanner,
+  strip: Size,
+  from: Size,
+  to: Size,
+) -> (Size, Size) {
+  top = strip * block_height
+  spans = scanner.spans(top)
+  reach = spans.reach()
+  (start, stop) = (max(Int(reach.start) / block_width, from), min(blocks_across(reach.end), to))
+  (inner_start, inner_stop) = (blocks_across(reach.inner_start), Int(reach.inner_end) / block_width)
+  row = strip * blocks_across(@width)
+  var column = start
+  while column < stop {
+    if inner_start <= column < inner_stop {
+      for inner in column..min(inner_stop, stop) {
+        @tiles.cover(row + inner, scanner.tile_depths(inner * block_width, top))
+      }
+
+      column = inner_stop
+      continue
+    }
+
+    left = column * block_width
+    depths = scanner.tile_depths(left, top)
+    if could_gain(@tiles.guaranteed[row + column], depths) {
       var rows = [u32(0); 8]
       for k in 0..block_height {
         rows[k] = bits_between(spans.starts[k] - i32(left), spans.ends[k] - i32(left))
       }
 
-      var everywhere = all_pixels
-      for k in 0..block_height { everywhere &= rows[k] }
-      if everywhere == all_pixels {
-        @tiles.cover(at, depths)
-      } else {
-        @tiles.add_blocker(at, tile_masks(rows), depths)
-      }
-
-      @summarize(column, strip / 2)
-      changed = Rectangle {
-        left: min(changed.left, i32(2 * column)),
-        top: min(changed.top, i32(strip / 2)),
-        right: max(changed.right, i32(2 * column + 1)),
-        bottom: i32(strip / 2),
-      }
+      @tiles.add_blocker(row + column, tile_masks(rows), depths)
     }
+
+    column += 1
   }
 
-  if changed.left <= changed.right {
-    @pyramid.spread(changed.left, changed.top, changed.right, changed.bottom)
-  }
+  (start, stop)
 }
 
-// Sets the two cells of the pyramid that a column of blocks has in a band of two strips.
-inline fn Grid.summarize(edit self, column: Size, band: Size) {
+// Sets the pyramid's cells for a range of a band's blocks. Each block has two.
+inline fn Grid.summarize(edit self, from: Size, to: Size, band: Size) {
   across = blocks_across(@width)
-  upper = @tiles.guaranteed[2 * band * across + column]
-  lower = @tiles.guaranteed[min(2 * band + 1, blocks_down(@height) - 1) * across + column]
-  var farthest: [Depth; 8] = [0; 8]
-  for lane in 0..8 { farthest[lane] = max(upper[lane], lower[lane]) }
-  for half in 0..2 {
-    at = 2 * half
-    depth = max(max(farthest[at], farthest[at + 1]), max(farthest[at + 4], farthest[at + 5]))
-    @pyramid.set(2 * column + half, band, depth)
-  }
+  (upper, lower) = (2 * band * across, min(2 * band + 1, blocks_down(@height) - 1) * across)
+  @pyramid.set_band(from, to, band, column => {
+    var both: [Depth; 8] = [0; 8], halves: [Depth; 4] = [0; 4], cells: [Depth; 4] = [0; 4]
+    for k in 0..8 {
+      both[k] = max(@tiles.guaranteed[upper + column][k], @tiles.guaranteed[lower + column][k])
+    }
+
+    for k in 0..4 { halves[k] = max(both[k], both[k + 4]) }
+    for k in 0..4 { cells[k] = max(halves[k], halves[k ^ 1]) }
+    (cells[0], cells[2])
+  })
 }
 
 // Whether something at `depth` could be seen at any pixel of `area`.

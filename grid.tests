@@ -38,6 +38,7 @@ fn Patch.polygon(self) -> Polygon {
 fn grid_of(patches: [Patch]) -> Grid {
   var grid = Grid(width, height)
   for patch in patches { grid.draw(patch.polygon()) }
+  grid.settle()
   grid
 }
 

@@ -69,6 +69,7 @@ pub simd fn Buffer.add_triangle(edit self, corners: [Vec3<F32>; 3], facing: Faci
   claim never allocates
 
   draw(edit @grid, corners, @camera, facing)
+  @grid.settle()
 }
 
 // Adds a mesh of blockers. Each triangle has the positions of its corners in `vertices`, and
@@ -99,10 +100,12 @@ pub simd fn Buffer.add_mesh(
   for [a, b, c] in triangles {
     draw(edit @grid, [vertices[a], vertices[b], vertices[c]], camera, facing)
   }
+
+  @grid.settle()
 }
 
 inline fn draw(edit grid: Grid, corners: [Vec3<F32>; 3], camera: Projection, facing: Facing) {
-  claim grid.is_no_farther_than(old grid)
+  tested claim grid.is_no_farther_than(old grid)
 
   [a, b, c] = corners
   vertices = [Vertex.of(a, camera), Vertex.of(b, camera), Vertex.of(c, camera)]

@@ -1,5 +1,5 @@
 // A blocker as it lies on the screen. The center of the pixel in column x and row y is at (x, y).
-import ./block { block_height, lane_left, lane_top }
+import ./block { block_height, block_width, lane_left, lane_top }
 import ./tile { Depth, far_depth, tile_height, tile_width }
 
 // The largest render target that graphics cards have.
@@ -22,6 +22,11 @@ pub data Polygon {
   farthest: F64,
   top: Coordinate,
   bottom: Coordinate,
+  // It may also be known to lie in columns `left..right`, and to give no tile a depth before
+  // `nearest`.
+  left: Coordinate = 0,
+  right: Coordinate = max_side,
+  nearest: Depth = 0,
 }
 
 // In each row of a block, the blocker covers columns `starts[row]..ends[row]`.
@@ -32,15 +37,19 @@ pub type Scanner {
   edges: [Edge; 4],
   depth: Linear,
   tile_offsets: [F64; 8],
-  farthest: F64,
-  width: F64,
+  least_offset: F64,
+  farthest: Depth,
+  width: Coordinate,
   last_row: F64,
 }
 
 // The edge crosses row y at `(per_row * y + at_origin) * scale`. Two blockers that share an edge
 // have opposite signs in all three numbers, so they round alike, and leave no crack between them.
 // Multiplying `scale` into the others would give NaN for a level edge.
-data Edge { per_row: F64, at_origin: F64, scale: F64, starts_span: Bool }
+//
+// An edge either starts spans or ends them. Its other scale is NaN, which `greater` and `lesser`
+// ignore.
+data Edge { per_row: F64, at_origin: F64, start_scale: F64, end_scale: F64 }
 
 // Stands for 1 / 0, and sends a level edge's crossing off the screen. Unlike infinity, it can be
 // multiplied by 0.
@@ -49,8 +58,12 @@ const steepest = 1e300
 inline fn Edge.of(line: Linear) -> Edge {
   starts_span = (line.per_column > 0.0) | ((line.per_column == 0.0) & (line.per_row > 0.0))
   size = lesser(1.0 / line.per_column.abs(), steepest)
-  scale = if starts_span { -size } else { size }
-  Edge { per_row: line.per_row, at_origin: line.at_origin, scale, starts_span }
+  Edge {
+    per_row: line.per_row,
+    at_origin: line.at_origin,
+    start_scale: if starts_span { -size } else { F64.nan() },
+    end_scale: if starts_span { F64.nan() } else { size },
+  }
 }
 
 pub inline fn Scanner.new(polygon: Polygon, width: Side, height: Side) -> Scanner {
@@ -71,8 +84,12 @@ pub inline fn Scanner.new(polygon: Polygon, width: Side, height: Side) -> Scanne
     edges: [Edge.of(a), Edge.of(b), Edge.of(c), Edge.of(d)],
     depth,
     tile_offsets,
-    farthest: polygon.farthest + 1.0,
-    width: F64(width),
+    least_offset: lesser(
+      lesser(tile_offsets[0], tile_offsets[3]),
+      lesser(tile_offsets[4], tile_offsets[7]),
+    ),
+    farthest: to_depth(polygon.farthest + 1.0),
+    width: i32(width),
     last_row: F64(height - 1),
   }
 }
@@ -82,13 +99,13 @@ pub inline fn Scanner.new(polygon: Polygon, width: Side, height: Side) -> Scanne
 // Where a tile hangs over the screen's edge, its extra pixels copy the last column or row.
 // Otherwise that tile could never fill.
 pub inline fn Scanner.spans(self, top: Int) -> Spans {
-  var rows = [0.0; 8], from = [0.0; 8], to = [@width; 8]
+  var rows = [0.0; 8], from = [0.0; 8], to = [F64(@width); 8]
   for k in 0..block_height { rows[k] = lesser(F64(top) + F64(k), @last_row) }
   for edge in @edges {
     for k in 0..block_height {
-      crossing = (edge.per_row * rows[k] + edge.at_origin) * edge.scale
-      from[k] = if edge.starts_span & (crossing > from[k]) { crossing } else { from[k] }
-      to[k] = if (not edge.starts_span) & (crossing < to[k]) { crossing } else { to[k] }
+      at_row = edge.per_row * rows[k] + edge.at_origin
+      from[k] = greater(at_row * edge.start_scale, from[k])
+      to[k] = lesser(at_row * edge.end_scale, to[k])
     }
   }
 
@@ -102,33 +119,79 @@ pub inline fn Scanner.spans(self, top: Int) -> Spans {
 }
 
 // The first column at or after x. All that's past the screen counts as one place.
-inline fn column_from(x: F64, width: F64) -> Coordinate {
-  column = x.ceil()
-  i32((if column < width { column } else { F64(max_side) }).to_int_clamped(0, max_side))
+inline fn column_from(x: F64, width: Coordinate) -> Coordinate {
+  column = i32(x.ceil().to_int_clamped(0, max_side))
+  if column < width { column } else { max_side }
 }
 
 // A depth for each tile of the block at (left, top), that the polygon is nowhere beyond.
 pub inline fn Scanner.tile_depths(self, left: Int, top: Int) -> [Depth; 8] {
-  at_block = @depth.per_column * F64(left) + (@depth.per_row * F64(top) + @depth.at_origin)
+  at_block = @block_depth(left, top)
   var depths: [Depth; 8] = [0; 8]
   for lane in 0..8 {
-    depth = lesser(at_block + @tile_offsets[lane], @farthest)
-    depths[lane] = i32(depth.to_int_clamped(0, far_depth))
+    depths[lane] = min(to_depth(at_block + @tile_offsets[lane]), @farthest)
   }
 
   depths
 }
 
-// The columns that have any of the spans' pixels, as a start and an end.
-pub inline fn Spans.reach(self) -> (Coordinate, Coordinate) {
-  var start: Coordinate = max_side, end: Coordinate = 0
+// A depth that `tile_depths` never goes below, for a range of the blocks in a band of two strips.
+pub inline fn Scanner.nearest_depth(self, from: Size, to: Size, band: Size) -> Depth {
+  column = if @depth.per_column < 0.0 { to - 1 } else { from }
+  strip = 2 * band + Int(@depth.per_row < 0.0)
+  depth = @block_depth(column * block_width, strip * block_height) + @least_offset
+  min(to_depth(depth), @farthest)
+}
+
+inline fn to_depth(depth: F64) -> Depth { i32(depth.to_int_clamped(0, far_depth)) }
+
+inline fn Scanner.block_depth(self, left: Int, top: Int) -> F64 {
+  @depth.per_column * F64(left) + (@depth.per_row * F64(top) + @depth.at_origin)
+}
+
+// Columns `start..end` have all of the spans' pixels, and every span has `inner_start..inner_end`.
+pub data Reach {
+  start: Coordinate,
+  end: Coordinate,
+  inner_start: Coordinate,
+  inner_end: Coordinate,
+}
+
+pub inline fn Spans.reach(self) -> Reach {
+  // A start is counted from the right, so that all four are the greatest of something.
+  var lefts: [Coordinate; 8] = [0; 8]
+  var rights: [Coordinate; 8] = [0; 8]
+  var gaps: [Coordinate; 8] = [0; 8]
   for k in 0..block_height {
     has_pixels = @starts[k] < @ends[k]
-    start = min(start, if has_pixels { @starts[k] } else { max_side })
-    end = max(end, if has_pixels { @ends[k] } else { 0 })
+    lefts[k] = if has_pixels { max_side - @starts[k] } else { 0 }
+    rights[k] = if has_pixels { @ends[k] } else { 0 }
+    gaps[k] = max_side - @ends[k]
   }
 
-  (start, end)
+  [left, right, inner_start, gap] = greatest_of_each([lefts, rights, @starts, gaps])
+  Reach { start: max_side - left, end: right, inner_start, inner_end: max_side - gap }
+}
+
+// Each round halves what's left of all four rows, which is quicker than taking them one at a time.
+inline fn greatest_of_each(rows: [[Coordinate; 8]; 4]) -> [Coordinate; 4] {
+  var pairs: [[Coordinate; 8]; 2] = [[0; 8]; 2]
+  var mixed: [Coordinate; 8] = [0; 8]
+  var greatest: [Coordinate; 4] = [0; 4]
+  for i in 0..2 {
+    for k in 0..8 {
+      at = (k & 4) + k % 4 / 2
+      pairs[i][k] = max(rows[2 * i + k % 2][at], rows[2 * i + k % 2][at + 2])
+    }
+  }
+
+  for k in 0..8 {
+    at = (k & 4) + k % 2
+    mixed[k] = max(pairs[k % 4 / 2][at], pairs[k % 4 / 2][at + 2])
+  }
+
+  for k in 0..4 { greatest[k] = max(mixed[k], mixed[k + 4]) }
+  greatest
 }
 
 // Unlike `min` and `max`, these take one instruction. If either number is NaN, they return `b`.

@@ -34,7 +34,7 @@ test "pixels past the screen copy its last row and column" {
   spans = scanner(line(1.0, -1.0, 0.0)).spans(8)
   expect spans.starts == [8, 9, 10, 11, 11, 11, 11, 11]
   expect spans.ends.all(end => end >= 32)
-  expect spans.reach().0 == 8
+  expect spans.reach().start == 8
 }
 
 test "a tile gets the depth of its deepest corner, up to the blocker's farthest" {

@@ -18,6 +18,12 @@ type Count = Int where 1 <= it <= max_side / cell_side
 type Stride = Int where 0 <= it <= max_side / cell_side + 2
 type Start = Int where 0 <= it <= 1 << 27
 
+// The cells from (left, top) to (right, bottom), which may have changed since the windows were
+// made.
+data Stale { left: Size, top: Size, right: Size, bottom: Size }
+
+const none_stale = Stale { left: max_side, top: max_side, right: 0, bottom: 0 }
+
 // `depths` begins with a 0, and then has each level's rows. Those are padded with zeros, both at
 // the right and by two more rows. Level `top` has just one window, which the higher ones share.
 pub type Pyramid {
@@ -27,6 +33,7 @@ pub type Pyramid {
   starts: [Start; 33],
   strides: [Stride; 33],
   depths: List<Depth>,
+  stale: Stale = none_stale,
 }
 
 // How many windows a level has along a side of so many cells.
@@ -58,6 +65,7 @@ inline fn Pyramid.index(self, level: Level, x: Size, y: Size) -> Int {
 }
 
 pub simd fn Pyramid.clear(edit self) {
+  @stale = none_stale
   for level in cell_level..=@top {
     across = windows_along(@across, level)
     for y in 0..windows_along(@down, level) {
@@ -67,14 +75,42 @@ pub simd fn Pyramid.clear(edit self) {
   }
 }
 
-// Sets a cell. The windows are out of date, though still cautious, until `spread` is called.
-pub inline fn Pyramid.set(edit self, x: Size, y: Size, depth: Depth) {
-  @depths[@index(cell_level, x, y)] = depth
+// Sets the two cells of each block in a range of a band. The windows are then out of date, though
+// still cautious, until `spread` is called.
+pub inline fn Pyramid.set_band(
+  edit self,
+  from: Size,
+  to: Size,
+  y: Size,
+  cells_of: fn(Size) -> (Depth, Depth),
+) {
+  row = @index(cell_level, 0, y)
+  var changes: i32 = 0
+  for column in from..to {
+    (left, right) = cells_of(column)
+    at = row + 2 * column
+    changes |= (@depths[at] ^ left) | (@depths[at + 1] ^ right)
+    (@depths[at], @depths[at + 1]) = (left, right)
+  }
+
+  if changes == 0 { return }
+  @stale = Stale {
+    left: min(@stale.left, 2 * from),
+    top: min(@stale.top, y),
+    right: max(@stale.right, 2 * to - 1),
+    bottom: max(@stale.bottom, y),
+  }
 }
 
-// Brings the windows up to date, for the cells from (left, top) to (right, bottom).
-pub simd fn Pyramid.spread(edit self, left: Size, top: Size, right: Size, bottom: Size) {
-  var from = max(left - 1, 0), to = right, first = max(top - 1, 0), last = bottom
+// Brings the windows up to date.
+pub simd fn Pyramid.spread(edit self) {
+  if @stale.left > @stale.right { return }
+
+  stale = replace(edit @stale, none_stale)
+  var from = max(stale.left - 1, 0)
+  var to = stale.right
+  var first = max(stale.top - 1, 0)
+  var last = stale.bottom
   for y in first..=last {
     for x in from / 8 * 8..=to by 8 { @join<8>(cell_bits, x, y) }
   }
@@ -111,6 +147,26 @@ pub inline fn Pyramid.open_cells(self, x: Size, y: Size, depth: Depth) -> u8 {
   }
 
   open
+}
+
+// Narrows a range of a band's blocks to those from the first to the last that's beyond `depth`.
+pub inline fn Pyramid.columns_beyond(
+  self,
+  from: Size,
+  to: Size,
+  y: Size,
+  depth: Depth,
+) -> (Size, Size) {
+  if depth == far_depth { return (to, to) }
+
+  var first = 2 * to, end = 0
+  for x in 2 * from..2 * to by 8 {
+    open = u32(@open_cells(x, y, depth + 1))
+    first = min(first, if open == 0 { first } else { x + open.trailing_zeros() })
+    end = if open == 0 { end } else { x + open.bit_width() }
+  }
+
+  (first / 2, min((end + 1) / 2, to))
 }
 
 // A depth that no tile's guarantee is beyond, in the square of this size from (x, y). That has to

@@ -1,21 +1,18 @@
 type Extent = Int where 1 <= it <= 300
 
-data Change { x: u8, y: u8, depth: Depth }
+data Change { x: u8, y: u8, depths: (Depth, Depth), spreads_first: Bool }
 
-// Every cell of level 0 is set to 1, and then the changes are made one at a time.
+// Every cell is set to 1, and then the changes are made.
 fn pyramid_after(width: Extent, height: Extent, changes: [Change]) -> Pyramid {
   var pyramid = Pyramid(width, height)
-  for y in 0..pyramid.down {
-    for x in 0..pyramid.across { pyramid.set(x, y, 1) }
-  }
-
-  pyramid.spread(0, 0, pyramid.across - 1, pyramid.down - 1)
+  for y in 0..pyramid.down { pyramid.set_band(0, pyramid.across / 2, y, _ => (1, 1)) }
   for change in changes {
-    (x, y) = (Int(change.x) % pyramid.across, Int(change.y) % pyramid.down)
-    pyramid.set(x, y, change.depth)
-    pyramid.spread(x, y, x, y)
+    if change.spreads_first { pyramid.spread() }
+    (column, y) = (Int(change.x) % (pyramid.across / 2), Int(change.y) % pyramid.down)
+    pyramid.set_band(column, column + 1, y, _ => change.depths)
   }
 
+  pyramid.spread()
   pyramid
 }
 
