@@ -74,13 +74,13 @@ pub simd fn Grid.draw(edit self, polygon: Polygon) {
       (left, right) = (min(left, start), max(right, stop))
     }
 
-    @summarize(left, right, band)
+    if left < right { @summarize(left, right, band) }
   }
 }
 
 pub inline fn Grid.settle(edit self) { @pyramid.spread() }
 
-// Draws in a range of one strip's blocks, and returns the part of it that the polygon reaches.
+// Draws in a range of one strip's blocks, and returns the part in which guarantees may have moved.
 inline fn Grid.draw_strip(
   edit self,
   scanner: Scanner,
@@ -94,14 +94,14 @@ inline fn Grid.draw_strip(
   (start, stop) = (max(Int(reach.start) / block_width, from), min(blocks_across(reach.end), to))
   (inner_start, inner_stop) = (blocks_across(reach.inner_start), Int(reach.inner_end) / block_width)
   row = strip * blocks_across(@width)
-  var column = start
+  var column = start, has_moved = false
   while column < stop {
     if inner_start <= column < inner_stop {
       for inner in column..min(inner_stop, stop) {
         @tiles.cover(row + inner, scanner.tile_depths(inner * block_width, top))
       }
 
-      column = inner_stop
+      (column, has_moved) = (inner_stop, true)
       continue
     }
 
@@ -113,13 +113,13 @@ inline fn Grid.draw_strip(
         rows[k] = bits_between(spans.starts[k] - i32(left), spans.ends[k] - i32(left))
       }
 
-      @tiles.add_blocker(row + column, tile_masks(rows), depths)
+      has_moved |= @tiles.add_blocker(row + column, tile_masks(rows), depths)
     }
 
     column += 1
   }
 
-  (start, stop)
+  if has_moved { (start, stop) } else { (to, from) }
 }
 
 // Sets the pyramid's cells for a range of a band's blocks. Each block has two.

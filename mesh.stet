@@ -1,6 +1,95 @@
-// Measures a whole mesh, so that one which is hidden needn't be drawn.
+// Draws a mesh's triangles, and measures a mesh, so that one which is hidden needn't be drawn.
+import hint
 import vectors { Vec3, vec3 }
 import extra/space { Bounds }
+import ./grid { Grid }
+import ./polygon { Polygon }
+import ./projection { Projection }
+import ./sieve { Batch, Limits }
+import ./triangle { Facing, Vertex, to_polygon }
+
+pub simd fn draw(
+  edit grid: Grid,
+  vertices: [Vec3<F32>],
+  triangles: [[u32; 3]],
+  camera: Projection,
+  facing: Facing,
+) {
+  proved require triangles.all(corners => corners.all(vertex => vertex < vertices.size))
+
+  tested claim grid.is_no_farther_than(old grid)
+
+  for first in 0..triangles.size by 8 {
+    // A short batch is filled up with its last triangle.
+    count = min(triangles.size - first, 8)
+    batch = Batch.of(k => corners_of(triangles[first + min(k, count - 1)], vertices))
+    sifted = batch.sift(camera, facing, grid.width, grid.height)
+    var kept = sifted.kept & (0xff >> (8 - count))
+    while kept != 0 {
+      k = kept.trailing_zeros()
+      kept &= kept - 1
+      limits = sifted.limits(k)
+      if is_in_front(limits, grid) {
+        draw_sifted(edit grid, corners_of(triangles[first + k], vertices), camera, facing, limits)
+      }
+    }
+  }
+
+  grid.settle()
+}
+
+// For one triangle, a batch would cost more than it saved.
+pub simd fn draw_lone(
+  edit grid: Grid,
+  corners: [Vec3<F32>; 3],
+  camera: Projection,
+  facing: Facing,
+) {
+  tested claim grid.is_no_farther_than(old grid)
+
+  [a, b, c] = vertices_of(corners, camera)
+  polygon = to_polygon([a, b, c], facing, grid.width, grid.height) else return
+  limits = Limits.of(a.at, b.at, c.at, grid.width, grid.height)
+  if limits.has_pixels() and is_in_front(limits, grid) {
+    grid.draw(within(polygon, limits))
+    grid.settle()
+  }
+}
+
+inline fn corners_of(triangle: [u32; 3], vertices: [Vec3<F32>]) -> [Vec3<F32>; 3] {
+  [a, b, c] = triangle
+  [vertices[a], vertices[b], vertices[c]]
+}
+
+// Most triangles don't get this far, and the loop over them is quicker without it.
+simd fn draw_sifted(
+  edit grid: Grid,
+  corners: [Vec3<F32>; 3],
+  camera: Projection,
+  facing: Facing,
+  limits: Limits,
+) {
+  tested claim grid.is_no_farther_than(old grid)
+
+  hint.no_inline()
+  polygon = to_polygon(vertices_of(corners, camera), facing, grid.width, grid.height) else return
+  grid.draw(within(polygon, limits))
+}
+
+inline fn vertices_of(corners: [Vec3<F32>; 3], camera: Projection) -> [Vertex; 3] {
+  [a, b, c] = corners
+  [Vertex.of(a, camera), Vertex.of(b, camera), Vertex.of(c, camera)]
+}
+
+// Whether a triangle might be in front of any tile's guarantee.
+inline fn is_in_front(limits: Limits, grid: Grid) -> Bool {
+  limits.nearest
+    < grid.pyramid.farthest_in(limits.left, limits.top, limits.right - 1, limits.bottom - 1)
+}
+
+inline fn within(polygon: Polygon, limits: Limits) -> Polygon {
+  Polygon { ..polygon, left: limits.left, right: limits.right, nearest: limits.nearest }
+}
 
 // The box around the points. It leaves out any NaN, since a triangle with one blocks nothing.
 pub inline fn bounds_of(points: [Vec3<F32>]) -> Bounds<F32> {

@@ -11,11 +11,11 @@ import extra/space { Bounds, Mat4 }
 import ./estimate { Estimator }
 import ./footprint { Footprint, crosses_near_plane }
 import ./grid { Grid }
-import ./mesh { bounds_of }
+import ./mesh { bounds_of, draw, draw_lone }
 import ./polygon
 import ./projection { Projection }
 import ./tile { far_depth }
-import ./triangle { Vertex, to_polygon }
+import ./triangle
 
 // A width or a height in pixels, from 1 to 32,768.
 pub type Side = polygon.Side
@@ -65,11 +65,10 @@ pub fn Buffer.begin_frame(edit self, view_projection: Mat4<F32>) {
 }
 
 // Adds one blocker. Adding the nearest first is faster and hides more, but any order is safe.
-pub simd fn Buffer.add_triangle(edit self, corners: [Vec3<F32>; 3], facing: Facing = :both) {
+pub fn Buffer.add_triangle(edit self, corners: [Vec3<F32>; 3], facing: Facing = :both) {
   claim never allocates
 
-  draw(edit @grid, corners, @camera, facing)
-  @grid.settle()
+  draw_lone(edit @grid, corners, @camera, facing)
 }
 
 // Adds a mesh of blockers. Each triangle has the positions of its corners in `vertices`, and
@@ -96,20 +95,7 @@ pub simd fn Buffer.add_mesh(
     if @estimator.rules_out(estimate, @grid.pyramid, :blockers) { return }
   }
 
-  camera = @camera.placed(placement)
-  for [a, b, c] in triangles {
-    draw(edit @grid, [vertices[a], vertices[b], vertices[c]], camera, facing)
-  }
-
-  @grid.settle()
-}
-
-inline fn draw(edit grid: Grid, corners: [Vec3<F32>; 3], camera: Projection, facing: Facing) {
-  tested claim grid.is_no_farther_than(old grid)
-
-  [a, b, c] = corners
-  vertices = [Vertex.of(a, camera), Vertex.of(b, camera), Vertex.of(c, camera)]
-  if to_polygon(vertices, facing, grid.width, grid.height) is some(shape) { grid.draw(shape) }
+  draw(edit @grid, vertices, triangles, @camera.placed(placement), facing)
 }
 
 // Returns false only if no part of the box can be seen, as it's behind blockers or out of view.

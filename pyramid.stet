@@ -149,7 +149,8 @@ pub inline fn Pyramid.open_cells(self, x: Size, y: Size, depth: Depth) -> u8 {
   open
 }
 
-// Narrows a range of a band's blocks to those from the first to the last that's beyond `depth`.
+// Narrows a range of a band's blocks by dropping four at a time from each end, while
+// none of their cells is beyond `depth`.
 pub inline fn Pyramid.columns_beyond(
   self,
   from: Size,
@@ -159,14 +160,10 @@ pub inline fn Pyramid.columns_beyond(
 ) -> (Size, Size) {
   if depth == far_depth { return (to, to) }
 
-  var first = 2 * to, end = 0
-  for x in 2 * from..2 * to by 8 {
-    open = u32(@open_cells(x, y, depth + 1))
-    first = min(first, if open == 0 { first } else { x + open.trailing_zeros() })
-    end = if open == 0 { end } else { x + open.bit_width() }
-  }
-
-  (first / 2, min((end + 1) / 2, to))
+  var first = 2 * from, last = 2 * from + (2 * (to - from) - 1) / 8 * 8
+  while first <= last and @open_cells(first, y, depth + 1) == 0 { first += 8 }
+  while first < last and @open_cells(last, y, depth + 1) == 0 { last -= 8 }
+  (first / 2, min(last / 2 + 4, to))
 }
 
 // A depth that no tile's guarantee is beyond, in the square of this size from (x, y). That has to

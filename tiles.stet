@@ -1,6 +1,6 @@
 // Stores the blocks of a screen. Most blocks are either bare or wholly covered by each blocker, so
 // only their guaranteed depths are kept. The others are given a layer when they first need one.
-import ./block { Block }
+import ./block { Block, could_gain }
 import ./tile { Depth, far_depth }
 
 // The masks of a block's tiles, and the depths that go with them.
@@ -40,8 +40,14 @@ pub inline fn Tiles.block(self, i: Size) -> Block {
   Block { masks: layer.masks, partial: layer.partial, guaranteed: @guaranteed[i] }
 }
 
-// Adds a blocker to a block, given its coverage and its farthest depth in each tile.
-pub inline fn Tiles.add_blocker(edit self, i: Size, coverage: [u32; 8], depths: [Depth; 8]) {
+// Adds a blocker to a block, given its coverage and its farthest depth in each tile. Returns
+// whether any guarantee moved.
+pub inline fn Tiles.add_blocker(
+  edit self,
+  i: Size,
+  coverage: [u32; 8],
+  depths: [Depth; 8],
+) -> Bool {
   require i < @guaranteed.size
 
   var block = @block(i)
@@ -50,7 +56,9 @@ pub inline fn Tiles.add_blocker(edit self, i: Size, coverage: [u32; 8], depths: 
   @used += is_new
   @slots[i] += is_new * @used
   @layers[@slots[i]] = Layer { masks: block.masks, partial: block.partial }
+  has_moved = could_gain(@guaranteed[i], block.guaranteed)
   @guaranteed[i] = block.guaranteed
+  has_moved
 }
 
 // The same for a blocker that covers the whole block. The layer can stay as it is, since a tile

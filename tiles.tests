@@ -20,8 +20,9 @@ test "the stored blocks act as whole ones do" (steps: List<Step>) {
           (coverage[lane], depths[lane]) = (rows_of(bytes[lane]), levels[lane])
         }
 
-        tiles.add_blocker(at, coverage, depths)
+        before = blocks[at].guaranteed
         blocks[at].add_blocker(coverage, depths)
+        expect tiles.add_blocker(at, coverage, depths) == (blocks[at].guaranteed != before)
       }
       :cover(at, levels) => {
         for lane in 0..8 { depths[lane] = levels[lane] }

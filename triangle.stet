@@ -30,7 +30,7 @@ const nudge_down = 1.0 / F64(1 << 33)
 // A triangle that isn't left out has a volume of over 2^-36 of its corners' sizes multiplied, times
 // the screen's longer side. Crossing half the screen changes two corners' weights by at most 4 over
 // that.
-pub fn max_overshoot(width: Side, height: Side) -> F64 {
+pub inline fn max_overshoot(width: Side, height: Side) -> F64 {
   nudge = 2.0 * (nudge_right / F64(width) + nudge_down / F64(height))
   4.0 * nudge * F64(1 << 36) / F64(max(width, height))
 }
@@ -95,7 +95,7 @@ inline fn sides_beyond(point: Vec4<F64>) -> Int {
 // The factors of x / w, y / w and 1 in a line's equation. Swapping the points flips the signs and
 // changes no other bit, which is what keeps a shared edge free of cracks. A fused multiply-add
 // would spoil that.
-inline fn line_through(from: Vec4<F64>, to: Vec4<F64>) -> Vec3<F64> {
+pub inline fn line_through(from: Vec4<F64>, to: Vec4<F64>) -> Vec3<F64> {
   vec3(from.y * to.w - from.w * to.y, from.w * to.x - from.x * to.w, from.x * to.y - from.y * to.x)
 }
 
