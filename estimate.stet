@@ -2,6 +2,8 @@
 //
 // The estimate allows for all of its own rounding, and for that of footprint.stet. So any box that
 // it rules out is one that the exact test would rule out too, and the rest are passed on to that.
+//
+// A fused multiply-add would save 3% here, but takes ten times as long where it has to be emulated.
 import extra/space { Bounds, Mat4 }
 import ./polygon { Side }
 import ./projection { Projection }
@@ -21,7 +23,6 @@ const w_lane = 6
 // These say where each of the eight is found among those.
 const sources = [0, 1, 0, 1, 2, 2, 3, 3]
 const signs: Lanes = [-1, 1, 1, -1, 1, -1, 1, -1]
-const in_world: Lanes = [0, 0, 0, 0, 1, 1, 1, 1]
 
 // A lane takes under 16 roundings, each of 2^-24 of its terms' total size. A weight is at least
 // twice its term's size, so this allows for 32.
@@ -46,7 +47,7 @@ pub type Estimator {
   // For a box with no placement, these are what each axis adds to an Estimate, and what it starts
   // at.
   columns: [Lanes; 3],
-  sizes: [Lanes; 3],
+  spreads: [Lanes; 3],
   weights: [Lanes; 3],
   origin: Lanes,
   base_weight: Lanes,
@@ -79,10 +80,10 @@ pub fn Estimator.new(projection: Projection, width: Side, height: Side) -> Estim
     }
   }
 
-  var sizes = [[F32(0); 8]; 3], placing_weights = weights
+  var spreads = [[F32(0); 8]; 3], placing_weights = weights
   for k in 0..8 {
     for i in 0..3 {
-      sizes[i][k] = columns[i][k].abs() + weights[i][k] * relative_error
+      spreads[i][k] = columns[i][k].abs() + weights[i][k] * relative_error
     }
 
     for t in 0..4 { placing_weights[t][k] = weights[(k + t) % 4][k] }
@@ -95,7 +96,7 @@ pub fn Estimator.new(projection: Projection, width: Side, height: Side) -> Estim
   (beside, above, no_limit) = (-1.0 - border / across, -1.0 - border / down, -F32.infinity())
   Estimator {
     columns: [columns[0], columns[1], columns[2]],
-    sizes,
+    spreads,
     weights: [weights[0], weights[1], weights[2]],
     origin: doubled(columns[3]),
     base_weight: doubled(weights[3]),
@@ -115,15 +116,13 @@ inline fn doubled(lanes: Lanes) -> Lanes {
 }
 
 pub inline fn Estimator.of(self, box: Bounds<F32>) -> Estimate {
-  lows = [[box.low.x; 8], [box.low.y; 8], [box.low.z; 8]]
-  highs = [[box.high.x; 8], [box.high.y; 8], [box.high.z; 8]]
+  (sums, sizes) = sums_and_sizes(box)
   var center = @origin, spread = [underflow_error; 8], weight = @base_weight
   for i in 0..3 {
     for k in 0..8 {
-      (sum, size) = (lows[i][k] + highs[i][k], (highs[i][k] - lows[i][k]).abs())
-      center[k] = @columns[i][k].mul_add(sum, center[k])
-      spread[k] = @sizes[i][k].mul_add(size, spread[k])
-      weight[k] = @weights[i][k].mul_add(sum.abs(), weight[k])
+      center[k] += @columns[i][k] * sums[i][k]
+      spread[k] += @spreads[i][k] * sizes[i][k]
+      weight[k] += @weights[i][k] * sums[i][k].abs()
     }
   }
 
@@ -131,40 +130,55 @@ pub inline fn Estimator.of(self, box: Bounds<F32>) -> Estimate {
 }
 
 pub inline fn Estimator.of_placed(self, box: Bounds<F32>, placement: Mat4<F32>) -> Estimate {
-  lows = [[box.low.x; 8], [box.low.y; 8], [box.low.z; 8]]
-  highs = [[box.high.x; 8], [box.high.y; 8], [box.high.z; 8]]
+  (sums, sizes) = sums_and_sizes(box)
 
-  // In the world's lanes, `reach` is the total size of the terms, and not just the spread.
+  // In the first four lanes `reach` is the spread, and in the world's it's the size of all the
+  // terms.
   var center = doubled(@apply(placement.columns[3])), reach = [F32(0); 8]
   for k in 0..8 {
-    reach[k] = center[k].abs().mul_add(in_world[k], if k < 4 { underflow_error } else { 0 })
+    reach[k] = if k < 4 { underflow_error } else { center[k].abs() }
   }
 
   for i in 0..3 {
     step = @apply(placement.columns[i])
     for k in 0..8 {
-      (sum, size) = (lows[i][k] + highs[i][k], (highs[i][k] - lows[i][k]).abs())
-      center[k] = step[k].mul_add(sum, center[k])
-      reach[k] = step[k].abs().mul_add(sum.abs().mul_add(in_world[k], size), reach[k])
+      center[k] += step[k] * sums[i][k]
+      reach[k] += step[k].abs() * (sizes[i][k] + if k < 4 { 0 } else { sums[i][k].abs() })
     }
   }
 
-  var estimate = Estimate { center, spread: reach, weight: reach }, world = [F32(0); 8]
+  var world = [F32(0); 8], terms = [[F32(0); 8]; 4]
   for k in 0..8 { world[k] = reach[4 + k % 4] }
+  for t in 0..4 {
+    for k in 0..8 {
+      terms[t][k] = @placing_weights[t][k] * world[(k & 4) + (k + t) % 4]
+    }
+  }
+
+  var estimate = Estimate { center: [0; 8], spread: [0; 8], weight: [0; 8] }
   for k in 0..8 {
     estimate.center[k] = center[sources[k]] * signs[k]
     estimate.spread[k] = reach[sources[k]]
-    estimate.weight[k] = @placing_weights[0][k] * world[k]
-  }
-
-  for t in 1..4 {
-    for k in 0..8 {
-      estimate.weight[k] =
-        @placing_weights[t][k].mul_add(world[(k & 4) + (k + t) % 4], estimate.weight[k])
-    }
+    estimate.weight[k] = (terms[0][k] + terms[1][k]) + (terms[2][k] + terms[3][k])
   }
 
   estimate
+}
+
+// Twice the box's center and its size, along each axis. They're worked out in every lane, since a
+// number can be loaded into all eight for nothing.
+inline fn sums_and_sizes(box: Bounds<F32>) -> ([Lanes; 3], [Lanes; 3]) {
+  lows = [[box.low.x; 8], [box.low.y; 8], [box.low.z; 8]]
+  highs = [[box.high.x; 8], [box.high.y; 8], [box.high.z; 8]]
+  var sums = [[F32(0); 8]; 3], sizes = [[F32(0); 8]; 3]
+  for i in 0..3 {
+    for k in 0..8 {
+      sums[i][k] = lows[i][k] + highs[i][k]
+      sizes[i][k] = (highs[i][k] - lows[i][k]).abs()
+    }
+  }
+
+  (sums, sizes)
 }
 
 inline fn Estimator.apply(self, point: [F32; 4]) -> Lanes {
@@ -172,7 +186,7 @@ inline fn Estimator.apply(self, point: [F32; 4]) -> Lanes {
   [along_x, along_y, along_z, along_w] = @placing_columns
   var lanes = [F32(0); 8]
   for k in 0..8 {
-    lanes[k] = along_w[k].mul_add(w, along_z[k].mul_add(z, along_y[k].mul_add(y, along_x[k] * x)))
+    lanes[k] = (along_x[k] * x + along_y[k] * y) + (along_z[k] * z + along_w[k] * w)
   }
 
   lanes
@@ -191,13 +205,13 @@ pub inline fn Estimator.rules_out(
 ) -> Bool {
   var most = [F32(0); 8], least = [F32(0); 8]
   for k in 0..8 {
-    radius = estimate.weight[k].mul_add(relative_error, estimate.spread[k])
-    (most[k], least[k]) = (estimate.center[k] + radius, estimate.center[k] - radius)
+    error = estimate.weight[k] * relative_error
+    most[k] = estimate.center[k] + estimate.spread[k] + error
+    least[k] = estimate.center[k] - estimate.spread[k] - error
   }
 
-  // Bits 5 and 6 say that z and w are positive everywhere, and bit 7 that z is negative. In that
-  // case the ratios may mean nothing, but the box is out of view, so they can't rule it out
-  // wrongly.
+  // Bits 5 and 6 say that z and w are positive everywhere, and bit 7 that z is negative. Then the
+  // ratios may mean nothing, but the box is out of view, so they can't rule it out wrongly.
   var sides: u8 = 0
   for k in 0..8 {
     sides |= if least[k] > most[(k & 4) + [3, 3, 3, 1][k % 4]] { u8(1) << k } else { 0 }
@@ -207,30 +221,24 @@ pub inline fn Estimator.rules_out(
 
   var outside: u8 = 0, ratios = [F32(0); 8], at = [u32(0); 8]
   for k in 0..8 {
-    ratio = most[k] / if most[k] > 0.0 { least[w_lane] } else { most[w_lane] }
-    outside |= if ratio < @limits[k] { u8(1) << k } else { 0 }
-    ratios[k] = ratio
+    ratios[k] = most[k] / if most[k] > 0.0 { least[w_lane] } else { most[w_lane] }
+    outside |= if ratios[k] < @limits[k] { u8(1) << k } else { 0 }
   }
 
   for k in 0..8 {
-    // For q, this is the range of depths that's in the box.
-    range = ratios[k] + ratios[k ^ 1]
-    ratio = if contents is :blockers and k == q_lane {
-      range.mul_add(@overshoot, ratios[k])
-    } else {
-      ratios[k]
-    }
-
-    position = ratio.mul_add(@scale[k], @offset[k])
+    // The lanes for q and -q add up to the range of depths that's in the box.
+    overshoot = (ratios[k] + ratios[k ^ 1]) * @overshoot
+    ratio = if contents is :blockers and k == q_lane { ratios[k] + overshoot } else { ratios[k] }
+    position = ratio * @scale[k] + @offset[k]
     at[k] = (if position > bias { position } else { bias }).bits() -% bias.bits()
   }
 
-  // A rectangle that's off the screen may be inside out, and then its size doesn't matter.
+  // Only the first two sizes count. They may wrap if the box is outside, and are then ignored.
   var sizes = [u32(0); 8], size = [u32(0); 8]
   for k in 0..8 { sizes[k] = at[k ^ 2] -% at[k] }
   for k in 0..8 { size[k] = sizes[k] | sizes[k ^ 1] }
   farthest = pyramid.farthest(at[0], at[1], size[0], outside) else return false
 
-  // The depth lane counts in double steps. Adding `outside` lifts it above the 0 that that gives.
-  farthest < 2 * Int(at[4]) + Int(outside)
+  // The depth counts in double steps. If the box is outside, `farthest` is 0 and this is more.
+  farthest < 2 * Int(at[q_lane]) + Int(outside)
 }
