@@ -1,30 +1,34 @@
 // The tiles of a whole screen. This module knows about pixels, and nothing about cameras.
 import hint
+import masks
 import ./block {
   bit_of, bits_between, block_height, block_width, could_gain, lane_of, rectangle_masks, tile_masks,
 }
 import ./polygon { Coordinate, Polygon, Scanner, Side }
 import ./pyramid { Pyramid, cell_side }
-import ./tile { Depth, all_pixels }
+import ./tile { Depth }
 import ./tiles { Tiles }
 
 // The pixels in columns `left..right` of rows `top..bottom`.
 pub data Rectangle { left: Coordinate, top: Coordinate, right: Coordinate, bottom: Coordinate }
 
-// The blocks are stored a strip at a time from the top, and a strip is one block high.
+// The blocks are stored a strip at a time from the top, and a strip is one block high. A band is
+// two strips, and so one of the pyramid's cells high.
 pub type Grid {
   pub readonly width: Side,
   pub readonly height: Side,
   tiles: Tiles,
   pub readonly pyramid: Pyramid,
 } where tiles.guaranteed.size == blocks_across(width) * blocks_down(height)
+  claim @pyramid.across == 2 * blocks_across(@width), @pyramid.down == bands_down(@height)
 
 inline fn blocks_across(columns: Size) -> Size { (columns + block_width - 1) / block_width }
 inline fn blocks_down(rows: Size) -> Size { (rows + block_height - 1) / block_height }
+inline fn bands_down(rows: Size) -> Size { (rows + cell_side - 1) / cell_side }
 
 pub fn Grid.new(width: Side, height: Side) -> Grid {
   tiles = Tiles(blocks_across(width) * blocks_down(height))
-  Grid { width, height, tiles, pyramid: Pyramid(width, height) }
+  Grid { width, height, tiles, pyramid: Pyramid(2 * blocks_across(width), bands_down(height)) }
 }
 
 pub simd fn Grid.clear(edit self) {
@@ -56,20 +60,25 @@ fn Grid.block_of(self, x: Size, y: Size) -> Size {
 pub simd fn Grid.draw(edit self, polygon: Polygon) {
   require polygon.bottom <= @height
 
-  tested claim @is_no_farther_than(old self)
+  claim @is_no_farther_than(old self)
 
   scanner = Scanner(polygon, @width, @height)
   (first, end) = (Int(polygon.left) / block_width, blocks_across(min(Int(polygon.right), @width)))
+  if first >= end { return }
+
   (first_strip, end_strip) = (Int(polygon.top) / block_height, blocks_down(polygon.bottom))
   for band in first_strip / 2..(end_strip + 1) / 2 {
-    // A band is two strips, and so one cell high. Its blocks that the polygon is behind are passed
-    // over.
+    invariant @is_no_farther_than(old self)
+
+    // The blocks that the polygon is behind are passed over.
     nearest = max(polygon.nearest, scanner.nearest_depth(first, end, band))
     (from, to) = @pyramid.columns_beyond(first, end, band, nearest)
     if from >= to { continue }
 
     var left = to, right = from
     for strip in max(2 * band, first_strip)..min(2 * band + 2, end_strip) {
+      invariant @is_no_farther_than(old self)
+
       (start, stop) = @draw_strip(scanner, strip, from, to)
       (left, right) = (min(left, start), max(right, stop))
     }
@@ -88,6 +97,10 @@ inline fn Grid.draw_strip(
   from: Size,
   to: Size,
 ) -> (Size, Size) {
+  proved require strip < blocks_down(@height), from < to, to <= blocks_across(@width)
+
+  claim @is_no_farther_than(old self), result.1 <= to
+
   top = strip * block_height
   spans = scanner.spans(top)
   reach = spans.reach()
@@ -96,8 +109,12 @@ inline fn Grid.draw_strip(
   row = strip * blocks_across(@width)
   var column = start, has_moved = false
   while column < stop {
+    invariant @is_no_farther_than(old self)
+
     if inner_start <= column < inner_stop {
       for inner in column..min(inner_stop, stop) {
+        invariant @is_no_farther_than(old self)
+
         @tiles.cover(row + inner, scanner.tile_depths(inner * block_width, top))
       }
 
@@ -124,13 +141,15 @@ inline fn Grid.draw_strip(
 
 // Sets the pyramid's cells for a range of a band's blocks. Each block has two.
 inline fn Grid.summarize(edit self, from: Size, to: Size, band: Size) {
+  proved require from < to, to <= blocks_across(@width), band < bands_down(@height)
+
   across = blocks_across(@width)
   (upper, lower) = (2 * band * across, min(2 * band + 1, blocks_down(@height) - 1) * across)
+  uppers = @tiles.guaranteed[upper..upper + across]
+  lowers = @tiles.guaranteed[lower..lower + across]
   @pyramid.set_band(from, to, band, column => {
     var both: [Depth; 8] = [0; 8], halves: [Depth; 4] = [0; 4], cells: [Depth; 4] = [0; 4]
-    for k in 0..8 {
-      both[k] = max(@tiles.guaranteed[upper + column][k], @tiles.guaranteed[lower + column][k])
-    }
+    for k in 0..8 { both[k] = max(uppers[column][k], lowers[column][k]) }
 
     for k in 0..4 { halves[k] = max(both[k], both[k + 4]) }
     for k in 0..4 { cells[k] = max(halves[k], halves[k ^ 1]) }
@@ -157,6 +176,8 @@ pub inline fn Grid.is_open(self, area: Rectangle, depth: Depth) -> Bool {
 }
 
 simd fn Grid.search(self, area: Rectangle, depth: Depth) -> Bool {
+  proved require area.right <= @width, area.bottom <= @height
+
   hint.no_inline()
   (first, end) = (Int(area.left) / cell_side, Int(area.right).ceil_div(cell_side))
   for x in first..end by 8 {
@@ -178,17 +199,26 @@ simd fn Grid.is_open_in_cells(
   cells: u64,
   depth: Depth,
 ) -> Bool {
+  proved require area.right <= @width, area.bottom <= @height, band < bands_down(@height)
+  proved require every k in 0..64 {
+    if has_bit(cells, k) { x + k < 2 * blocks_across(@width) }
+  }
+
   hint.no_inline()
   lower = min(2 * band + 1, blocks_down(@height) - 1)
   var open = cells
   while open != 0 {
-    column = (x + open.trailing_zeros()) / 2
+    invariant every k in 0..64 {
+      if has_bit(open, k) { has_bit(cells, k) }
+    }
+
+    column = (x + masks.first_set_bit(open)) / 2
     if @is_open_in_block(area, column, 2 * band, depth)
         | @is_open_in_block(area, column, lower, depth) {
       return true
     }
 
-    open &= open - 1
+    open = masks.clear_first_set_bit(open)
   }
 
   false

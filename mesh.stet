@@ -1,5 +1,6 @@
 // Draws a mesh's triangles, and measures a mesh, so that one which is hidden needn't be drawn.
 import hint
+import masks
 import vectors { Vec3, vec3 }
 import extra/space { Bounds }
 import ./grid { Grid }
@@ -17,17 +18,24 @@ pub simd fn draw(
 ) {
   proved require triangles.all(corners => corners.all(vertex => vertex < vertices.size))
 
-  tested claim grid.is_no_farther_than(old grid)
+  claim grid.is_no_farther_than(old grid)
 
   for first in 0..triangles.size by 8 {
+    invariant grid.is_no_farther_than(old grid)
+
     // A short batch is filled up with its last triangle.
     count = min(triangles.size - first, 8)
     batch = Batch.of(k => corners_of(triangles[first + min(k, count - 1)], vertices))
     sifted = batch.sift(camera, facing, grid.width, grid.height)
-    var kept = sifted.kept & (0xff >> (8 - count))
+    var kept = u64(sifted.kept & (0xff >> (8 - count)))
     while kept != 0 {
-      k = kept.trailing_zeros()
-      kept &= kept - 1
+      invariant grid.is_no_farther_than(old grid)
+      invariant every lane in 0..64 {
+        if has_bit(kept, lane) { lane < count and has_bit(sifted.kept, lane) }
+      }
+
+      k = masks.first_set_bit(kept)
+      kept = masks.clear_first_set_bit(kept)
       limits = sifted.limits(k)
       if is_in_front(limits, grid) {
         draw_sifted(edit grid, corners_of(triangles[first + k], vertices), camera, facing, limits)
@@ -45,7 +53,7 @@ pub simd fn draw_lone(
   camera: Projection,
   facing: Facing,
 ) {
-  tested claim grid.is_no_farther_than(old grid)
+  claim grid.is_no_farther_than(old grid)
 
   [a, b, c] = vertices_of(corners, camera)
   polygon = to_polygon([a, b, c], facing, grid.width, grid.height) else return
@@ -57,6 +65,8 @@ pub simd fn draw_lone(
 }
 
 inline fn corners_of(triangle: [u32; 3], vertices: [Vec3<F32>]) -> [Vec3<F32>; 3] {
+  proved require triangle.all(vertex => vertex < vertices.size)
+
   [a, b, c] = triangle
   [vertices[a], vertices[b], vertices[c]]
 }
@@ -69,7 +79,7 @@ simd fn draw_sifted(
   facing: Facing,
   limits: Limits,
 ) {
-  tested claim grid.is_no_farther_than(old grid)
+  claim grid.is_no_farther_than(old grid)
 
   hint.no_inline()
   polygon = to_polygon(vertices_of(corners, camera), facing, grid.width, grid.height) else return
@@ -83,6 +93,8 @@ inline fn vertices_of(corners: [Vec3<F32>; 3], camera: Projection) -> [Vertex; 3
 
 // Whether a triangle might be in front of any tile's guarantee.
 inline fn is_in_front(limits: Limits, grid: Grid) -> Bool {
+  proved require limits.is_on_screen(grid.width, grid.height)
+
   limits.nearest
     < grid.pyramid.farthest_in(limits.left, limits.top, limits.right - 1, limits.bottom - 1)
 }

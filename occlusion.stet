@@ -61,7 +61,7 @@ pub fn Buffer.begin_frame(edit self, view_projection: Mat4<F32>) {
 
   @grid.clear()
   @camera = Projection(view_projection, @depth_range)
-  @estimator = Estimator(@camera, @width(), @height())
+  @estimator = Estimator(@camera, @grid.width, @grid.height)
 }
 
 // Adds one blocker. Adding the nearest first is faster and hides more, but any order is safe.
@@ -127,6 +127,8 @@ simd fn Buffer.shows_at(self, box: Bounds<F32>, placement: Mat4<F32>) -> Bool {
 }
 
 inline fn Buffer.shows(self, box: Bounds<F32>, camera: Projection) -> Bool {
+  claim if crosses_near_plane(box, camera) { result }
+
   match Footprint.of(box, camera, @grid.width, @grid.height) {
     :out_of_view => false
     :unbounded => true

@@ -1,10 +1,10 @@
-type Extent = Int where 1 <= it <= 300
+type Extent = Int where 1 <= it <= 20
 
 data Change { x: u8, y: u8, depths: (Depth, Depth), spreads_first: Bool }
 
 // Every cell is set to 1, and then the changes are made.
-fn pyramid_after(width: Extent, height: Extent, changes: [Change]) -> Pyramid {
-  var pyramid = Pyramid(width, height)
+fn pyramid_after(blocks: Extent, bands: Extent, changes: [Change]) -> Pyramid {
+  var pyramid = Pyramid(2 * blocks, bands)
   for y in 0..pyramid.down { pyramid.set_band(0, pyramid.across / 2, y, _ => (1, 1)) }
   for change in changes {
     if change.spreads_first { pyramid.spread() }
@@ -17,11 +17,11 @@ fn pyramid_after(width: Extent, height: Extent, changes: [Change]) -> Pyramid {
 }
 
 test "each window holds the farthest of the cells in it" (
-  width: Extent,
-  height: Extent,
+  blocks: Extent,
+  bands: Extent,
   changes: List<Change>,
 ) {
-  pyramid = pyramid_after(width, height, changes)
+  pyramid = pyramid_after(blocks, bands, changes)
   for level in cell_bits..=pyramid.top + 1 {
     step = 1 << (level - cell_bits)
     for top in 0..pyramid.down by step {
@@ -29,7 +29,7 @@ test "each window holds the farthest of the cells in it" (
         var farthest: Depth = 0
         for y in top..min(top + 2 * step, pyramid.down) {
           for x in left..min(left + 2 * step, pyramid.across) {
-            farthest = max(farthest, pyramid.depths[pyramid.index(cell_level, x, y)])
+            farthest = max(farthest, pyramid.depths[pyramid.row(cell_level, y) + x])
           }
         }
 
@@ -40,8 +40,8 @@ test "each window holds the farthest of the cells in it" (
   }
 }
 
-test "clearing forgets every change" (width: Extent, height: Extent, changes: List<Change>) {
-  var pyramid = pyramid_after(width, height, changes)
+test "clearing forgets every change" (blocks: Extent, bands: Extent, changes: List<Change>) {
+  var pyramid = pyramid_after(blocks, bands, changes)
   pyramid.clear()
-  expect pyramid == Pyramid(width, height)
+  expect pyramid == Pyramid(2 * blocks, bands)
 }

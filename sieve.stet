@@ -58,6 +58,10 @@ pub inline fn Batch.sift(
   width: Side,
   height: Side,
 ) -> Sifted {
+  claim every k in 0..8 {
+    if has_bit(result.kept, k) { result.limits(k).is_on_screen(width, height) }
+  }
+
   turn = match facing {
     :both => 0.0
     :counterclockwise => 1.0
@@ -116,6 +120,10 @@ pub inline fn Limits.of(
 }
 
 pub inline fn Limits.has_pixels(self) -> Bool { (@left < @right) & (@top < @bottom) }
+
+pub spec fn Limits.is_on_screen(self, width: Side, height: Side) -> Bool {
+  @has_pixels() and @right <= width and @bottom <= height
+}
 
 inline fn Limits.at(edges: [F64; 5], width: Side, height: Side) -> Limits {
   Limits {

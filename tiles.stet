@@ -16,9 +16,12 @@ pub type Tiles {
   slots: List<u32>,
   layers: List<Layer>,
   used: u32,
-} where slots.size == guaranteed.size, layers.size == slots.size + 1
+} where slots.size == guaranteed.size, slots.size < u32.max_value(), layers.size == slots.size + 1
+  claim @used == @slots.count(slot => slot != 0), every slot in @slots { slot <= @used }
 
 pub fn Tiles.new(block_count: Size) -> Tiles {
+  require block_count < u32.max_value()
+
   Tiles {
     guaranteed: List.filled(block_count, [far_depth; 8]),
     slots: List.filled(block_count, 0),
