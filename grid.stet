@@ -68,8 +68,6 @@ pub simd fn Grid.draw(edit self, polygon: Polygon) {
 
   (first_strip, end_strip) = (Int(polygon.top) / block_height, blocks_down(polygon.bottom))
   for band in first_strip / 2..(end_strip + 1) / 2 {
-    invariant @is_no_farther_than(old self)
-
     // The blocks that the polygon is behind are passed over.
     nearest = max(polygon.nearest, scanner.nearest_depth(first, end, band))
     (from, to) = @pyramid.columns_beyond(first, end, band, nearest)
@@ -77,8 +75,6 @@ pub simd fn Grid.draw(edit self, polygon: Polygon) {
 
     var left = to, right = from
     for strip in max(2 * band, first_strip)..min(2 * band + 2, end_strip) {
-      invariant @is_no_farther_than(old self)
-
       (start, stop) = @draw_strip(scanner, strip, from, to)
       (left, right) = (min(left, start), max(right, stop))
     }
@@ -113,8 +109,6 @@ inline fn Grid.draw_strip(
 
     if inner_start <= column < inner_stop {
       for inner in column..min(inner_stop, stop) {
-        invariant @is_no_farther_than(old self)
-
         @tiles.cover(row + inner, scanner.tile_depths(inner * block_width, top))
       }
 

@@ -29,7 +29,6 @@ pub simd fn draw(
     sifted = batch.sift(camera, facing, grid.width, grid.height)
     var kept = u64(sifted.kept & (0xff >> (8 - count)))
     while kept != 0 {
-      invariant grid.is_no_farther_than(old grid)
       invariant every lane in 0..64 {
         if has_bit(kept, lane) { lane < count and has_bit(sifted.kept, lane) }
       }

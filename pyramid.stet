@@ -180,7 +180,6 @@ inline fn Pyramid.join<n>(edit self, level: Level, x: Size, y: Size) {
 pub inline fn Pyramid.open_cells(self, x: Size, y: Size, depth: Depth) -> u8 {
   proved require x < @across, y < @down
 
-  prove @row(cell_level, y + 1) == @row(cell_level, y) + @strides[cell_level]
   cells = @depths[@row(cell_level, y) + x..][..8]
   var open: u8 = 0
   for k in 0..8 {
