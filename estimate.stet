@@ -68,25 +68,36 @@ pub type Estimate { center: Lanes, spread: Lanes, weight: Lanes }
 pub fn Estimator.new(projection: Projection, width: Side, height: Side) -> Estimator {
   // Scaling the camera changes no ratio, and this makes `underflow_error` too small to matter.
   factor = F64(1 << 24) / (projection.weights[0] + projection.weights[1] + projection.weights[2])
-  var columns = [[F32(0); 8]; 4], weights = [[F32(0); 8]; 4], placing_columns = [[F32(0); 8]; 4]
+  var columns = [[F32(0); 8]; 4], weights = [[F32(0); 8]; 4]
+  var placing_columns = [[F32(0); 8]; 4], placing_weights = [[F32(0); 8]; 4]
   for i in 0..4 {
     at = projection.column(i)
     values = [at.x * factor, at.y * factor, (at.w - at.z) * factor, at.w * factor]
+    total = projection.weights[i] * factor
+
+    // The world's lanes are scaled up, so that they're the first to overflow when a box is placed.
+    world_scale = F32(8.0 * total + 1.0)
     for k in 0..8 {
-      value = values[sources[k]]
-      columns[i][k] = F32(value) * signs[k]
-      weights[i][k] = F32(2.0 * value.abs() + shares[k] * projection.weights[i] * factor)
-      placing_columns[i][k] = if k < 4 { F32(values[k]) } else if k == 4 + i { 1 } else { 0 }
+      weight = 2.0 * values[sources[k]].abs() + shares[k] * total
+      columns[i][k] = F32(values[sources[k]]) * signs[k]
+      weights[i][k] = F32(weight)
+      placing_columns[i][k] = if k < 4 {
+        F32(values[k])
+      } else if k == 4 + i {
+        world_scale
+      } else {
+        0
+      }
+
+      placing_weights[(8 + i - k) % 4][k] = F32(weight / F64(world_scale))
     }
   }
 
-  var spreads = [[F32(0); 8]; 3], placing_weights = weights
-  for k in 0..8 {
-    for i in 0..3 {
+  var spreads = [[F32(0); 8]; 3]
+  for i in 0..3 {
+    for k in 0..8 {
       spreads[i][k] = columns[i][k].abs() + weights[i][k] * relative_error
     }
-
-    for t in 0..4 { placing_weights[t][k] = weights[(k + t) % 4][k] }
   }
 
   // A footprint's depth is up to two steps nearer than its box, and `step` allows for rounding too.

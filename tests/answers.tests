@@ -1,7 +1,7 @@
 // The package's shortcuts mustn't change an answer. test/answers.stet tries larger screens.
 import occlusion { Buffer }
 import vectors { Vec3, vec3 }
-import extra/space { Mat4 }
+import extra/space { Bounds, Mat4 }
 import ./plain { PlainBuffer }
 import ./twins { Twins }
 
@@ -33,4 +33,15 @@ test "a hidden sliver isn't skipped if its plane would change a tile" {
 
   expect plain.depth_at(7, 0) < 0.45
   expect fast.depth_at(7, 0) == plain.depth_at(7, 0)
+}
+
+// The camera times the placement overflows an F32 in x alone, though the box is of an ordinary
+// size.
+test "a box in a tiny unit is visible beside a wall" {
+  var buffer = Buffer(200, 100, :zero_to_one)
+  buffer.begin_frame(Mat4<F32>.perspective(1.5, 2, 0.5, 100))
+  buffer.add_triangle([vec3(-1, -99, -5), vec3(-1, 99, -5), vec3(-99, 0, -5)])
+  placement = Mat4<F32> { columns: [[1e35, 0, 0, 0], [0, 1, 0, 0], [0, 0, 1, 0], [0, 0, -9, 1]] }
+  box = Bounds<F32> { low: vec3(each(0.0, 3e-35), 0, 0), high: vec3(each(0.0, 4e-35), 1, 1) }
+  expect buffer.is_visible_at(box, placement)
 }

@@ -89,12 +89,25 @@ fn Twins.any_placement(edit self) -> Mat4<F32> {
   placement
 }
 
+// Now and then, a model's x is in a tiny or a huge unit, and its placement makes up for that.
+fn Twins.any_stretch(edit self, edit placement: Mat4<F32>) -> Vec3<F32> {
+  stretch = if @rng.chance(0.85) {
+    F32(1)
+  } else {
+    [F32(1e-37), 1e-33, 1e-20, 1e20, 1e36][@rng.below(5)]
+  }
+
+  for edit entry in placement.columns[0] { entry /= stretch }
+  vec3(stretch, 1, 1)
+}
+
 // Adds a lone triangle or a mesh. It may be a speck, a flat wall, or larger than the view.
 pub fn Twins.add_blocker(edit self) {
   reach = [F32(0.05), 0.4, 1, 2, 5, 12, 300][@rng.below(7)]
   thickness = [F32(0), 1][@rng.below(2)]
-  vertices = List.filled_by(3 + @rng.below(30), _ => @any_point(reach) * vec3(F32(1), 1, thickness))
-  placement = @any_placement()
+  var placement = @any_placement()
+  scale = @any_stretch(edit placement) * vec3(F32(1), 1, thickness)
+  vertices = List.filled_by(3 + @rng.below(30), _ => @any_point(reach) * scale)
   facing = Facing.all[@rng.below(3)]
   if @rng.chance(0.3) {
     var corners = [vertices[0], vertices[1], vertices[2]]
@@ -134,7 +147,9 @@ pub fn Twins.differing_box(edit self) -> (Bounds<F32>, Mat4<F32>?)? {
   var from = scatter(edit @rng, 6), to = scatter(edit @rng, [F32(6), 40][@rng.below(2)])
   var placement: Mat4<F32>? = none
   if @rng.chance(0.5) {
-    placement = @any_placement()
+    var matrix = @any_placement()
+    stretch = @any_stretch(edit matrix)
+    (from, to, half, placement) = (from * stretch, to * stretch, half * stretch, matrix)
   } else {
     (from, to, half) = (@focus + from * @unit, @focus + to * @unit, half * @unit)
   }
