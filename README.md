@@ -28,7 +28,7 @@ fn main() {
 
 | Call | What it does |
 |-|-|
-| `Buffer(width, height, depth_range)` | Makes a buffer, at 3 bits a pixel. `depth_range` has to match your projection: `:zero_to_one`, `:minus_one_to_one` for OpenGL, or `:one_to_zero` for reversed Z. |
+| `Buffer(width, height, depth_range)` | Makes a buffer. It reserves about 3.5 bits a pixel, and a large one typically uses 2. `depth_range` has to match your projection: `:zero_to_one`, `:minus_one_to_one` for OpenGL, or `:one_to_zero` for reversed Z. |
 | `begin_frame(view_projection)` | Forgets the blockers, and sets the camera. It may be perspective or orthographic, and its far plane may be at infinity. |
 | `add_triangle(corners, facing)` | Adds one blocker. Both its sides block, unless `facing` is `:counterclockwise` or `:clockwise`. |
 | `add_mesh(vertices, triangles, facing, placement)` | Adds many, moved by an optional matrix. It fails with `MissingVertex` if an index is out of range. |
@@ -48,22 +48,34 @@ If the blocker is far in front of what the mask holds, the old coverage is disca
 word operation tests all four rows of a tile, and eight tiles go side by side in a vector. The idea
 is from "Masked Software Occlusion Culling", by Hasselgren, Andersson and Akenine-Möller.
 
-bench/main.stet times a city of 1,024 buildings. On one core of a virtual Xeon with AVX-512:
+Most of a frame's work never reaches a tile. A pyramid keeps the farthest guaranteed depth for
+squares of every size. Each box gets a quick, loose estimate of its rectangle and depth, and one
+read of the pyramid rules out over nine boxes in ten. The rest get the exact test. Meshes, triangles
+and parts of triangles are skipped in the same way, if they couldn't change a tile. None of those
+shortcuts changes an answer.
 
-| Resolution | Clearing, and adding 12,288 triangles | Testing 100,000 boxes, a quarter of them in view |
-|-|-|-|
-| 640 by 360 | 0.7 ms | 4.0 ms |
-| 1920 by 1080 | 1.2 ms | 4.3 ms |
-| 3840 by 2160 | 2.1 ms | 4.6 ms |
+bench/walk/main.stet times 1,000 frames of a walk through a furnished building and its streets.
+Half its boxes have a placement, half are in view, and nine in ten of those are hidden. On one core
+of a busy virtual Xeon with AVX-512, a frame takes:
+
+| Resolution | Clearing, and adding 19,000 triangles | Testing 100,000 boxes | The buffer's memory |
+|-|-|-|-|
+| 640 by 360 | 0.3 ms | 3.3 ms | 95 KB |
+| 1920 by 1080 | 0.6 ms | 3.5 ms | 510 KB |
+
+A box that's visible takes about four times as long as one that's ruled out. bench/main.stet times
+a simpler city.
 
 ## What's proved
 - Adding a blocker never moves a tile's guaranteed depth farther away.
-- A box is visible if its projected corners lie on both sides of the near plane, or one is on it.
-  Projecting them is only tested.
 - When a tile merges or discards, no pixel's depth comes nearer unless the new blocker covers that
   pixel, and then no nearer than the blocker. A blocker that covers a whole tile always counts.
-- The search of a rectangle of pixels says "hidden" only if every one of them is blocked at a nearer
-  depth.
+  Storing the tiles, and the shortcut for eight that are all covered, are only tested.
+- The exact test calls a box visible if its projected corners lie on both sides of the near plane,
+  or one is on it. Projecting them is only tested, and so is that the estimate never rules such a
+  box out first.
+- The search of a block of eight tiles says "hidden" only if each of the rectangle's pixels in it is
+  blocked at a nearer depth. Choosing the blocks by the pyramid is only tested.
 - A mesh is refused exactly if it names a missing vertex, and then nothing changes.
 - No numbers cause a panic, and beginning a frame, adding blockers and testing boxes allocate
   nothing. A screen's size and a pixel's position are checked as they're passed in, and panic if
@@ -72,8 +84,14 @@ bench/main.stet times a city of 1,024 buildings. On one core of a virtual Xeon w
 ## What's only tested
 **That a box is never called hidden if a full depth buffer would show it** is tested as a whole, on
 random scenes against a plain depth buffer in tests/. The proofs cover the tiles, but not the
-floating-point geometry that finds a triangle's pixels and depths, or a box's rectangle and depth.
-NOTES.md says which depth buffer is meant.
+pyramid, or the floating-point geometry that finds a triangle's pixels and depths, or a box's
+rectangle and depth. NOTES.md says which depth buffer is meant.
+
+**That a box which crosses the near plane is visible** is also only tested as a whole.
+
+**That the shortcuts change nothing** is tested against tests/plain.stet, which has none. Every
+pixel's depth and every answer has to be the same. For a longer run than the gate's, build
+test/answers.stet and give it a number of scenes.
 
 It's also only tested that walls do hide things, that triangles which share an edge leave no crack,
 and that huge or NaN coordinates hide nothing wrongly.

@@ -44,8 +44,7 @@ const border: F32 = 0.55
 const bias: F32 = 65_536
 
 pub type Estimator {
-  // For a box with no placement, these are what each axis adds to an Estimate, and what it starts
-  // at.
+  // For a box with no placement, these are each axis's part of an Estimate, and the origin's.
   columns: [Lanes; 3],
   spreads: [Lanes; 3],
   weights: [Lanes; 3],
@@ -59,6 +58,7 @@ pub type Estimator {
   offset: Lanes,
   // A box is out of view if a lane, divided by w, stays below its limit.
   limits: Lanes,
+  // See `max_overshoot`.
   overshoot: F32,
 }
 

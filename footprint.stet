@@ -73,7 +73,7 @@ pub inline fn Footprint.of(
     return :unbounded
   }
 
-  // Most boxes are off to one side, and this spares them the division.
+  // A box that's wholly off to one side is out of view, even if its border isn't.
   is_left = at_every_corner(k => corners.xs[k] < -corners.ws[k])
   is_right = at_every_corner(k => corners.xs[k] > corners.ws[k])
   if is_left | is_right { :out_of_view } else { corners.on_screen(width, height) }

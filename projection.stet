@@ -8,8 +8,8 @@ import extra/space { Mat4 }
 // known as reversed Z.
 pub type DepthRange = zero_to_one | minus_one_to_one | one_to_zero
 
-// The columns of a matrix whose z / w goes from 0 to 1, whatever range the game uses. Each weight
-// is the total size of the numbers that went into its column, before any of them canceled.
+// A matrix whose z / w goes from 0 to 1, whatever range the game uses, a column at a time. Each
+// weight is the total size of the numbers that went into its column, before any of them canceled.
 pub data Projection { entries: [F64; 16], weights: [F64; 4] }
 
 // A coordinate goes through at most nine roundings, each of 2^-53 of its terms' total size. This is

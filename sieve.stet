@@ -1,6 +1,5 @@
 // Looks over eight triangles at once, to find which are worth setting up and where they lie. It
-// only sifts out those that triangle.stet would refuse, and those that can't cover a pixel's
-// center.
+// only sifts out those that triangle.stet would refuse, and those that can't cover a pixel.
 import vectors { Vec3, Vec4, vec3, vec4 }
 import ./block { Lane }
 import ./polygon { Coordinate, Side, greater, lesser, max_side }
