@@ -1,5 +1,4 @@
 // The tiles of a whole screen. This module knows about pixels, and nothing about cameras.
-import hint
 import masks
 import ./block {
   bit_of, bits_between, block_height, block_width, could_gain, lane_of, rectangle_masks, tile_masks,
@@ -172,7 +171,6 @@ pub inline fn Grid.is_open(self, area: Rectangle, depth: Depth) -> Bool {
 simd fn Grid.search(self, area: Rectangle, depth: Depth) -> Bool {
   proved require area.right <= @width, area.bottom <= @height
 
-  hint.no_inline()
   (first, end) = (Int(area.left) / cell_side, Int(area.right).ceil_div(cell_side))
   for x in first..end by 8 {
     wanted = (u64(1) << min(end - x, 8)) - 1
@@ -198,7 +196,6 @@ simd fn Grid.is_open_in_cells(
     if has_bit(cells, k) { x + k < 2 * blocks_across(@width) }
   }
 
-  hint.no_inline()
   lower = min(2 * band + 1, blocks_down(@height) - 1)
   var open = cells
   while open != 0 {

@@ -1,5 +1,4 @@
 // Draws a mesh's triangles, and measures a mesh, so that one which is hidden needn't be drawn.
-import hint
 import masks
 import vectors { Vec3, vec3 }
 import extra/space { Bounds }
@@ -80,7 +79,6 @@ simd fn draw_sifted(
 ) {
   claim grid.is_no_farther_than(old grid)
 
-  hint.no_inline()
   polygon = to_polygon(vertices_of(corners, camera), facing, grid.width, grid.height) else return
   grid.draw(within(polygon, limits))
 }

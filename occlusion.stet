@@ -5,7 +5,6 @@ pub module
 
 must not panic
 
-import hint
 import vectors { Vec3 }
 import extra/space { Bounds, Mat4 }
 import ./estimate { Estimator }
@@ -103,7 +102,7 @@ pub simd fn Buffer.is_visible(self, box: Bounds<F32>) -> Bool {
   tested claim if crosses_near_plane(box, @camera) { result }
   claim never allocates
 
-  not @estimator.rules_out(@estimator.of(box), @grid.pyramid, :object) and @shows_in_place(box)
+  not @estimator.rules_out(@estimator.of(box), @grid.pyramid, :object) and @shows(box, @camera)
 }
 
 // The same for a box around a model, which `placement` takes to the world.
@@ -115,17 +114,12 @@ pub simd fn Buffer.is_visible_at(self, box: Bounds<F32>, placement: Mat4<F32>) -
     and @shows_at(box, placement)
 }
 
-// Few boxes get this far, so these are kept apart from the estimate, which then needs no stack.
-simd fn Buffer.shows_in_place(self, box: Bounds<F32>) -> Bool {
-  hint.no_inline()
-  @shows(box, @camera)
-}
-
+// Few boxes get this far, and the estimate is quicker with this kept apart from it.
 simd fn Buffer.shows_at(self, box: Bounds<F32>, placement: Mat4<F32>) -> Bool {
-  hint.no_inline()
   @shows(box, @camera.placed(placement))
 }
 
+// The exact test.
 inline fn Buffer.shows(self, box: Bounds<F32>, camera: Projection) -> Bool {
   claim if crosses_near_plane(box, camera) { result }
 
