@@ -9,7 +9,6 @@ import ./polygon { Side }
 import ./projection { Projection }
 import ./pyramid { Pyramid }
 import ./tile { far_depth }
-import ./triangle { max_overshoot }
 
 // The lanes are eight linear functions of a point in clip space: -x, y, x, -y, q, -q, w and -w,
 // where q is w - z. Divided by w, the first four grow toward the screen's left, top, right and
@@ -58,8 +57,6 @@ pub type Estimator {
   offset: Lanes,
   // A box is out of view if a lane, divided by w, stays below its limit.
   limits: Lanes,
-  // See `max_overshoot`.
-  overshoot: F32,
 }
 
 // Over the whole box, twice each lane is within `spread + weight * relative_error` of `center`.
@@ -116,7 +113,6 @@ pub fn Estimator.new(projection: Projection, width: Side, height: Side) -> Estim
     scale: [-across, -down, across, down, -bias, 0, 0, 0],
     offset: [left, top, right, bottom, bias * (2.0 - step), 0, 0, 0],
     limits: [beside, above, beside, above, -step, -1, no_limit, no_limit],
-    overshoot: F32(max_overshoot(width, height)),
   }
 }
 
@@ -203,17 +199,9 @@ inline fn Estimator.apply(self, point: [F32; 4]) -> Lanes {
   lanes
 }
 
-// What a box stands for. Blockers are ruled out if drawing them would change no tile.
-pub type Contents = object | blockers
-
 // Whether the box is surely out of view or behind guaranteed depths. Which of those it is can't be
 // predicted, so they share one branch.
-pub inline fn Estimator.rules_out(
-  self,
-  estimate: Estimate,
-  pyramid: Pyramid,
-  contents: Contents,
-) -> Bool {
+pub inline fn Estimator.rules_out(self, estimate: Estimate, pyramid: Pyramid) -> Bool {
   var most = [F32(0); 8], least = [F32(0); 8]
   for k in 0..8 {
     error = estimate.weight[k] * relative_error
@@ -237,10 +225,7 @@ pub inline fn Estimator.rules_out(
   }
 
   for k in 0..8 {
-    // The lanes for q and -q add up to the range of depths that's in the box.
-    overshoot = (ratios[k] + ratios[k ^ 1]) * @overshoot
-    ratio = if contents is :blockers and k == q_lane { ratios[k] + overshoot } else { ratios[k] }
-    position = ratio * @scale[k] + @offset[k]
+    position = ratios[k] * @scale[k] + @offset[k]
     at[k] = (if position > bias { position } else { bias }).bits() -% bias.bits()
   }
 

@@ -91,7 +91,7 @@ pub simd fn Buffer.add_mesh(
   // If the triangles use only a small part of the vertices, those aren't worth measuring.
   if vertices.size / 4 <= triangles.size {
     estimate = @estimator.of_placed(bounds_of(vertices), placement)
-    if @estimator.rules_out(estimate, @grid.pyramid, :blockers) { return }
+    if @estimator.rules_out(estimate, @grid.pyramid) { return }
   }
 
   draw(edit @grid, vertices, triangles, @camera.placed(placement), facing)
@@ -102,7 +102,7 @@ pub simd fn Buffer.is_visible(self, box: Bounds<F32>) -> Bool {
   tested claim if crosses_near_plane(box, @camera) { result }
   claim never allocates
 
-  not @estimator.rules_out(@estimator.of(box), @grid.pyramid, :object) and @shows(box, @camera)
+  not @estimator.rules_out(@estimator.of(box), @grid.pyramid) and @shows(box, @camera)
 }
 
 // The same for a box around a model, which `placement` takes to the world.
@@ -110,7 +110,7 @@ pub simd fn Buffer.is_visible_at(self, box: Bounds<F32>, placement: Mat4<F32>) -
   tested claim if crosses_near_plane(box, @camera.placed(placement)) { result }
   claim never allocates
 
-  not @estimator.rules_out(@estimator.of_placed(box, placement), @grid.pyramid, :object)
+  not @estimator.rules_out(@estimator.of_placed(box, placement), @grid.pyramid)
     and @shows_at(box, placement)
 }
 

@@ -5,7 +5,7 @@ import ./block { Lane }
 import ./polygon { Coordinate, Side, greater, lesser, max_side }
 import ./projection { Projection }
 import ./tile { Depth, far_depth }
-import ./triangle { Facing, line_through, max_overshoot }
+import ./triangle { Facing, line_through }
 
 // A triangle's pixels have centers within 1/256 of a pixel of it, and this allows for more.
 const border = 1.0 / 32.0
@@ -144,12 +144,11 @@ inline fn edges_of(
 ) -> [F64; 5] {
   (half_width, half_height) = (F64(width) / 2.0, F64(height) / 2.0)
   (p, q, r) = (a * (1.0 / a.w), b * (1.0 / b.w), c * (1.0 / c.w))
-  (near, far) = (least(p.z, q.z, r.z), most(p.z, q.z, r.z))
   left = (half_width + 0.5 - border) + least(p.x, q.x, r.x) * half_width
   top = (half_height + 0.5 - border) - most(p.y, q.y, r.y) * half_height
   right = (half_width + 0.5 + border) + most(p.x, q.x, r.x) * half_width
   bottom = (half_height + 0.5 + border) - least(p.y, q.y, r.y) * half_height
-  nearest = (near - (far - near) * max_overshoot(width, height)) * F64(far_depth) - 1.0
+  nearest = least(p.z, q.z, r.z) * F64(far_depth) - 1.0
 
   // If the near plane cuts it, its corners don't say where it is.
   is_whole = lesser(least(a.z, b.z, c.z), least(a.w, b.w, c.w)) > 0.0

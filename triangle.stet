@@ -20,20 +20,8 @@ const max_edge_error = 1.0 / 256.0
 
 // Edges are sampled a hair to the right of each pixel's center, and far less than that below. So a
 // center that's exactly on an edge goes by the top-left rule, and not by how the edge was rounded.
-// Depth is sampled at the center itself, since on a steep slope even a hair would make it too near.
 const nudge_right = 1.0 / F64(1 << 24)
 const nudge_down = 1.0 / F64(1 << 33)
-
-// Because of the nudge, a pixel's center may be just outside a triangle that covers it, and so
-// nearer than any of its corners. This bounds how much, as a share of the range of their depths.
-//
-// A triangle that isn't left out has a volume of over 2^-36 of its corners' sizes multiplied, times
-// the screen's longer side. Crossing half the screen changes two corners' weights by at most 4 over
-// that.
-pub inline fn max_overshoot(width: Side, height: Side) -> F64 {
-  nudge = 2.0 * (nudge_right / F64(width) + nudge_down / F64(height))
-  4.0 * nudge * F64(1 << 36) / F64(max(width, height))
-}
 
 pub inline fn Vertex.of(point: Vec3<F32>, projection: Projection) -> Vertex {
   exact = point.to_f64()
@@ -63,10 +51,12 @@ pub inline fn to_polygon(
   doubt = volume_error(corners) * scale.abs()
   if not (doubt * F64(max(width, height)) < max_edge_error) { return none }
 
-  depth = (facing_a * a.z + facing_b * b.z + facing_c * c.z) * scale
-  margin = vec3(0.0, 0.0, doubt)
-  inward = F64(1.0).copysign(volume)
+  // On a steep slope even a hair matters, so the depth has to hold both at a pixel's center and
+  // where the edges are sampled. The center may be just outside the triangle.
   pixels = Pixels.of(width, height)
+  depth = (facing_a * a.z + facing_b * b.z + facing_c * c.z) * scale
+  margin = vec3(0.0, 0.0, doubt + nudge_size(pixels.linear(depth)))
+  inward = F64(1.0).copysign(volume)
   extent = Extent.of([a, b, c])
   Polygon {
     edges: [
@@ -133,6 +123,11 @@ inline fn Pixels.linear(self, line: Vec3<F64>) -> Linear {
     per_row: line.y * @step_y,
     at_origin: line.x * @first_x + line.y * @first_y + line.z,
   }
+}
+
+// The most that the nudge can change a function by.
+inline fn nudge_size(line: Linear) -> F64 {
+  line.per_column.abs() * nudge_right + line.per_row.abs() * nudge_down
 }
 
 inline fn nudged(edge: Linear) -> Linear {

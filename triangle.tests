@@ -61,6 +61,20 @@ test "a floor that runs behind the camera stops at the near plane" {
   ]
 }
 
+// Only the nudge gives it the middle pixel, and there it's before the near plane.
+test "a sliver blocks nothing where it's too near, though its plane at the center isn't" {
+  projection = Projection(Mat4.identity(), :zero_to_one)
+  corners = [
+    Vertex.of(vec3(2e-9, -1, -0.05), projection),
+    Vertex.of(vec3(2e-9, 1, 0.01), projection),
+    Vertex.of(vec3(1.2e-8, 0, -0.9), projection),
+  ]
+
+  var grid = Grid(15, 1)
+  grid.draw(to_polygon(corners, :both, 15, 1) else panic("it's thick enough"))
+  expect grid.depth_at(7, 0) == far_depth
+}
+
 test "a floor at the height of the eye blocks nothing" {
   height: F32 = each(0.0, 1e-30, -1e-12)
   expect is_blank(picture([[(-90, height, -20), (90, height, -20), (0, height, 20)]]))

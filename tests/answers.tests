@@ -19,11 +19,12 @@ test "every depth and every answer is the plain version's" (
   for _ in 0..12 { expect twins.differing_box() is none }
 }
 
-// The sliver lies wholly behind the wall, a hair to the right of pixel 7's center. The nudge gives
-// it that pixel, where its plane is in front of the wall.
-test "a hidden sliver isn't skipped if its plane would change a tile" {
+// Where it passes pixel 7, the sliver is behind the wall, and a hair to the right of the center.
+// The nudge gives it that pixel, though its plane is in front of the wall at the center itself.
+test "a sliver that's behind a wall doesn't bring a pixel nearer" {
   wall: [Vec3<F32>; 3] = [vec3(-9, -9, 0.46), vec3(9, -9, 0.46), vec3(0, 9, 0.46)]
-  sliver: [Vec3<F32>; 3] = [vec3(2e-9, -1, 0.5), vec3(2e-9, 1, 0.5), vec3(1.2e-8, 0, 0.9)]
+  tilt: F32 = each(0.0, 0.3)
+  sliver = [vec3(2e-9, -1, 0.5 - tilt), vec3(2e-9, 1, 0.5 + tilt), vec3(F32(1.2e-8), 0, 0.9)]
   var fast = Buffer(15, 1, :zero_to_one), plain = PlainBuffer(15, 1, Mat4.identity(), :zero_to_one)
   fast.begin_frame(Mat4.identity())
   for corners in [wall, sliver] {
@@ -31,7 +32,7 @@ test "a hidden sliver isn't skipped if its plane would change a tile" {
     plain.add(corners, :both, none)
   }
 
-  expect plain.depth_at(7, 0) < 0.45
+  expect fast.depth_at(7, 0) >= F64(wall[0].z)
   expect fast.depth_at(7, 0) == plain.depth_at(7, 0)
 }
 

@@ -126,8 +126,9 @@ pub fn PlainBuffer.add(edit self, points: [Vec3<F32>; 3], facing: Facing, placem
     Vec3 { ..edge, z: edge.z + (edge.x / F64(1 << 24) + edge.y / F64(1 << 33)) }
   })
 
-  edges.push(@in_pixels(depth - vec3(0.0, 0.0, doubt)))
-  plane = @in_pixels((depth + vec3(0.0, 0.0, doubt)) * F64(far))
+  margin = vec3(0.0, 0.0, doubt + nudge_size(@in_pixels(depth)))
+  edges.push(@in_pixels(depth - margin))
+  plane = @in_pixels((depth + margin) * F64(far))
   (lowest, highest, farthest) = extent_of(corners)
   top = ((1.0 - highest) * 0.5 * F64(@height)).to_int_clamped(0, @height)
   bottom = ((1.0 - lowest) * 0.5 * F64(@height) + 1.0).to_int_clamped(0, @height)
@@ -187,6 +188,8 @@ fn PlainBuffer.in_pixels(self, line: Vec3<F64>) -> Vec3<F64> {
   at_origin = line.x * (step_x * 0.5 - 1.0) + line.y * (step_y * 0.5 + 1.0) + line.z
   vec3(line.x * step_x, line.y * step_y, at_origin)
 }
+
+fn nudge_size(line: Vec3<F64>) -> F64 { line.x.abs() / F64(1 << 24) + line.y.abs() / F64(1 << 33) }
 
 // The least and greatest y / w and the greatest z / w, of the part that's past the near plane.
 fn extent_of(corners: [Vec4<F64>; 3]) -> (F64, F64, F64) {
