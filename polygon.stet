@@ -14,6 +14,11 @@ pub type Coordinate = i32 where 0 <= it <= max_side
 // The function `per_column * x + per_row * y + at_origin`.
 pub data Linear { per_column: F64, per_row: F64, at_origin: F64 }
 
+// Whether this is a top or a left edge of the side where the function is positive.
+pub inline fn Linear.is_top_or_left(self) -> Bool {
+  (@per_column > 0.0) | ((@per_column == 0.0) & (@per_row > 0.0))
+}
+
 // The blocker covers the pixels of rows `top..bottom` at which all four `edges` are positive. Its
 // depth at a pixel is no more than `depth` gives there, and no more than `farthest`.
 pub data Polygon {
@@ -56,7 +61,7 @@ data Edge { per_row: F64, at_origin: F64, start_scale: F64, end_scale: F64 }
 const steepest = 1e300
 
 inline fn Edge.of(line: Linear) -> Edge {
-  starts_span = (line.per_column > 0.0) | ((line.per_column == 0.0) & (line.per_row > 0.0))
+  starts_span = line.is_top_or_left()
   size = lesser(1.0 / line.per_column.abs(), steepest)
   Edge {
     per_row: line.per_row,

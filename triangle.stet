@@ -18,10 +18,12 @@ pub data Vertex { at: Vec4<F64>, error: F64 }
 // what graphics cards round to. Only one that's seen edge-on or is absurdly large comes near it.
 const max_edge_error = 1.0 / 256.0
 
-// Edges are sampled a hair to the right of each pixel's center, and far less than that below. So a
-// center that's exactly on an edge goes by the top-left rule, and not by how the edge was rounded.
-const nudge_right = 1.0 / F64(1 << 24)
-const nudge_down = 1.0 / F64(1 << 33)
+// Edges are sampled a hair to the right of each pixel's center, and far less than that above or
+// below. So a center that's exactly on an edge goes by the top-left rule, and not by how the edge
+// was rounded. The first is a share of a pixel. The second is a share of the screen's height, as
+// rounding is, and if it were much larger it could lengthen a nearly level sliver by a pixel.
+const sideways_nudge = 1.0 / F64(1 << 24)
+const upright_nudge = 1.0 / F64(1 << 48)
 
 pub inline fn Vertex.of(point: Vec3<F32>, projection: Projection) -> Vertex {
   exact = point.to_f64()
@@ -55,14 +57,14 @@ pub inline fn to_polygon(
   // where the edges are sampled. The center may be just outside the triangle.
   pixels = Pixels.of(width, height)
   depth = (facing_a * a.z + facing_b * b.z + facing_c * c.z) * scale
-  margin = vec3(0.0, 0.0, doubt + nudge_size(pixels.linear(depth)))
+  margin = vec3(0.0, 0.0, doubt + nudge_size(pixels.linear(depth), height))
   inward = F64(1.0).copysign(volume)
   extent = Extent.of([a, b, c])
   Polygon {
     edges: [
-      nudged(pixels.linear(facing_a * inward)),
-      nudged(pixels.linear(facing_b * inward)),
-      nudged(pixels.linear(facing_c * inward)),
+      nudged(pixels.linear(facing_a * inward), height),
+      nudged(pixels.linear(facing_b * inward), height),
+      nudged(pixels.linear(facing_c * inward), height),
       pixels.linear(depth - margin),
     ],
     depth: pixels.linear((depth + margin) * F64(far_depth)),
@@ -126,13 +128,15 @@ inline fn Pixels.linear(self, line: Vec3<F64>) -> Linear {
 }
 
 // The most that the nudge can change a function by.
-inline fn nudge_size(line: Linear) -> F64 {
-  line.per_column.abs() * nudge_right + line.per_row.abs() * nudge_down
+inline fn nudge_size(line: Linear, height: Side) -> F64 {
+  line.per_column.abs() * sideways_nudge + line.per_row.abs() * (upright_nudge * F64(height))
 }
 
-inline fn nudged(edge: Linear) -> Linear {
-  shift = edge.per_column * nudge_right + edge.per_row * nudge_down
-  Linear { ..edge, at_origin: edge.at_origin + shift }
+// Moves a top or left edge out, and any other in. One fixed direction wouldn't do, since an edge
+// that's nearly level would then pass for a top or a bottom one.
+inline fn nudged(edge: Linear, height: Side) -> Linear {
+  size = nudge_size(edge, height)
+  Linear { ..edge, at_origin: edge.at_origin + if edge.is_top_or_left() { size } else { -size } }
 }
 
 // The range of y / w and the greatest z / w, over the part of a triangle that's past the near

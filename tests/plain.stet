@@ -123,10 +123,10 @@ pub fn PlainBuffer.add(edit self, points: [Vec3<F32>; 3], facing: Facing, placem
   depth = (lines[0] * a.z + lines[1] * b.z + lines[2] * c.z) * scale
   var edges = lines.map(line => {
     edge = @in_pixels(line * F64(1.0).copysign(volume))
-    Vec3 { ..edge, z: edge.z + (edge.x / F64(1 << 24) + edge.y / F64(1 << 33)) }
+    Vec3 { ..edge, z: edge.z + @nudge_size(edge) * if is_top_or_left(edge) { 1.0 } else { -1.0 } }
   })
 
-  margin = vec3(0.0, 0.0, doubt + nudge_size(@in_pixels(depth)))
+  margin = vec3(0.0, 0.0, doubt + @nudge_size(@in_pixels(depth)))
   edges.push(@in_pixels(depth - margin))
   plane = @in_pixels((depth + margin) * F64(far))
   (lowest, highest, farthest) = extent_of(corners)
@@ -189,7 +189,11 @@ fn PlainBuffer.in_pixels(self, line: Vec3<F64>) -> Vec3<F64> {
   vec3(line.x * step_x, line.y * step_y, at_origin)
 }
 
-fn nudge_size(line: Vec3<F64>) -> F64 { line.x.abs() / F64(1 << 24) + line.y.abs() / F64(1 << 33) }
+fn PlainBuffer.nudge_size(self, line: Vec3<F64>) -> F64 {
+  line.x.abs() / F64(1 << 24) + line.y.abs() * (F64(@height) / F64(1 << 48))
+}
+
+fn is_top_or_left(edge: Vec3<F64>) -> Bool { edge.x > 0.0 or (edge.x == 0.0 and edge.y > 0.0) }
 
 // The least and greatest y / w and the greatest z / w, of the part that's past the near plane.
 fn extent_of(corners: [Vec4<F64>; 3]) -> (F64, F64, F64) {
@@ -220,7 +224,7 @@ fn PlainBuffer.span(self, edges: [Vec3<F64>], row: Int) -> (Int, Int) {
   var from = 0.0, to = F64(@width)
   for edge in edges {
     crossing = (edge.y * F64(row) + edge.z) * min(1.0 / edge.x.abs(), 1e300)
-    if edge.x > 0.0 or (edge.x == 0.0 and edge.y > 0.0) {
+    if is_top_or_left(edge) {
       from = from.max_ignoring_nan(-crossing)
     } else {
       to = to.min_ignoring_nan(crossing)
