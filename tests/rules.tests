@@ -1,112 +1,63 @@
 // Tries the rules in NOTES.md on random scenes, beside a full depth buffer.
-import occlusion { Buffer, DepthRange, Facing }
-import random { Rng }
+import occlusion { Buffer, DepthRange }
+import random
 import vectors { Vec3, vec3 }
 import extra/space { Bounds, Mat4, Quat }
-import ./full_buffer { FullBuffer }
-
-type Lens = perspective | endless | orthographic
-
-// The same blockers go into both buffers. They're placed around `focus`, which the camera faces.
-data Scene { rng: Rng, focus: Vec3<F32>, masked: Buffer, full: FullBuffer }
+import ./scene { Scene, scatter }
 
 const in_place = Mat4<F32>.identity()
 
-fn Scene.new(seed: u64) -> Scene {
+// test/rules.stet tries screens of real sizes.
+fn small_scene(seed: u64) -> Scene {
   var rng = random.new(seed)
   (width, height) = (1 + rng.below(90), 1 + rng.below(50))
-  eye = scatter(edit rng, [F32(0), 10, 50_000][rng.below(3)])
-  turn = F32(rng.float() * 6.3)
-  focus = eye + vec3(turn.sin(), F32(rng.float() - 0.5), turn.cos()) * 8
-  lens = match Lens.all[rng.below(3)] {
-    :perspective => Mat4<F32>.perspective(1.2, 1.5, 0.5, 16)
-    :endless => Mat4<F32>.perspective(1.8, 1, 0.01, F32.infinity())
-    :orthographic => Mat4<F32>.orthographic(-9, 9, -6, 6, 1, 16)
-  }
-
-  range = DepthRange.all[rng.below(3)]
-  view =
-    Mat4.look_at(eye, focus, vec3(F32(0), 1, 0)) else panic("the camera never looks straight up")
-  Scene.seen_by(rng, focus, width, height, in_range(lens, range).times(view), range)
-}
-
-fn Scene.seen_by(
-  rng: Rng,
-  focus: Vec3<F32>,
-  width: Size,
-  height: Size,
-  camera: Mat4<F32>,
-  range: DepthRange,
-) -> Scene {
-  var masked = Buffer(width, height, range)
-  masked.begin_frame(camera)
-  Scene { rng, focus, masked, full: FullBuffer(width, height, camera, range) }
-}
-
-fn in_range(lens: Mat4<F32>, range: DepthRange) -> Mat4<F32> {
-  var changed = lens
-  for edit column in changed.columns {
-    column[2] = match range {
-      :zero_to_one => column[2]
-      :minus_one_to_one => 2.0 * column[2] - column[3]
-      :one_to_zero => column[3] - column[2]
-    }
-  }
-
-  changed
-}
-
-fn scatter(edit rng: Rng, reach: F32) -> Vec3<F32> {
-  vec3(F32(rng.float() - 0.5), F32(rng.float() - 0.5), F32(rng.float() - 0.5)) * (2.0 * reach)
-}
-
-fn Scene.random_placement(edit self) -> Mat4<F32> {
-  turn = Quat.from_rotation_vector(scatter(edit @rng, 3))
-  Mat4.from_scale_rotation_translation(vec3(1, 1, 1), turn, @focus + scatter(edit @rng, 9))
-}
-
-// Adds two triangles that share an edge, and returns their corners' box and their placement.
-fn Scene.add_random_wall(edit self) -> (Bounds<F32>, Mat4<F32>) {
-  reach = [F32(1), 5, 12, 300][@rng.below(4)]
-  (across, up) = (scatter(edit @rng, reach), scatter(edit @rng, reach))
-  vertices = [across, up, -across, -up]
-  placement = @random_placement()
-  facing = [Facing.both, :both, :clockwise, :counterclockwise][@rng.below(4)]
-  for [a, b, c] in [[u32(0), 1, 2], [u32(0), 2, 3]] {
-    @masked.add_mesh(vertices, [[a, b, c]], facing, placement) catch e { panic("{e}") }
-    @full.draw([vertices[a], vertices[b], vertices[c]], facing, placement)
-  }
-
-  (Bounds.from_points(vertices), placement)
-}
-
-fn Scene.random_box(edit self) -> (Bounds<F32>, Mat4<F32>) {
-  corner = scatter(edit @rng, [F32(0.2), 1, 4][@rng.below(3)])
-  (Bounds.from_points([corner, -corner]), @random_placement())
-}
-
-fn Scene.guaranteed_depths(self) -> List<F64> {
-  List.filled_by(@full.depths.size, i => @masked.guaranteed_depth(i % @full.width, i / @full.width))
-}
-
-// The pixels that the masked buffer has nearer than the full one does.
-fn Scene.rash_pixels(self) -> List<(Int, Int)> {
-  var pixels = List<(Int, Int)>()
-  for i, depth in @full.depths {
-    (x, y) = (i % @full.width, i / @full.width)
-    if @masked.depth_at(x, y) < depth { pixels.push((x, y)) }
-  }
-
-  pixels
+  Scene(rng, width, height)
 }
 
 test "a box that the full buffer shows, or that crosses the near plane, is visible" (seed: u64) {
-  var scene = Scene(seed)
+  var scene = small_scene(seed)
   var boxes = List.filled_by(1 + scene.rng.below(8), _ => scene.add_random_wall())
   for _ in 0..30 { boxes.push(scene.random_box()) }
   for (box, placement) in boxes {
-    if scene.full.crosses_near_plane(box, placement) or scene.full.shows(box, placement) {
-      expect scene.masked.is_visible_at(box, placement)
+    if scene.has_to_show(box, placement) { expect scene.masked.is_visible_at(box, placement) }
+  }
+}
+
+test "a box that's only just hidden by meshes with holes is hidden in the full buffer" (seed: u64) {
+  var scene = small_scene(seed)
+  scene.add_random_triangle()
+  for _ in 0..2 { scene.add_random_sheet() }
+  expect scene.rash_pixels() == []
+  for _ in 0..8 {
+    if scene.barely_hidden_box() is some((box, placement)) {
+      expect not scene.has_to_show(box, placement)
+    }
+  }
+}
+
+// The camera leaves x and y in pixels.
+test "a slit shows a box behind it, wherever in the box it is" {
+  var buffer = Buffer(128, 128, :zero_to_one)
+  (x, y) = ([F32(1), 0, 0, 0], [F32(0), -1, 0, 0])
+  (along, across) = each((x, y), (y, x))
+  for slit in 2..126 by 8 {
+    buffer.begin_frame(Mat4 { columns: [along, across, [0, 0, 64, 0], [-64, 64, 0, 64]] })
+    for (edge, tip) in [(F32(slit), F32(-999)), (F32(slit + 2), F32(999))] {
+      buffer.add_triangle([vec3(edge, -999, 0.5), vec3(edge, 999, 0.5), vec3(tip, 0, 0.5)])
+    }
+
+    expect not buffer.is_visible(Bounds {
+      low: vec3(F32(slit + 3), 9, 0.6),
+      high: vec3(200, 20, 1),
+    })
+
+    for start in 0..=slit by 6 {
+      for end in slit + 2..=128 by 6 {
+        expect buffer.is_visible(Bounds {
+          low: vec3(F32(start), 9, 0.6),
+          high: vec3(F32(end), 20, 1),
+        })
+      }
     }
   }
 }
@@ -120,7 +71,7 @@ test "depth is sampled at a pixel's center, and not at its nudged one" {
 }
 
 fn expect_cautious_depths(seed: u64) {
-  var scene = Scene(seed)
+  var scene = small_scene(seed)
   for _ in 0..6 {
     before = scene.guaranteed_depths()
     _ = scene.add_random_wall()
@@ -210,7 +161,7 @@ test "a wall of any size doesn't hide a box that touches it" (seed: u64) {
 }
 
 test "a box of any size is visible if it reaches into the open view" (seed: u64) {
-  var scene = Scene(seed)
+  var scene = small_scene(seed)
   for power in 0..=38 {
     corner = scene.focus + scatter(edit scene.rng, F32(10).powi(power))
     expect scene.masked.is_visible(Bounds.from_points([scene.focus, corner]))
@@ -221,7 +172,7 @@ test "a box of any size is visible if it reaches into the open view" (seed: u64)
 test "most boxes that a full buffer hides are hidden, even on these tiny screens" {
   var could_hide = 0, hidden = 0
   for seed in u64(0)..60 {
-    var scene = Scene(seed)
+    var scene = small_scene(seed)
     boxes = List.filled_by(30, _ => scene.random_box()).filter(((box, placement)) => {
       scene.full.shows(box, placement) and not scene.full.crosses_near_plane(box, placement)
     })

@@ -1,0 +1,170 @@
+// Builds a random scene in both a Buffer and a full depth buffer.
+import occlusion { Buffer, DepthRange, Facing, Side }
+import random { Rng }
+import vectors { Vec3, vec3 }
+import extra/space { Bounds, Mat4, Quat }
+import ./full_buffer { FullBuffer }
+
+type Lens = perspective | endless | orthographic
+
+// The same blockers go into both buffers. They're placed around `focus`, which the camera faces.
+pub data Scene { rng: Rng, focus: Vec3<F32>, masked: Buffer, full: FullBuffer }
+
+pub fn Scene.new(seeded: Rng, width: Side, height: Side) -> Scene {
+  var rng = copy seeded
+  eye = scatter(edit rng, [F32(0), 10, 50_000][rng.below(3)])
+  turn = F32(rng.float() * 6.3)
+  focus = eye + vec3(turn.sin(), F32(rng.float() - 0.5), turn.cos()) * 8
+  lens = match Lens.all[rng.below(3)] {
+    :perspective => Mat4<F32>.perspective(1.2, 1.5, 0.5, 16)
+    :endless => Mat4<F32>.perspective(1.8, 1, 0.01, F32.infinity())
+    :orthographic => Mat4<F32>.orthographic(-9, 9, -6, 6, 1, 16)
+  }
+
+  range = DepthRange.all[rng.below(3)]
+  view =
+    Mat4.look_at(eye, focus, vec3(F32(0), 1, 0)) else panic("the camera never looks straight up")
+  Scene.seen_by(rng, focus, width, height, in_range(lens, range).times(view), range)
+}
+
+pub fn Scene.seen_by(
+  rng: Rng,
+  focus: Vec3<F32>,
+  width: Size,
+  height: Size,
+  camera: Mat4<F32>,
+  range: DepthRange,
+) -> Scene {
+  var masked = Buffer(width, height, range)
+  masked.begin_frame(camera)
+  Scene { rng, focus, masked, full: FullBuffer(width, height, camera, range) }
+}
+
+fn in_range(lens: Mat4<F32>, range: DepthRange) -> Mat4<F32> {
+  var changed = lens
+  for edit column in changed.columns {
+    column[2] = match range {
+      :zero_to_one => column[2]
+      :minus_one_to_one => 2.0 * column[2] - column[3]
+      :one_to_zero => column[3] - column[2]
+    }
+  }
+
+  changed
+}
+
+pub fn scatter(edit rng: Rng, reach: F32) -> Vec3<F32> {
+  vec3(F32(rng.float() - 0.5), F32(rng.float() - 0.5), F32(rng.float() - 0.5)) * (2.0 * reach)
+}
+
+fn Scene.random_placement(edit self) -> Mat4<F32> {
+  turn = Quat.from_rotation_vector(scatter(edit @rng, 3))
+  Mat4.from_scale_rotation_translation(vec3(1, 1, 1), turn, @focus + scatter(edit @rng, 9))
+}
+
+// Adds two triangles that share an edge, and returns their corners' box and their placement.
+pub fn Scene.add_random_wall(edit self) -> (Bounds<F32>, Mat4<F32>) {
+  reach = [F32(1), 5, 12, 300][@rng.below(4)]
+  (across, up) = (scatter(edit @rng, reach), scatter(edit @rng, reach))
+  vertices = [across, up, -across, -up]
+  placement = @random_placement()
+  @add_mesh(vertices, [[0, 1, 2], [0, 2, 3]], placement)
+  (Bounds.from_points(vertices), placement)
+}
+
+// Adds a bumpy sheet of up to 288 triangles, with a few left out. Its columns and rows are uneven,
+// so some of those holes are slits.
+pub fn Scene.add_random_sheet(edit self) {
+  (side, reach) = (2 + @rng.below(12), [F32(2), 9, 30][@rng.below(3)])
+  bump = [F32(0), 0.1, 2][@rng.below(3)]
+  lines = List.filled_by(side, _ => scatter(edit @rng, reach))
+  (xs, ys) = (lines.map(line => line.x).sorted(), lines.map(line => line.y).sorted())
+  vertices =
+    List.filled_by(side * side, i => vec3(xs[i % side], ys[i / side], scatter(edit @rng, bump).z))
+
+  var triangles = List<[u32; 3]>()
+  for i in 0..side * (side - 1) {
+    if i % side == side - 1 { continue }
+    [a, b, c, d] = [u32(i), u32(i + 1), u32(i + side + 1), u32(i + side)]
+    for corners in [[a, b, c], [a, c, d]] {
+      if @rng.chance(0.95) { triangles.push(corners) }
+    }
+  }
+
+  if @rng.chance(0.5) { @rng.shuffle(edit triangles) }
+  placement = @random_placement()
+  @add_mesh(vertices, triangles, placement)
+}
+
+pub fn Scene.add_random_triangle(edit self) {
+  (reach, facing) = ([F32(3), 12, 300][@rng.below(3)], @random_facing())
+  var corners = [@focus; 3]
+  for edit corner in corners { corner += scatter(edit @rng, reach) }
+  @masked.add_triangle(corners, facing)
+  @full.draw(corners, facing, Mat4.identity())
+}
+
+fn Scene.add_mesh(edit self, vertices: [Vec3<F32>], triangles: [[u32; 3]], placement: Mat4<F32>) {
+  facing = @random_facing()
+  @masked.add_mesh(vertices, triangles, facing, placement) catch e { panic("{e}") }
+  for [a, b, c] in triangles {
+    @full.draw([vertices[a], vertices[b], vertices[c]], facing, placement)
+  }
+}
+
+fn Scene.random_facing(edit self) -> Facing {
+  [Facing.both, :both, :clockwise, :counterclockwise][@rng.below(4)]
+}
+
+pub fn Scene.random_box(edit self) -> (Bounds<F32>, Mat4<F32>) {
+  corner = scatter(edit @rng, [F32(0.2), 1, 4][@rng.below(3)])
+  (Bounds.from_points([corner, -corner]), @random_placement())
+}
+
+pub fn Scene.guaranteed_depths(self) -> List<F64> {
+  List.filled_by(@full.depths.size, i => @masked.guaranteed_depth(i % @full.width, i / @full.width))
+}
+
+// The pixels that the masked buffer has nearer than the full one does.
+pub fn Scene.rash_pixels(self) -> List<(Int, Int)> {
+  var pixels = List<(Int, Int)>()
+  for i, depth in @full.depths {
+    (x, y) = (i % @full.width, i / @full.width)
+    if @masked.depth_at(x, y) < depth { pixels.push((x, y)) }
+  }
+
+  pixels
+}
+
+// Slides a box along a line, closing in on where it becomes hidden. Returns the last place where it
+// was called hidden, as that's the likeliest to be wrong. Half of the boxes have no placement.
+pub fn Scene.barely_hidden_box(edit self) -> (Bounds<F32>, Mat4<F32>)? {
+  half = scatter(edit @rng, [F32(0.05), 0.3, 1, 4][@rng.below(4)]).abs()
+  placement = if @rng.chance(0.5) { some(@random_placement()) } else { none }
+  middle = if placement is none { @focus } else { Vec3.zero() }
+  var hidden = middle + scatter(edit @rng, 9), seen = middle + scatter(edit @rng, 9)
+  if @is_visible(box_at(hidden, half), placement) { swap(edit hidden, edit seen) }
+  if @is_visible(box_at(hidden, half), placement) { return none }
+  for _ in 0..20 {
+    spot = hidden.mix(seen, 0.5)
+    if @is_visible(box_at(spot, half), placement) { seen = spot } else { hidden = spot }
+  }
+
+  (box_at(hidden, half), placement else Mat4.identity())
+}
+
+fn box_at(center: Vec3<F32>, half: Vec3<F32>) -> Bounds<F32> {
+  Bounds { low: center - half, high: center + half }
+}
+
+fn Scene.is_visible(self, box: Bounds<F32>, placement: Mat4<F32>?) -> Bool {
+  match placement {
+    some(matrix) => @masked.is_visible_at(box, matrix)
+    none => @masked.is_visible(box)
+  }
+}
+
+// The spec's first two rules.
+pub fn Scene.has_to_show(self, box: Bounds<F32>, placement: Mat4<F32>) -> Bool {
+  @full.crosses_near_plane(box, placement) or @full.shows(box, placement)
+}
