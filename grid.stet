@@ -3,8 +3,9 @@ import masks
 import ./block {
   bit_of, bits_between, block_height, block_width, could_gain, lane_of, rectangle_masks, tile_masks,
 }
+import ./layout { cell_side }
 import ./polygon { Coordinate, Polygon, Scanner, Side }
-import ./pyramid { Pyramid, cell_side }
+import ./pyramid { Pyramid }
 import ./tile { Depth }
 import ./tiles { Tiles }
 
@@ -19,7 +20,8 @@ pub type Grid {
   tiles: Tiles,
   pub readonly pyramid: Pyramid,
 } where tiles.guaranteed.size == blocks_across(width) * blocks_down(height)
-  claim @pyramid.across == 2 * blocks_across(@width), @pyramid.down == bands_down(@height)
+  claim @pyramid.layout.across == 2 * blocks_across(@width),
+    @pyramid.layout.down == bands_down(@height)
 
 inline fn blocks_across(columns: Size) -> Size { (columns + block_width - 1) / block_width }
 inline fn blocks_down(rows: Size) -> Size { (rows + block_height - 1) / block_height }

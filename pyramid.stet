@@ -1,22 +1,12 @@
 // The farthest guaranteed depth in each square of the screen, at every scale. Most boxes and
 // blockers are well behind the walls, and this settles them without looking at a tile.
+part proofs/pyramid
+
+import ./layout {
+  Count, Layout, Level, cell_bits, cell_level, cell_side, rows_are_apart, windows_along,
+}
 import ./polygon { max_side }
 import ./tile { Depth, far_depth }
-
-pub const cell_side = 16
-
-// Positions here are in 128ths of a pixel, so a cell is 2^11 wide.
-const cell_bits = 11
-
-// Level `n` has a window at each multiple of 2^n across and down, that's twice that wide. As they
-// overlap by half, any rectangle that's under 2^n wide lies inside a single one. The lowest windows
-// are two cells wide, and the level below them holds the cells themselves.
-const cell_level = cell_bits - 1
-
-type Level = Int where 0 <= it <= 32
-pub type Count = Int where 1 <= it <= max_side / cell_side
-type Stride = Int where 0 <= it <= max_side / cell_side + 2
-type Start = Int where 0 <= it <= 1 << 27
 
 type Position = Int where 0 <= it <= max_side / cell_side
 
@@ -30,80 +20,81 @@ const none_stale = Stale {
   bottom: 0,
 }
 
-// The screen is `across` by `down` cells. `depths` begins with a 0, and then has each level's rows.
-// Those are padded with zeros, both at the right and by two more rows. Level `top` has just one
-// window, which the higher ones share.
-pub type Pyramid {
-  pub readonly across: Count,
-  pub readonly down: Count,
-  top: Level,
-  starts: [Start; 33],
-  strides: [Stride; 33],
-  depths: List<Depth>,
-  stale: Stale = none_stale,
-}
-  claim @stale.right <= @across, @stale.bottom <= @down
-  claim every level in cell_level..=32 {
-    @strides[level] == stride_of(@across, level)
-      and @starts[level] + room_for(@across, @down, level) <= @depths.size
+// The layout's spare place and its padding hold 0.
+pub type Pyramid { pub readonly layout: Layout, depths: List<Depth>, stale: Stale = none_stale }
+  claim @depths.size == @layout.size, @stale.right <= @layout.across, @stale.bottom <= @layout.down
+  // No window is nearer than a cell that it takes in, even while it's stale.
+  claim are_windows_cautious(@layout, @depths)
+
+// The depth of the cell in column x and row y.
+pub spec fn Pyramid.cell(self, x: Int, y: Int) -> Int { stored(@layout, @depths, cell_level, x, y) }
+
+// No cell is beyond `depth` in the columns from `left` to `right` of the rows from `top` to
+// `bottom`.
+pub spec fn Pyramid.is_within(
+  self,
+  left: Int,
+  top: Int,
+  right: Int,
+  bottom: Int,
+  depth: Int,
+) -> Bool {
+  every y in 0..@layout.down {
+    every x in 0..@layout.across {
+      if left <= x <= right and top <= y <= bottom { @cell(x, y) <= depth }
+    }
   }
-
-// How many windows a level has along a side of so many cells.
-inline fn windows_along(cells: Count, level: Level) -> Count {
-  ((cells - 1) >> max(level - cell_bits, 0)) + 1
 }
 
-// A row has room for `join` to read past its end.
-fn stride_of(across: Count, level: Level) -> Stride {
-  (windows_along(across, level) + 15) / 16 * 16 + 2
+pub spec fn Pyramid.is_clear(self) -> Bool {
+  every y in 0..@layout.down {
+    every x in 0..@layout.across { @cell(x, y) == far_depth }
+  }
 }
 
-fn room_for(across: Count, down: Count, level: Level) -> Size {
-  stride_of(across, level) * (windows_along(down, level) + 2)
+pub spec fn Pyramid.has_same_cells(self, other: Pyramid) -> Bool {
+  @layout == other.layout and every y in 0..@layout.down {
+    every x in 0..@layout.across { @cell(x, y) == other.cell(x, y) }
+  }
 }
 
 pub fn Pyramid.new(across: Count, down: Count) -> Pyramid {
-  claim result.across == across, result.down == down
+  claim result.layout.across == across, result.layout.down == down, result.is_clear()
 
-  var starts: [Start; 33] = [0; 33], strides: [Stride; 33] = [0; 33], size = 1, top = cell_bits
-  for level in cell_level..33 {
-    strides[level] = stride_of(across, level)
-    if level > cell_bits
-        and windows_along(across, level - 1) == 1
-        and windows_along(down, level - 1) == 1 {
-      starts[level] = starts[level - 1]
-    } else {
-      (starts[level], top) = (size, level)
-      size += room_for(across, down, level)
-    }
-  }
-
-  var pyramid = Pyramid { across, down, top, starts, strides, depths: List.filled(size, 0) }
+  layout = Layout(across, down)
+  var pyramid = Pyramid { layout, depths: List.filled(layout.size, 0) }
   pyramid.clear()
   pyramid
 }
 
-// Where a row of a level starts in `depths`.
-inline fn Pyramid.row(self, level: Level, y: Size) -> Size {
-  proved require level >= cell_level, y < windows_along(@down, level) + 2
-
-  claim result + @strides[level] <= @depths.size
-
-  @starts[level] + y * @strides[level]
-}
-
 pub simd fn Pyramid.clear(edit self) {
+  claim @layout == old @layout, @is_clear()
+
   @stale = none_stale
-  for level in cell_level..=@top {
-    for y in 0..windows_along(@down, level) {
-      row = @row(level, y)
-      @depths[row..row + windows_along(@across, level)].fill(far_depth)
+  for level in cell_level..@layout.top + 1 {
+    invariant @depths.size == @layout.size
+    invariant every done in cell_level..level {
+      are_rows_far(@layout, @depths, done, windows_along(@layout.down, done))
+    }
+
+    for y in 0..windows_along(@layout.down, level) {
+      invariant @depths.size == @layout.size
+      invariant every done in cell_level..level {
+        are_rows_far(@layout, @depths, done, windows_along(@layout.down, done))
+      }
+
+      invariant are_rows_far(@layout, @depths, level, y)
+
+      spec before = @depths
+      row = @layout.row(level, y)
+      @depths[row..row + windows_along(@layout.across, level)].fill(far_depth)
+      proof other_rows_are_kept(@layout, before, @depths, level, y)
     }
   }
 }
 
-// Sets the two cells of each block in a range of a band. The windows are then out of date, though
-// still cautious, until `spread` is called.
+// Brings the two cells of each block in a range of a band nearer. The windows are then out of date,
+// though still cautious, until `spread` is called.
 pub inline fn Pyramid.set_band(
   edit self,
   from: Size,
@@ -111,17 +102,46 @@ pub inline fn Pyramid.set_band(
   y: Size,
   cells_of: fn(Size) -> (Depth, Depth),
 ) {
-  proved require from < to, 2 * to <= @across, y < @down
+  proved require from < to, 2 * to <= @layout.across, y < @layout.down
+  proved require every column in from..to {
+    cells_of(column).0 <= @cell(2 * column, y) and cells_of(column).1 <= @cell(2 * column + 1, y)
+  }
 
-  row = @row(cell_level, y)
+  claim @layout == old @layout
+  claim every band in 0..@layout.down {
+    every x in 0..@layout.across {
+      @cell(x, band)
+        == if band != y or x < 2 * from or x >= 2 * to {
+          (old self).cell(x, band)
+        } else if x % 2 == 0 {
+          cells_of(x / 2).0
+        } else {
+          cells_of(x / 2).1
+        }
+    }
+  }
+
+  spec before = @depths
+  row = @layout.row(cell_level, y)
   var changes: i32 = 0
   for column in from..to {
+    invariant @depths.size == before.size
+    invariant every i in 0..before.size {
+      if i < row + 2 * from or i >= row + 2 * column { @depths[i] == before[i] }
+    }
+
+    invariant every x in 2 * from..2 * column {
+      @depths[row + x] == if x % 2 == 0 { cells_of(x / 2).0 } else { cells_of(x / 2).1 }
+    }
+
     (left, right) = cells_of(column)
     at = row + 2 * column
     changes |= (@depths[at] ^ left) | (@depths[at + 1] ^ right)
     (@depths[at], @depths[at + 1]) = (left, right)
   }
 
+  proof other_rows_are_kept(@layout, before, @depths, cell_level, y)
+  proof cells_may_come_nearer(@layout, before, @depths)
   if changes == 0 { return }
   @stale = Stale {
     left: min(@stale.left, 2 * from),
@@ -133,12 +153,14 @@ pub inline fn Pyramid.set_band(
 
 // Brings the windows up to date.
 pub simd fn Pyramid.spread(edit self) {
+  claim @has_same_cells(old self)
+
   stale = replace(edit @stale, none_stale)
   if stale.right == 0 or stale.bottom == 0 { return }
 
   // A window reaches into the next one's cells, so the change spreads left and up by one at each
   // level.
-  for level in cell_bits..=@top {
+  for level in cell_bits..=@layout.top {
     (from, to) = (windows_before(stale.left, level), windows_along(stale.right, level))
     for y in windows_before(stale.top, level)..windows_along(stale.bottom, level) {
       for group in from / 8..(to + 7) / 8 {
@@ -161,26 +183,47 @@ inline fn windows_before(cell: Position, level: Level) -> Size {
 // which every other one is used.
 inline fn Pyramid.join<n>(edit self, level: Level, x: Size, y: Size) {
   proved require level >= cell_bits, n == if level == cell_bits { 8 } else { 16 }
-  proved require x % 8 == 0, x < windows_along(@across, level), y < windows_along(@down, level)
+  proved require x % 8 == 0,
+    x < windows_along(@layout.across, level),
+    y < windows_along(@layout.down, level)
+  proved require level <= @layout.top
 
+  claim @has_same_cells(old self), @stale == old @stale
+
+  spec before = @depths
   step = n / 8
-  upper = @depths[@row(level - 1, step * y) + step * x..][..n + step]
-  lower = @depths[@row(level - 1, step * y + step) + step * x..][..n + step]
+  upper = @depths[@layout.row(level - 1, step * y) + step * x..][..n + step]
+  lower = @depths[@layout.row(level - 1, step * y + step) + step * x..][..n + step]
   var farthest: [Depth; n] = [0; n]
   for k in 0..n {
     farthest[k] = max(max(upper[k], upper[k + step]), max(lower[k], lower[k + step]))
   }
 
-  edit windows = @depths[@row(level, y) + x..][..8]
+  edit windows = @depths[@layout.row(level, y) + x..][..8]
   for k in 0..8 { windows[k] = farthest[step * k] }
+  proof other_rows_are_kept(@layout, before, @depths, level, y)
+  prove every at in 0..windows_along(@layout.across, level) {
+    stored(@layout, @depths, level, at, y)
+      == if x <= at < x + 8 {
+        joined(@layout, before, level, at, y)
+      } else {
+        stored(@layout, before, level, at, y)
+      }
+  }
+
+  proof windows_may_be_joined(@layout, before, @depths, level, y)
 }
 
 // A bit for each of eight cells, from (x, y) to the right, that reaches `depth`. Those past the end
 // of the row mean nothing.
 pub inline fn Pyramid.open_cells(self, x: Size, y: Size, depth: Depth) -> u8 {
-  proved require x < @across, y < @down
+  proved require x < @layout.across, y < @layout.down
 
-  cells = @depths[@row(cell_level, y) + x..][..8]
+  claim every k in 0..8 {
+    if x + k < @layout.across { has_bit(result, k) == (depth <= @cell(x + k, y)) }
+  }
+
+  cells = @depths[@layout.row(cell_level, y) + x..][..8]
   var open: u8 = 0
   for k in 0..8 {
     open |= if depth <= cells[k] { u8(1) << k } else { 0 }
@@ -198,7 +241,7 @@ pub inline fn Pyramid.columns_beyond(
   y: Size,
   depth: Depth,
 ) -> (Size, Size) {
-  proved require from < to, 2 * to <= @across, y < @down
+  proved require from < to, 2 * to <= @layout.across, y < @layout.down
 
   claim result.1 <= to
 
@@ -214,24 +257,48 @@ pub inline fn Pyramid.columns_beyond(
 // start on the screen or at its edge, unless `outside` has a bit set. That gives 0, by a mask,
 // since a branch would go the wrong way half the time.
 pub inline fn Pyramid.farthest(self, x: u32, y: u32, size: u32, outside: u8) -> Depth? {
+  claim if outside == 0 and result is some(depth) {
+    @is_within(
+      x >> cell_bits,
+      y >> cell_bits,
+      (Int(x) + size) >> cell_bits,
+      (Int(y) + size) >> cell_bits,
+      depth,
+    )
+  }
+
   level = (size | ((1 << cell_bits) - 1)).bit_width()
-  index = @starts[level] + (Int(y) >> level) * @strides[level] + (Int(x) >> level)
-  @depths.get(index & Int((u64(outside) -% 1) >> 8))
+  proof one_window_is_enough(@layout, @depths, level, x, y, size)
+  index = @layout.starts[level] + (Int(y) >> level) * @layout.strides[level] + (Int(x) >> level)
+  mask = Int((u64(outside) -% 1) >> 8)
+  prove if outside == 0 { index & mask == index } by bits
+  @depths.get(index & mask)
 }
 
 // The same for the pixels from (left, top) to (right, bottom). It reads four smaller windows, and
 // so takes in less of what's around them.
 pub inline fn Pyramid.farthest_in(self, left: Size, top: Size, right: Size, bottom: Size) -> Depth {
   proved require left <= right,
-    right < cell_side * @across,
+    right < cell_side * @layout.across,
     top <= bottom,
-    bottom < cell_side * @down
+    bottom < cell_side * @layout.down
+
+  claim @is_within(left / cell_side, top / cell_side, right / cell_side, bottom / cell_side, result)
 
   // Two windows are four steps wide, so the area has to be under three. A third of a pixel is 43.
   level = max(u32(max(right - left, bottom - top) * 43).bit_width(), cell_bits)
   (x, last_x) = windows_over(left / cell_side, right / cell_side, level)
   (y, last_y) = windows_over(top / cell_side, bottom / cell_side, level)
-  (upper, lower) = (@row(level, y), @row(level, last_y))
+  proof {
+    two_windows_span(level, left, right)
+    two_windows_span(level, top, bottom)
+    window_is_cautious(@layout, @depths, level, x, y)
+    window_is_cautious(@layout, @depths, level, last_x, y)
+    window_is_cautious(@layout, @depths, level, x, last_y)
+    window_is_cautious(@layout, @depths, level, last_x, last_y)
+  }
+
+  (upper, lower) = (@layout.row(level, y), @layout.row(level, last_y))
   max(
     max(@depths[upper + x], @depths[upper + last_x]),
     max(@depths[lower + x], @depths[lower + last_x]),

@@ -5,10 +5,13 @@ data Change { x: u8, y: u8, depths: (Depth, Depth), spreads_first: Bool }
 // Every cell is set to 1, and then the changes are made.
 fn pyramid_after(blocks: Extent, bands: Extent, changes: [Change]) -> Pyramid {
   var pyramid = Pyramid(2 * blocks, bands)
-  for y in 0..pyramid.down { pyramid.set_band(0, pyramid.across / 2, y, _ => (1, 1)) }
+  for y in 0..pyramid.layout.down {
+    pyramid.set_band(0, pyramid.layout.across / 2, y, _ => (1, 1))
+  }
+
   for change in changes {
     if change.spreads_first { pyramid.spread() }
-    (column, y) = (Int(change.x) % (pyramid.across / 2), Int(change.y) % pyramid.down)
+    (column, y) = (Int(change.x) % (pyramid.layout.across / 2), Int(change.y) % pyramid.layout.down)
     pyramid.set_band(column, column + 1, y, _ => change.depths)
   }
 
@@ -22,14 +25,14 @@ test "each window holds the farthest of the cells in it" (
   changes: List<Change>,
 ) {
   pyramid = pyramid_after(blocks, bands, changes)
-  for level in cell_bits..=pyramid.top + 1 {
+  for level in cell_bits..=pyramid.layout.top + 1 {
     step = 1 << (level - cell_bits)
-    for top in 0..pyramid.down by step {
-      for left in 0..pyramid.across by step {
+    for top in 0..pyramid.layout.down by step {
+      for left in 0..pyramid.layout.across by step {
         var farthest: Depth = 0
-        for y in top..min(top + 2 * step, pyramid.down) {
-          for x in left..min(left + 2 * step, pyramid.across) {
-            farthest = max(farthest, pyramid.depths[pyramid.row(cell_level, y) + x])
+        for y in top..min(top + 2 * step, pyramid.layout.down) {
+          for x in left..min(left + 2 * step, pyramid.layout.across) {
+            farthest = max(farthest, pyramid.depths[pyramid.layout.row(cell_level, y) + x])
           }
         }
 
