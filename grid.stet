@@ -1,4 +1,6 @@
 // The tiles of a whole screen. This module knows about pixels, and nothing about cameras.
+part proofs/grid
+
 import masks
 import ./block {
   bit_of, bits_between, block_height, block_width, could_gain, lane_of, rectangle_masks, tile_masks,
@@ -6,7 +8,7 @@ import ./block {
 import ./layout { cell_side }
 import ./polygon { Coordinate, Polygon, Scanner, Side }
 import ./pyramid { Pyramid }
-import ./tile { Depth }
+import ./tile { Depth, far_depth }
 import ./tiles { Tiles }
 
 // The pixels in columns `left..right` of rows `top..bottom`.
@@ -22,6 +24,8 @@ pub type Grid {
 } where tiles.guaranteed.size == blocks_across(width) * blocks_down(height)
   claim @pyramid.layout.across == 2 * blocks_across(@width),
     @pyramid.layout.down == bands_down(@height)
+  // No cell of the pyramid is nearer than a tile in it.
+  claim are_cells_cautious(@width, @height, @tiles, @pyramid)
 
 inline fn blocks_across(columns: Size) -> Size { (columns + block_width - 1) / block_width }
 inline fn blocks_down(rows: Size) -> Size { (rows + block_height - 1) / block_height }
@@ -138,31 +142,46 @@ inline fn Grid.draw_strip(
 inline fn Grid.summarize(edit self, from: Size, to: Size, band: Size) {
   proved require from < to, to <= blocks_across(@width), band < bands_down(@height)
 
+  claim @tiles == old @tiles, @width == old @width, @height == old @height
+
   across = blocks_across(@width)
   (upper, lower) = (2 * band * across, min(2 * band + 1, blocks_down(@height) - 1) * across)
   uppers = @tiles.guaranteed[upper..upper + across]
   lowers = @tiles.guaranteed[lower..lower + across]
-  @pyramid.set_band(from, to, band, column => {
-    var both: [Depth; 8] = [0; 8], halves: [Depth; 4] = [0; 4], cells: [Depth; 4] = [0; 4]
-    for k in 0..8 { both[k] = max(uppers[column][k], lowers[column][k]) }
+  prove every column in from..to {
+    cells_of(uppers[column], lowers[column]).0
+        == farthest_in_cell(@width, @height, @tiles, 2 * column, band)
+      and cells_of(uppers[column], lowers[column]).1
+        == farthest_in_cell(@width, @height, @tiles, 2 * column + 1, band)
+  }
 
-    for k in 0..4 { halves[k] = max(both[k], both[k + 4]) }
-    for k in 0..4 { cells[k] = max(halves[k], halves[k ^ 1]) }
-    (cells[0], cells[2])
-  })
+  @pyramid.set_band(from, to, band, column => cells_of(uppers[column], lowers[column]))
+}
+
+// The farthest depths in the left and right halves of two blocks.
+inline fn cells_of(upper: [Depth; 8], lower: [Depth; 8]) -> (Depth, Depth) {
+  claim result.0 == max(farthest_in_half(upper, 0), farthest_in_half(lower, 0))
+  claim result.1 == max(farthest_in_half(upper, 1), farthest_in_half(lower, 1))
+
+  var both: [Depth; 8] = [0; 8], halves: [Depth; 4] = [0; 4], cells: [Depth; 4] = [0; 4]
+  for k in 0..8 { both[k] = max(upper[k], lower[k]) }
+  for k in 0..4 { halves[k] = max(both[k], both[k + 4]) }
+  for k in 0..4 { cells[k] = max(halves[k], halves[k ^ 1]) }
+  (cells[0], cells[2])
 }
 
 // Whether something at `depth` could be seen at any pixel of `area`.
 pub inline fn Grid.is_open(self, area: Rectangle, depth: Depth) -> Bool {
   require area.right <= @width, area.bottom <= @height
 
-  tested claim result or @is_closed(area.left, area.top, area.right, area.bottom, depth)
+  claim result or @is_closed(area.left, area.top, area.right, area.bottom, depth)
 
   if area.left >= area.right or area.top >= area.bottom { return false }
 
   // Most boxes that can be seen are open in the middle.
   (middle_x, middle_y) = (Int(area.left + area.right) / 2, Int(area.top + area.bottom) / 2)
   if depth <= @depth_at(middle_x, middle_y) { return true }
+  proof pixels_are_within_cells(self)
   if @pyramid.farthest_in(area.left, area.top, area.right - 1, area.bottom - 1) < depth {
     return false
   }
@@ -173,11 +192,28 @@ pub inline fn Grid.is_open(self, area: Rectangle, depth: Depth) -> Bool {
 simd fn Grid.search(self, area: Rectangle, depth: Depth) -> Bool {
   proved require area.right <= @width, area.bottom <= @height
 
+  claim result or @is_closed(area.left, area.top, area.right, area.bottom, depth)
+
+  proof pixels_are_within_cells(self)
   (first, end) = (Int(area.left) / cell_side, Int(area.right).ceil_div(cell_side))
   for x in first..end by 8 {
+    invariant @is_closed(area.left, area.top, min(x * cell_side, area.right), area.bottom, depth)
+
     wanted = (u64(1) << min(end - x, 8)) - 1
     for band in Int(area.top) / cell_side..Int(area.bottom).ceil_div(cell_side) {
+      invariant @is_closed(
+        max(x * cell_side, area.left),
+        area.top,
+        min((x + 8) * cell_side, area.right),
+        min(band * cell_side, area.bottom),
+        depth,
+      )
+
       open = u64(@pyramid.open_cells(x, band, depth)) & wanted
+      prove every k in 0..8 {
+        if x + k < end { has_bit(open, k) == (depth <= @pyramid.cell(x + k, band)) }
+      }
+
       if open != 0 and @is_open_in_cells(area, x, band, open, depth) { return true }
     }
   }
@@ -198,9 +234,19 @@ simd fn Grid.is_open_in_cells(
     if has_bit(cells, k) { x + k < 2 * blocks_across(@width) }
   }
 
+  claim result or every k in 0..64 {
+    if has_bit(cells, k) { @is_closed_in_cell(area, x + k, band, depth) }
+  }
+
   lower = min(2 * band + 1, blocks_down(@height) - 1)
   var open = cells
   while open != 0 {
+    invariant every k in 0..64 {
+      if has_bit(cells, k) {
+        has_bit(open, k) or @is_closed_in_cell(area, x + k, band, depth)
+      }
+    }
+
     invariant every k in 0..64 {
       if has_bit(open, k) { has_bit(cells, k) }
     }

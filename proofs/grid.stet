@@ -1,0 +1,70 @@
+// Ties the pyramid's cells to the tiles, and the tiles to the screen's pixels.
+part of grid
+
+// The farthest of the four tiles in a block's left half, which is 0, or in its right one.
+spec fn farthest_in_half(depths: [Depth; 8], half: Int) -> Int {
+  if half == 0 {
+    max(max(depths[0], depths[1]), max(depths[4], depths[5]))
+  } else {
+    max(max(depths[2], depths[3]), max(depths[6], depths[7]))
+  }
+}
+
+spec fn farthest_in_strip(tiles: Tiles, across: Int, x: Int, strip: Int) -> Int {
+  if tiles.guaranteed.get(strip * across + x / 2) is some(depths) {
+    farthest_in_half(depths, x % 2)
+  } else {
+    0
+  }
+}
+
+spec fn farthest_in_cell(width: Side, height: Side, tiles: Tiles, x: Int, band: Int) -> Int {
+  max(
+    farthest_in_strip(tiles, blocks_across(width), x, 2 * band),
+    farthest_in_strip(tiles, blocks_across(width), x, min(2 * band + 1, blocks_down(height) - 1)),
+  )
+}
+
+spec fn are_cells_cautious(width: Side, height: Side, tiles: Tiles, pyramid: Pyramid) -> Bool {
+  every band in 0..bands_down(height) {
+    every x in 0..2 * blocks_across(width) {
+      farthest_in_cell(width, height, tiles, x, band) <= pyramid.cell(x, band)
+    }
+  }
+}
+
+spec fn Grid.is_closed_in_cell(
+  self,
+  area: Rectangle,
+  column: Int,
+  band: Int,
+  depth: Depth,
+) -> Bool {
+  area.right <= @width and area.bottom <= @height and every y in Int(area.top)..Int(area.bottom) {
+    every x in Int(area.left)..Int(area.right) {
+      if x / cell_side == column and y / cell_side == band { @depth_at(x, y) < depth }
+    }
+  }
+}
+
+proof fn pixel_is_within_cell(grid: Grid, x: Size, y: Size) {
+  require x < grid.width, y < grid.height
+
+  claim grid.depth_at(x, y) <= grid.pyramid.cell(x / cell_side, y / cell_side)
+
+  prove grid.depth_at(x, y) <= grid.guaranteed_depth(x, y)
+  prove grid.guaranteed_depth(x, y)
+    <= farthest_in_strip(grid.tiles, blocks_across(grid.width), x / cell_side, y / block_height)
+  prove grid.guaranteed_depth(x, y)
+    <= farthest_in_cell(grid.width, grid.height, grid.tiles, x / cell_side, y / cell_side)
+}
+
+pub proof fn pixels_are_within_cells(grid: Grid) {
+  claim every y in 0..grid.height {
+    every x in 0..grid.width {
+      grid.depth_at(x, y) <= grid.pyramid.cell(x / cell_side, y / cell_side)
+    }
+  } by {
+    pixel_is_within_cell(grid, x, y)
+  }
+}
