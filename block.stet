@@ -31,6 +31,17 @@ pub fn lane_of(x: Size, y: Size) -> Lane {
 // A pixel's bit in its tile's mask.
 pub fn bit_of(x: Size, y: Size) -> Int { y % tile_height * tile_width + x % tile_width }
 
+// No pixel is blocked any nearer than it was, except by a blocker with this coverage and these
+// depths.
+pub spec fn Block.gains_only(self, before: Block, coverage: [u32; 8], depths: [Depth; 8]) -> Bool {
+  every lane in 0..8 {
+    every bit in 0..32 {
+      @tile(lane).depth_at(bit) >= before.tile(lane).depth_at(bit)
+        or has_bit32(coverage[lane], bit) and @tile(lane).depth_at(bit) >= depths[lane]
+    }
+  }
+}
+
 // Adds a blocker, given its coverage and its farthest depth in each tile.
 pub inline fn Block.add_blocker(edit self, coverage: [u32; 8], depths: [Depth; 8]) {
   claim every lane in 0..8 {
@@ -38,6 +49,7 @@ pub inline fn Block.add_blocker(edit self, coverage: [u32; 8], depths: [Depth; 8
   }
 
   claim every lane in 0..8 { @guaranteed[lane] <= (old self).guaranteed[lane] }
+  claim @gains_only(old self, coverage, depths)
 
   var next = empty_block
   for lane in 0..8 {

@@ -8,7 +8,7 @@ import ./block {
 import ./layout { cell_side }
 import ./polygon { Coordinate, Polygon, Scanner, Side }
 import ./pyramid { Pyramid }
-import ./tile { Depth, far_depth }
+import ./tile { Depth, all_pixels, far_depth }
 import ./tiles { Tiles }
 
 // The pixels in columns `left..right` of rows `top..bottom`.
@@ -32,11 +32,15 @@ inline fn blocks_down(rows: Size) -> Size { (rows + block_height - 1) / block_he
 inline fn bands_down(rows: Size) -> Size { (rows + cell_side - 1) / cell_side }
 
 pub fn Grid.new(width: Side, height: Side) -> Grid {
+  claim result.width == width, result.height == height, result.is_clear()
+
   tiles = Tiles(blocks_across(width) * blocks_down(height))
   Grid { width, height, tiles, pyramid: Pyramid(2 * blocks_across(width), bands_down(height)) }
 }
 
 pub simd fn Grid.clear(edit self) {
+  claim @is_clear()
+
   @tiles.clear()
   @pyramid.clear()
 }
@@ -65,7 +69,7 @@ fn Grid.block_of(self, x: Size, y: Size) -> Size {
 pub simd fn Grid.draw(edit self, polygon: Polygon) {
   require polygon.bottom <= @height
 
-  claim @is_no_farther_than(old self)
+  claim @is_no_farther_than(old self), @gains_only(old self, Scanner(polygon, @width, @height))
 
   scanner = Scanner(polygon, @width, @height)
   (first, end) = (Int(polygon.left) / block_width, blocks_across(min(Int(polygon.right), @width)))
@@ -73,6 +77,8 @@ pub simd fn Grid.draw(edit self, polygon: Polygon) {
 
   (first_strip, end_strip) = (Int(polygon.top) / block_height, blocks_down(polygon.bottom))
   for band in first_strip / 2..(end_strip + 1) / 2 {
+    invariant @is_no_farther_than(old self), @gains_only(old self, scanner)
+
     // The blocks that the polygon is behind are passed over.
     nearest = max(polygon.nearest, scanner.nearest_depth(first, end, band))
     (from, to) = @pyramid.columns_beyond(first, end, band, nearest)
@@ -80,6 +86,8 @@ pub simd fn Grid.draw(edit self, polygon: Polygon) {
 
     var left = to, right = from
     for strip in max(2 * band, first_strip)..min(2 * band + 2, end_strip) {
+      invariant @is_no_farther_than(old self), @gains_only(old self, scanner)
+
       (start, stop) = @draw_strip(scanner, strip, from, to)
       (left, right) = (min(left, start), max(right, stop))
     }
@@ -88,7 +96,11 @@ pub simd fn Grid.draw(edit self, polygon: Polygon) {
   }
 }
 
-pub inline fn Grid.settle(edit self) { @pyramid.spread() }
+pub inline fn Grid.settle(edit self) {
+  claim @is_no_farther_than(old self), @has_same_depths(old self)
+
+  @pyramid.spread()
+}
 
 // Draws in a range of one strip's blocks, and returns the part in which guarantees may have moved.
 inline fn Grid.draw_strip(
@@ -100,7 +112,7 @@ inline fn Grid.draw_strip(
 ) -> (Size, Size) {
   proved require strip < blocks_down(@height), from < to, to <= blocks_across(@width)
 
-  claim @is_no_farther_than(old self), result.1 <= to
+  claim @is_no_farther_than(old self), @gains_only(old self, scanner), result.1 <= to
 
   top = strip * block_height
   spans = scanner.spans(top)
@@ -110,11 +122,15 @@ inline fn Grid.draw_strip(
   row = strip * blocks_across(@width)
   var column = start, has_moved = false
   while column < stop {
-    invariant @is_no_farther_than(old self)
+    invariant @is_no_farther_than(old self), @gains_only(old self, scanner)
 
     if inner_start <= column < inner_stop {
       for inner in column..min(inner_stop, stop) {
+        invariant @is_no_farther_than(old self), @gains_only(old self, scanner)
+
+        spec before = self
         @tiles.cover(row + inner, scanner.tile_depths(inner * block_width, top))
+        proof block_is_drawn(before, @tiles, scanner, inner, strip, [all_pixels; 8])
       }
 
       (column, has_moved) = (inner_stop, true)
@@ -129,7 +145,9 @@ inline fn Grid.draw_strip(
         rows[k] = bits_between(spans.starts[k] - i32(left), spans.ends[k] - i32(left))
       }
 
+      spec before = self
       has_moved |= @tiles.add_blocker(row + column, tile_masks(rows), depths)
+      proof block_is_drawn(before, @tiles, scanner, column, strip, tile_masks(rows))
     }
 
     column += 1
@@ -286,14 +304,28 @@ inline fn Grid.is_open_in_block(
 
 // The screen is the same size, and no tile's guaranteed depth is farther than it was.
 pub spec fn Grid.is_no_farther_than(self, before: Grid) -> Bool {
-  @width == before.width
-    and @height == before.height
-    and @tiles.guaranteed.size == before.tiles.guaranteed.size
-    and every i in 0..@tiles.guaranteed.size {
-      every lane in 0..8 {
-        @tiles.guaranteed[i][lane] <= before.tiles.guaranteed[i][lane]
-      }
+  @width == before.width and @height == before.height and @tiles.is_no_farther_than(before.tiles)
+}
+
+// No pixel is blocked any nearer than it was, except by this polygon.
+pub spec fn Grid.gains_only(self, before: Grid, scanner: Scanner) -> Bool {
+  @width == before.width and @height == before.height and every y in 0..@height {
+    every x in 0..@width {
+      @depth_at(x, y) >= min(before.depth_at(x, y), scanner.depth_at(x, y))
     }
+  }
+}
+
+pub spec fn Grid.has_same_depths(self, before: Grid) -> Bool {
+  @width == before.width and @height == before.height and every y in 0..@height {
+    every x in 0..@width { @depth_at(x, y) == before.depth_at(x, y) }
+  }
+}
+
+pub spec fn Grid.is_clear(self) -> Bool {
+  every y in 0..@height {
+    every x in 0..@width { @depth_at(x, y) == far_depth }
+  }
 }
 
 // Nothing at `depth` can be seen in columns `left..right` of rows `top..bottom`.

@@ -1,5 +1,5 @@
 // A blocker as it lies on the screen. The center of the pixel in column x and row y is at (x, y).
-import ./block { block_height, block_width, lane_left, lane_top }
+import ./block { block_height, block_width, lane_left, lane_of, lane_top }
 import ./tile { Depth, far_depth, tile_height, tile_width }
 
 // The largest render target that graphics cards have.
@@ -140,6 +140,19 @@ pub inline fn Scanner.tile_depths(self, left: Int, top: Int) -> [Depth; 8] {
   depths
 }
 
+// How near the polygon may bring a pixel. That's its depth in the pixel's tile if its span of that
+// row has the pixel, and otherwise the far plane.
+pub spec fn Scanner.depth_at(self, x: Size, y: Size) -> Int {
+  opaque
+
+  (left, top) = (x / block_width * block_width, y / block_height * block_height)
+  if @spans(top).starts[y - top] <= x < @spans(top).ends[y - top] {
+    @tile_depths(left, top)[lane_of(x, y)]
+  } else {
+    far_depth
+  }
+}
+
 // A depth that `tile_depths` never goes below, for a range of the blocks in a band of two strips.
 pub inline fn Scanner.nearest_depth(self, from: Size, to: Size, band: Size) -> Depth {
   column = if @depth.per_column < 0.0 { to - 1 } else { from }
@@ -163,6 +176,10 @@ pub data Reach {
 }
 
 pub inline fn Spans.reach(self) -> Reach {
+  claim every k in 0..block_height {
+    @starts[k] <= result.inner_start and result.inner_end <= @ends[k]
+  }
+
   // A start is counted from the right, so that all four are the greatest of something.
   var lefts: [Coordinate; 8] = [0; 8]
   var rights: [Coordinate; 8] = [0; 8]

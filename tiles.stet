@@ -1,12 +1,13 @@
 // Stores the blocks of a screen. Most blocks are either bare or wholly covered by each blocker, so
 // only their guaranteed depths are kept. The others are given a layer when they first need one.
 import ./block { Block, could_gain }
-import ./tile { Depth, far_depth }
+import ./tile { Depth, all_pixels, far_depth }
 
 // The masks of a block's tiles, and the depths that go with them.
 data Layer { masks: [u32; 8], partial: [Depth; 8] }
 
 const no_layer = Layer { masks: [0; 8], partial: [0; 8] }
+pub const bare_block = Block { masks: [0; 8], partial: [0; 8], guaranteed: [far_depth; 8] }
 
 // Block i's layer is `layers[slots[i]]`, and layer 0 stays empty. There's room for every block to
 // have one, so a frame needn't allocate. They're used in order, so the rest of that memory is never
@@ -17,10 +18,34 @@ pub type Tiles {
   layers: List<Layer>,
   used: u32,
 } where slots.size == guaranteed.size, slots.size < u32.max_value(), layers.size == slots.size + 1
+  claim @layers[0] == no_layer
   claim @used == @slots.count(slot => slot != 0), every slot in @slots { slot <= @used }
+  // No two blocks share a layer, except the empty one.
+  claim every i, slot in @slots {
+    every j in 0..i { slot == 0 or slot != @slots[j] }
+  }
+
+// Every tile's guarantee is at the far plane, and no mask says otherwise.
+pub spec fn Tiles.is_clear(self) -> Bool {
+  every i in 0..@guaranteed.size { @block(i) == bare_block }
+}
+
+pub spec fn Tiles.is_no_farther_than(self, before: Tiles) -> Bool {
+  @guaranteed.size == before.guaranteed.size and every i in 0..@guaranteed.size {
+    every lane in 0..8 { @guaranteed[i][lane] <= before.guaranteed[i][lane] }
+  }
+}
+
+// No block has changed, except perhaps block `i`.
+pub spec fn Tiles.differs_only_at(self, before: Tiles, i: Int) -> Bool {
+  @guaranteed.size == before.guaranteed.size
+    and every other in 0..@guaranteed.size { other == i or @block(other) == before.block(other) }
+}
 
 pub fn Tiles.new(block_count: Size) -> Tiles {
   require block_count < u32.max_value()
+
+  claim result.is_clear()
 
   Tiles {
     guaranteed: List.filled(block_count, [far_depth; 8]),
@@ -31,6 +56,8 @@ pub fn Tiles.new(block_count: Size) -> Tiles {
 }
 
 pub simd fn Tiles.clear(edit self) {
+  claim @is_clear()
+
   for edit depths in @guaranteed { depths = [far_depth; 8] }
   @slots.fill(0)
   @used = 0
@@ -53,6 +80,9 @@ pub inline fn Tiles.add_blocker(
 ) -> Bool {
   require i < @guaranteed.size
 
+  claim @is_no_farther_than(old self), @differs_only_at(old self, i)
+  claim @block(i).gains_only((old self).block(i), coverage, depths)
+
   var block = @block(i)
   block.add_blocker(coverage, depths)
   is_new = u32(@slots[i] == 0)
@@ -68,6 +98,9 @@ pub inline fn Tiles.add_blocker(
 // ignores a mask that's behind its guarantee.
 pub inline fn Tiles.cover(edit self, i: Size, depths: [Depth; 8]) {
   require i < @guaranteed.size
+
+  claim @is_no_farther_than(old self), @differs_only_at(old self, i)
+  claim @block(i).gains_only((old self).block(i), [all_pixels; 8], depths)
 
   var nearer = depths
   for lane in 0..8 { nearer[lane] = min(depths[lane], @guaranteed[i][lane]) }

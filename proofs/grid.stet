@@ -68,3 +68,59 @@ pub proof fn pixels_are_within_cells(grid: Grid) {
     pixel_is_within_cell(grid, x, y)
   }
 }
+
+proof fn blocks_are_apart(
+  across: Size,
+  column: Size,
+  strip: Size,
+  other_column: Size,
+  other_strip: Size,
+) {
+  require column < across, other_column < across
+  require strip * across + column == other_strip * across + other_column
+
+  claim column == other_column, strip == other_strip
+}
+
+// A block that gains only what the polygon's spans cover changes no other pixel of the screen.
+proof fn block_is_drawn(
+  before: Grid,
+  tiles: Tiles,
+  scanner: Scanner,
+  column: Size,
+  strip: Size,
+  coverage: [u32; 8],
+) {
+  spec (left, top) = (column * block_width, strip * block_height)
+  spec i = strip * blocks_across(before.width) + column
+
+  require column < blocks_across(before.width), strip < blocks_down(before.height)
+  require tiles.differs_only_at(before.tiles, i)
+  require tiles.block(i).gains_only(before.tiles.block(i), coverage, scanner.tile_depths(left, top))
+  require every y in 0..block_height {
+    every x in 0..block_width {
+      if has_bit32(coverage[lane_of(x, y)], bit_of(x, y)) {
+        scanner.spans(top).starts[y] <= left + x < scanner.spans(top).ends[y]
+      }
+    }
+  }
+
+  claim every y in 0..before.height {
+    every x in 0..before.width {
+      tiles.block(before.block_of(x, y)).tile(lane_of(x, y)).depth_at(bit_of(x, y))
+        >= min(before.depth_at(x, y), scanner.depth_at(x, y))
+    }
+  } by {
+    if before.block_of(x, y) == i {
+      blocks_are_apart(
+        blocks_across(before.width),
+        column,
+        strip,
+        x / block_width,
+        y / block_height,
+      )
+      prove lane_of(x - left, y - top) == lane_of(x, y), bit_of(x - left, y - top) == bit_of(x, y)
+      unfold scanner.depth_at(x, y)
+    }
+  }
+}
