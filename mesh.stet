@@ -3,9 +3,10 @@ import masks
 import vectors { Vec3, vec3 }
 import extra/space { Bounds }
 import ./grid { Grid }
-import ./polygon { Polygon }
+import ./polygon { Polygon, Scanner, Side }
 import ./projection { Projection }
 import ./sieve { Batch, Limits }
+import ./tile { far_depth }
 import ./triangle { Facing, Vertex, to_polygon }
 
 pub simd fn draw(
@@ -18,9 +19,11 @@ pub simd fn draw(
   proved require triangles.all(corners => corners.all(vertex => vertex < vertices.size))
 
   claim grid.is_no_farther_than(old grid)
+  claim gains_only_mesh(grid, old grid, vertices, triangles, camera, facing)
 
   for first in 0..triangles.size by 8 {
     invariant grid.is_no_farther_than(old grid)
+    invariant gains_only_mesh(grid, old grid, vertices, triangles, camera, facing)
 
     // A short batch is filled up with its last triangle.
     count = min(triangles.size - first, 8)
@@ -28,6 +31,8 @@ pub simd fn draw(
     sifted = batch.sift(camera, facing, grid.width, grid.height)
     var kept = u64(sifted.kept & (0xff >> (8 - count)))
     while kept != 0 {
+      invariant grid.is_no_farther_than(old grid)
+      invariant gains_only_mesh(grid, old grid, vertices, triangles, camera, facing)
       invariant every lane in 0..64 {
         if has_bit(kept, lane) { lane < count and has_bit(sifted.kept, lane) }
       }
@@ -51,7 +56,8 @@ pub simd fn draw_lone(
   camera: Projection,
   facing: Facing,
 ) {
-  claim grid.is_no_farther_than(old grid)
+  claim grid.is_no_farther_than(old grid),
+    gains_only_triangle(grid, old grid, corners, camera, facing)
 
   [a, b, c] = vertices_of(corners, camera)
   polygon = to_polygon([a, b, c], facing, grid.width, grid.height) else return
@@ -77,7 +83,8 @@ simd fn draw_sifted(
   facing: Facing,
   limits: Limits,
 ) {
-  claim grid.is_no_farther_than(old grid)
+  claim grid.is_no_farther_than(old grid),
+    gains_only_triangle(grid, old grid, corners, camera, facing)
 
   polygon = to_polygon(vertices_of(corners, camera), facing, grid.width, grid.height) else return
   grid.draw(within(polygon, limits))
@@ -98,6 +105,68 @@ inline fn is_in_front(limits: Limits, grid: Grid) -> Bool {
 
 inline fn within(polygon: Polygon, limits: Limits) -> Polygon {
   Polygon { ..polygon, left: limits.left, right: limits.right, nearest: limits.nearest }
+}
+
+// How near a triangle may bring a pixel.
+spec fn depth_of(
+  corners: [Vec3<F32>; 3],
+  camera: Projection,
+  facing: Facing,
+  width: Side,
+  height: Side,
+  x: Size,
+  y: Size,
+) -> Int {
+  opaque
+
+  polygon = to_polygon(vertices_of(corners, camera), facing, width, height) else return far_depth
+  Scanner(polygon, width, height).depth_at(x, y)
+}
+
+// No pixel is blocked any nearer than it was, except by this triangle.
+pub spec fn gains_only_triangle(
+  grid: Grid,
+  before: Grid,
+  corners: [Vec3<F32>; 3],
+  camera: Projection,
+  facing: Facing,
+) -> Bool {
+  grid.width == before.width and grid.height == before.height and every y in 0..grid.height {
+    every x in 0..grid.width {
+      grid.depth_at(x, y) >= min(
+        before.depth_at(x, y),
+        depth_of(corners, camera, facing, grid.width, grid.height, x, y),
+      )
+    }
+  }
+}
+
+// No pixel is blocked any nearer than it was, except by one of these triangles.
+pub spec fn gains_only_mesh(
+  grid: Grid,
+  before: Grid,
+  vertices: [Vec3<F32>],
+  triangles: [[u32; 3]],
+  camera: Projection,
+  facing: Facing,
+) -> Bool {
+  grid.width == before.width and grid.height == before.height and every y in 0..grid.height {
+    every x in 0..grid.width {
+      grid.depth_at(x, y) >= before.depth_at(x, y) or any triangle in triangles {
+        [a, b, c] = triangle
+        max(a, max(b, c)) < vertices.size
+          and grid.depth_at(x, y) >= depth_of(
+            [vertices[a], vertices[b], vertices[c]],
+            camera,
+            facing,
+            grid.width,
+            grid.height,
+            x,
+            y,
+          )
+      }
+    }
+  }
 }
 
 // The box around the points. It leaves out any NaN, since a triangle with one blocks nothing.

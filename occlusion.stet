@@ -10,7 +10,7 @@ import extra/space { Bounds, Mat4 }
 import ./estimate { Estimator }
 import ./footprint { Footprint, crosses_near_plane }
 import ./grid { Grid }
-import ./mesh { bounds_of, draw, draw_lone }
+import ./mesh { bounds_of, draw, draw_lone, gains_only_mesh, gains_only_triangle }
 import ./polygon
 import ./projection { Projection }
 import ./tile { far_depth }
@@ -56,6 +56,7 @@ pub fn Buffer.height(self) -> Side { @grid.height }
 
 // Forgets every blocker, and moves the camera. The matrix takes the world to clip space.
 pub fn Buffer.begin_frame(edit self, view_projection: Mat4<F32>) {
+  claim @grid.is_clear()
   claim never allocates
 
   @grid.clear()
@@ -65,6 +66,7 @@ pub fn Buffer.begin_frame(edit self, view_projection: Mat4<F32>) {
 
 // Adds one blocker. Adding the nearest first is faster and hides more, but any order is safe.
 pub fn Buffer.add_triangle(edit self, corners: [Vec3<F32>; 3], facing: Facing = :both) {
+  claim gains_only_triangle(@grid, old @grid, corners, @camera, facing)
   claim never allocates
 
   draw_lone(edit @grid, corners, @camera, facing)
@@ -81,6 +83,7 @@ pub simd fn Buffer.add_mesh(
 ) fails MissingVertex {
   claim fails == triangles.any(corners => corners.any(vertex => vertex >= vertices.size))
   claim if fails { identical(self, old self) }
+  claim gains_only_mesh(@grid, old @grid, vertices, triangles, @camera.placed(placement), facing)
   claim never allocates
 
   for at, [a, b, c] in triangles {
