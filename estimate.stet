@@ -5,9 +5,9 @@
 //
 // A fused multiply-add would save 3% here, but takes ten times as long where it has to be emulated.
 import extra/space { Bounds, Mat4 }
+import ./grid { Grid, pixels_are_within_cells }
 import ./polygon { Side }
 import ./projection { Projection }
-import ./pyramid { Pyramid }
 import ./tile { far_depth }
 
 // The lanes are eight linear functions of a point in clip space: -x, y, x, -y, q, -q, w and -w,
@@ -199,9 +199,13 @@ inline fn Estimator.apply(self, point: [F32; 4]) -> Lanes {
   lanes
 }
 
-// Whether the box is surely out of view or behind guaranteed depths. Which of those it is can't be
-// predicted, so they share one branch.
-pub inline fn Estimator.rules_out(self, estimate: Estimate, pyramid: Pyramid) -> Bool {
+// Where a box may be. The first four of `bounds` are a left, a top, a right and a bottom, in 128ths
+// of a pixel, and the fifth is half of a depth that the box is nowhere before. But if `outside` has
+// a bit set, the box is out of view, and they mean nothing.
+pub data Region { bounds: [u32; 8], outside: u8 }
+
+// Returns none if the box may cross the near plane, or has odd numbers.
+pub inline fn Estimator.locate(self, estimate: Estimate) -> Region? {
   var most = [F32(0); 8], least = [F32(0); 8]
   for k in 0..8 {
     error = estimate.weight[k] * relative_error
@@ -216,7 +220,7 @@ pub inline fn Estimator.rules_out(self, estimate: Estimate, pyramid: Pyramid) ->
     sides |= if least[k] > most[(k & 4) + [3, 3, 3, 1][k % 4]] { u8(1) << k } else { 0 }
   }
 
-  if sides < 0b0110_0000 { return false }
+  if sides < 0b0110_0000 { return none }
 
   var outside: u8 = 0, ratios = [F32(0); 8], at = [u32(0); 8]
   for k in 0..8 {
@@ -229,12 +233,36 @@ pub inline fn Estimator.rules_out(self, estimate: Estimate, pyramid: Pyramid) ->
     at[k] = (if position > bias { position } else { bias }).bits() -% bias.bits()
   }
 
+  Region { bounds: at, outside }
+}
+
+// Whether the box is surely out of view or behind guaranteed depths. Which of those it is can't be
+// predicted, so they share one branch.
+pub inline fn Estimator.rules_out(self, estimate: Estimate, grid: Grid) -> Bool {
+  claim if result { @locate(estimate) is some(region) and region.is_hidden(grid) }
+
+  region = @locate(estimate) else return false
+  at = region.bounds
+
   // Only the first two sizes count. They may wrap if the box is outside, and are then ignored.
   var sizes = [u32(0); 8], size = [u32(0); 8]
   for k in 0..8 { sizes[k] = at[k ^ 2] -% at[k] }
   for k in 0..8 { size[k] = sizes[k] | sizes[k ^ 1] }
-  farthest = pyramid.farthest(at[0], at[1], size[0], outside) else return false
+  prove at[2] <= Int(at[0]) + size[0], at[3] <= Int(at[1]) + size[0]
+  farthest = grid.pyramid.farthest(at[0], at[1], size[0], region.outside) else return false
+  proof pixels_are_within_cells(grid)
 
   // The depth counts in double steps. If the box is outside, `farthest` is 0 and this is more.
-  farthest < 2 * Int(at[q_lane]) + Int(outside)
+  farthest < 2 * Int(at[q_lane]) + Int(region.outside)
+}
+
+// It's out of view, or each of its pixels is blocked at a nearer depth.
+pub spec fn Region.is_hidden(self, grid: Grid) -> Bool {
+  @outside != 0 or every y in 0..grid.height {
+    every x in 0..grid.width {
+      if @bounds[0] / 128 <= x <= @bounds[2] / 128 and @bounds[1] / 128 <= y <= @bounds[3] / 128 {
+        grid.depth_at(x, y) < 2 * Int(@bounds[q_lane])
+      }
+    }
+  }
 }

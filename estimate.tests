@@ -1,6 +1,5 @@
 // tests/answers.tests checks that an estimate is never wrong. These check that it's of some use.
 import vectors { vec3 }
-import ./grid { Grid }
 import ./triangle { Vertex, to_polygon }
 
 const moved = Mat4<F32> { columns: [[0, 0, -1, 0], [0, 1, 0, 0], [1, 0, 0, 0], [0, 0, -3, 1]] }
@@ -20,7 +19,7 @@ fn is_ruled_out(x: F32, distance: F32, half: F32 = 0.25) -> Bool {
   center = if is_placed { vec3(distance - 3.0, 0, x) } else { vec3(x, 0, -distance) }
   box = Bounds { low: center - vec3(half, half, half), high: center + vec3(half, half, half) }
   estimate = if is_placed { estimator.of_placed(box, moved) } else { estimator.of(box) }
-  estimator.rules_out(estimate, grid.pyramid)
+  estimator.rules_out(estimate, grid)
 }
 
 test "a box is ruled out if it's behind a wall, beside the view, behind it or beyond it" {

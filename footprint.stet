@@ -2,7 +2,7 @@
 import vectors { Vec4 }
 import extra/space { Bounds }
 import ./block { Lane }
-import ./grid { Rectangle }
+import ./grid { Grid, Rectangle }
 import ./polygon { Side, max_side }
 import ./projection { Projection }
 import ./tile { Depth, far_depth }
@@ -108,6 +108,15 @@ inline fn Corners.on_screen(self, width: Side, height: Side) -> Footprint {
 
 // The first column or row at or after a position.
 inline fn pixel_from(position: F64) -> i32 { i32(position.ceil().to_int_clamped(0, max_side)) }
+
+// It's out of view, or each of its pixels is blocked at a nearer depth.
+pub spec fn Footprint.is_hidden(self, grid: Grid) -> Bool {
+  match self {
+    :out_of_view => true
+    :unbounded => false
+    :within(area, nearest) => grid.is_closed(area.left, area.top, area.right, area.bottom, nearest)
+  }
+}
 
 // The box has a corner on each side of the near plane, or one that's on it.
 pub spec fn crosses_near_plane(box: Bounds<F32>, projection: Projection) -> Bool {

@@ -7,7 +7,7 @@ must not panic
 
 import vectors { Vec3 }
 import extra/space { Bounds, Mat4 }
-import ./estimate { Estimator }
+import ./estimate { Estimate, Estimator }
 import ./footprint { Footprint, crosses_near_plane }
 import ./grid { Grid }
 import ./mesh { bounds_of, draw, draw_lone, gains_only_mesh, gains_only_triangle }
@@ -94,7 +94,7 @@ pub simd fn Buffer.add_mesh(
   // If the triangles use only a small part of the vertices, those aren't worth measuring.
   if vertices.size / 4 <= triangles.size {
     estimate = @estimator.of_placed(bounds_of(vertices), placement)
-    if @estimator.rules_out(estimate, @grid.pyramid) { return }
+    if @estimator.rules_out(estimate, @grid) { return }
   }
 
   draw(edit @grid, vertices, triangles, @camera.placed(placement), facing)
@@ -103,17 +103,19 @@ pub simd fn Buffer.add_mesh(
 // Returns false only if no part of the box can be seen, as it's behind blockers or out of view.
 pub simd fn Buffer.is_visible(self, box: Bounds<F32>) -> Bool {
   tested claim if crosses_near_plane(box, @camera) { result }
+  claim result or @hides(box, @camera, @estimator.of(box))
   claim never allocates
 
-  not @estimator.rules_out(@estimator.of(box), @grid.pyramid) and @shows(box, @camera)
+  not @estimator.rules_out(@estimator.of(box), @grid) and @shows(box, @camera)
 }
 
 // The same for a box around a model, which `placement` takes to the world.
 pub simd fn Buffer.is_visible_at(self, box: Bounds<F32>, placement: Mat4<F32>) -> Bool {
   tested claim if crosses_near_plane(box, @camera.placed(placement)) { result }
+  claim result or @hides(box, @camera.placed(placement), @estimator.of_placed(box, placement))
   claim never allocates
 
-  not @estimator.rules_out(@estimator.of_placed(box, placement), @grid.pyramid)
+  not @estimator.rules_out(@estimator.of_placed(box, placement), @grid)
     and @shows_at(box, placement)
 }
 
@@ -125,12 +127,19 @@ simd fn Buffer.shows_at(self, box: Bounds<F32>, placement: Mat4<F32>) -> Bool {
 // The exact test.
 inline fn Buffer.shows(self, box: Bounds<F32>, camera: Projection) -> Bool {
   claim if crosses_near_plane(box, camera) { result }
+  claim result or Footprint.of(box, camera, @grid.width, @grid.height).is_hidden(@grid)
 
   match Footprint.of(box, camera, @grid.width, @grid.height) {
     :out_of_view => false
     :unbounded => true
     :within(area, nearest) => @grid.is_open(area, nearest)
   }
+}
+
+// The box is hidden wherever its estimate or its footprint says that it may be.
+spec fn Buffer.hides(self, box: Bounds<F32>, camera: Projection, estimate: Estimate) -> Bool {
+  (@estimator.locate(estimate) is some(region) and region.is_hidden(@grid))
+    or Footprint.of(box, camera, @grid.width, @grid.height).is_hidden(@grid)
 }
 
 // The depth beyond which nothing can be seen in the whole of this pixel's tile. It goes from 0 at
