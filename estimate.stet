@@ -2,6 +2,7 @@
 //
 // The estimate allows for all of its own rounding, and for that of footprint.stet. So any box that
 // it rules out is one that the exact test would rule out too, and the rest are passed on to that.
+// So are those with numbers so large that an F32 might overflow.
 //
 // A fused multiply-add would save 3% here, but takes ten times as long where it has to be emulated.
 import extra/space { Bounds, Mat4 }
@@ -18,22 +19,26 @@ type Lanes = [F32; 8]
 const q_lane = 4
 const w_lane = 6
 
-// A placement is applied to just x, y, q and w, which leaves four lanes for the point in the world.
-// These say where each of the eight is found among those.
+// A placement is applied to just x, y, -q and -w, which leaves four lanes for the point in the
+// world. These say where each of the eight is found among those.
 const sources = [0, 1, 0, 1, 2, 2, 3, 3]
-const signs: Lanes = [-1, 1, 1, -1, 1, -1, 1, -1]
+const signs: Lanes = [-1, 1, 1, -1, -1, 1, -1, 1]
 
-// A lane takes under 16 roundings, each of 2^-24 of its terms' total size. A weight is at least
-// twice its term's size, so this allows for 32.
-const relative_error = 1.0 / F32(1 << 20)
+// A lane takes under 16 roundings, each of 2^-24 of its terms' total size. This allows for 32.
+const relative_error = 1.0 / F64(1 << 19)
 
-// An underflow loses less than 2^-149, and is then multiplied by at most one F32. This covers 32.
-const underflow_error = 1.0 / F32(1 << 16)
+// The largest numbers that get an estimate: those of a box and its placement added up, and each of
+// the camera's. A term has two of the first kind and one of the second, so nothing can overflow.
+const max_bulk: F32 = 1e9
+const max_entry = 1e15
 
-// How much of the projection's weight goes into each lane's. A footprint's numbers are in doubt by
-// 2^-49 of that, and it's unbounded unless its w is over 2^-23 of it. The lane for -w outweighs the
-// rest, so it's the first to overflow, and then the box is on neither side of the near plane.
-const shares = [1e-6, 1e-6, 1e-6, 1e-6, 1e-6, 1e-6, 1e-6, 2.0]
+// An underflow loses less than 2^-149, and is then multiplied by at most two numbers of the first
+// kind.
+const underflow_error: F32 = 1e-22
+
+// How much of the projection's weight goes into each lane's error. A footprint's numbers are in
+// doubt by 2^-49 of that. It's unbounded unless its w is over 2^-23 of it, so -w has more.
+const shares = [1e-12, 1e-12, 1e-12, 1e-12, 1e-12, 1e-12, 1e-12, 2e-6]
 
 // A footprint's pixels have centers within 1.008 of the box, so they overlap this much of a border.
 const border: F32 = 0.55
@@ -46,54 +51,38 @@ pub type Estimator {
   // For a box with no placement, these are each axis's part of an Estimate, and the origin's.
   columns: [Lanes; 3],
   spreads: [Lanes; 3],
-  weights: [Lanes; 3],
+  errors: [Lanes; 3],
   origin: Lanes,
-  base_weight: Lanes,
-  // These are for a placed box. To save shuffles, weight t of lane k is for axis (k + t) % 4.
+  origin_error: Lanes,
+  // These are for a placed box. To save shuffles, error t of lane k is for axis (k + t) % 4.
   placing_columns: [Lanes; 4],
-  placing_weights: [Lanes; 4],
+  placing_errors: [Lanes; 4],
   // These take the first five lanes, divided by w, to a rectangle and a depth.
   scale: Lanes,
   offset: Lanes,
   // A box is out of view if a lane, divided by w, stays below its limit.
   limits: Lanes,
+  // Each is `max_bulk`, or negative if the camera's numbers are too large.
+  bulk_limits: Lanes,
 }
 
-// Over the whole box, twice each lane is within `spread + weight * relative_error` of `center`.
-pub type Estimate { center: Lanes, spread: Lanes, weight: Lanes }
+// Over the whole box, twice each lane is within `radius` of `center`. That holds so long as the
+// last four lanes of `bulk`, which add up the sizes of the numbers that went into it, are small
+// enough.
+type Estimate { center: Lanes, radius: Lanes, bulk: Lanes }
 
 pub fn Estimator.new(projection: Projection, width: Side, height: Side) -> Estimator {
-  // Scaling the camera changes no ratio, and this makes `underflow_error` too small to matter.
-  factor = F64(1 << 24) / (projection.weights[0] + projection.weights[1] + projection.weights[2])
-  var columns = [[F32(0); 8]; 4], weights = [[F32(0); 8]; 4]
-  var placing_columns = [[F32(0); 8]; 4], placing_weights = [[F32(0); 8]; 4]
+  var columns = [[F32(0); 8]; 4], errors = [[F32(0); 8]; 4]
+  var placing_columns = [[F32(0); 8]; 4], placing_errors = [[F32(0); 8]; 4]
   for i in 0..4 {
     at = projection.column(i)
-    values = [at.x * factor, at.y * factor, (at.w - at.z) * factor, at.w * factor]
-    total = projection.weights[i] * factor
-
-    // The world's lanes are scaled up, so that they're the first to overflow when a box is placed.
-    world_scale = F32(8.0 * total + 1.0)
+    values = [at.x, at.y, at.z - at.w, -at.w]
     for k in 0..8 {
-      weight = 2.0 * values[sources[k]].abs() + shares[k] * total
       columns[i][k] = F32(values[sources[k]]) * signs[k]
-      weights[i][k] = F32(weight)
-      placing_columns[i][k] = if k < 4 {
-        F32(values[k])
-      } else if k == 4 + i {
-        world_scale
-      } else {
-        0
-      }
-
-      placing_weights[(8 + i - k) % 4][k] = F32(weight / F64(world_scale))
-    }
-  }
-
-  var spreads = [[F32(0); 8]; 3]
-  for i in 0..3 {
-    for k in 0..8 {
-      spreads[i][k] = columns[i][k].abs() + weights[i][k] * relative_error
+      errors[i][k] =
+        F32(values[sources[k]].abs() * relative_error + projection.weights[i] * shares[k])
+      placing_columns[i][k] = if k < 4 { F32(values[k]) } else { F32(Int(k == 4 + i)) }
+      placing_errors[(8 + i - k) % 4][k] = errors[i][k]
     }
   }
 
@@ -104,113 +93,153 @@ pub fn Estimator.new(projection: Projection, width: Side, height: Side) -> Estim
   (beside, above, no_limit) = (-1.0 - border / across, -1.0 - border / down, -F32.infinity())
   Estimator {
     columns: [columns[0], columns[1], columns[2]],
-    spreads,
-    weights: [weights[0], weights[1], weights[2]],
-    origin: doubled(columns[3]),
-    base_weight: doubled(weights[3]),
+    spreads: [sizes_of(columns[0]), sizes_of(columns[1]), sizes_of(columns[2])],
+    errors: [errors[0], errors[1], errors[2]],
+    origin: plus(columns[3], columns[3]),
+    origin_error: plus(errors[3], errors[3]),
     placing_columns,
-    placing_weights,
+    placing_errors,
     scale: [-across, -down, across, down, -bias, 0, 0, 0],
     offset: [left, top, right, bottom, bias * (2.0 - step), 0, 0, 0],
     limits: [beside, above, beside, above, -step, -1, no_limit, no_limit],
+    bulk_limits: [if is_ordinary(projection) { max_bulk } else { -1 }; 8],
   }
 }
 
-inline fn doubled(lanes: Lanes) -> Lanes {
-  var twice = lanes
-  for k in 0..8 { twice[k] += lanes[k] }
-  twice
+fn is_ordinary(projection: Projection) -> Bool {
+  projection.entries.all(entry => entry.abs() <= max_entry)
+    and projection.weights.all(weight => 0.0 <= weight <= max_entry)
 }
 
-pub inline fn Estimator.of(self, box: Bounds<F32>) -> Estimate {
-  (sums, sizes) = sums_and_sizes(box)
-  var center = @origin, spread = [underflow_error; 8], weight = @base_weight
-  for i in 0..3 {
-    for k in 0..8 {
-      center[k] += @columns[i][k] * sums[i][k]
-      spread[k] += @spreads[i][k] * sizes[i][k]
-      weight[k] += @weights[i][k] * sums[i][k].abs()
-    }
+pub inline fn Estimator.locate(self, box: Bounds<F32>) -> Region { @region_of(@of(box)) }
+
+// The same for a box that `placement` takes to the world.
+pub inline fn Estimator.locate_placed(self, box: Bounds<F32>, placement: Mat4<F32>) -> Region {
+  @region_of(@of_placed(box, placement))
+}
+
+inline fn Estimator.of(self, box: Bounds<F32>) -> Estimate {
+  Axes { sums, sizes, lengths } = Axes.of(box)
+  Estimate {
+    center: total(@columns, sums, @origin),
+    radius: plus(
+      total(@spreads, sizes, [underflow_error; 8]),
+      total(@errors, lengths, @origin_error),
+    ),
+    bulk: plus(plus(lengths[0], lengths[1]), lengths[2]),
   }
-
-  Estimate { center, spread, weight }
 }
 
-pub inline fn Estimator.of_placed(self, box: Bounds<F32>, placement: Mat4<F32>) -> Estimate {
-  (sums, sizes) = sums_and_sizes(box)
+inline fn Estimator.of_placed(self, box: Bounds<F32>, placement: Mat4<F32>) -> Estimate {
+  steps = [@apply(placement, 0), @apply(placement, 1), @apply(placement, 2)]
+  origin = plus(@apply(placement, 3), @apply(placement, 3))
+  Axes { sums, sizes, lengths } = Axes.of(box)
+  center = total(steps, sums, origin)
 
   // In the first four lanes `reach` is the spread, and in the world's it's the size of all the
   // terms.
-  var center = doubled(@apply(placement.columns[3])), reach = [F32(0); 8]
-  for k in 0..8 {
-    reach[k] = if k < 4 { underflow_error } else { center[k].abs() }
-  }
-
-  for i in 0..3 {
-    step = @apply(placement.columns[i])
-    for k in 0..8 {
-      center[k] += step[k] * sums[i][k]
-      reach[k] += step[k].abs() * (sizes[i][k] + if k < 4 { 0 } else { sums[i][k].abs() })
-    }
-  }
+  spans = [halves(sizes[0], lengths[0]), halves(sizes[1], lengths[1]), halves(sizes[2], lengths[2])]
+  spreads = [sizes_of(steps[0]), sizes_of(steps[1]), sizes_of(steps[2])]
+  start = halves([underflow_error; 8], sizes_of(origin))
+  reach = total(spreads, spans, start)
 
   var world = [F32(0); 8], terms = [[F32(0); 8]; 4]
   for k in 0..8 { world[k] = reach[4 + k % 4] }
   for t in 0..4 {
     for k in 0..8 {
-      terms[t][k] = @placing_weights[t][k] * world[(k & 4) + (k + t) % 4]
+      terms[t][k] = @placing_errors[t][k] * world[(k & 4) + (k + t) % 4]
     }
   }
 
-  var estimate = Estimate { center: [0; 8], spread: [0; 8], weight: [0; 8] }
+  var estimate = Estimate { center: [0; 8], radius: [0; 8], bulk: [0; 8] }
   for k in 0..8 {
+    error = (terms[0][k] + terms[1][k]) + (terms[2][k] + terms[3][k])
     estimate.center[k] = center[sources[k]] * signs[k]
-    estimate.spread[k] = reach[sources[k]]
-    estimate.weight[k] = (terms[0][k] + terms[1][k]) + (terms[2][k] + terms[3][k])
+    estimate.radius[k] = reach[sources[k]] + error
+    estimate.bulk[k] = (spreads[0][k] + spreads[1][k])
+      + (spreads[2][k] + start[k])
+      + (lengths[0][k] + lengths[1][k] + lengths[2][k])
   }
 
   estimate
 }
 
-// Twice the box's center and its size, along each axis. They're worked out in every lane, since a
-// number can be loaded into all eight for nothing.
-inline fn sums_and_sizes(box: Bounds<F32>) -> ([Lanes; 3], [Lanes; 3]) {
+// Twice a box's center along each axis, its size, and twice its farthest end from 0. They're worked
+// out in every lane, since a number can be loaded into all eight for nothing.
+data Axes { sums: [Lanes; 3], sizes: [Lanes; 3], lengths: [Lanes; 3] }
+
+inline fn Axes.of(box: Bounds<F32>) -> Axes {
   lows = [[box.low.x; 8], [box.low.y; 8], [box.low.z; 8]]
   highs = [[box.high.x; 8], [box.high.y; 8], [box.high.z; 8]]
-  var sums = [[F32(0); 8]; 3], sizes = [[F32(0); 8]; 3]
+  var sums = [[F32(0); 8]; 3], sizes = [[F32(0); 8]; 3], lengths = [[F32(0); 8]; 3]
   for i in 0..3 {
     for k in 0..8 {
       sums[i][k] = lows[i][k] + highs[i][k]
       sizes[i][k] = (highs[i][k] - lows[i][k]).abs()
+      lengths[i][k] = sizes[i][k] + sums[i][k].abs()
     }
   }
 
-  (sums, sizes)
+  Axes { sums, sizes, lengths }
 }
 
-inline fn Estimator.apply(self, point: [F32; 4]) -> Lanes {
-  [x, y, z, w] = point
-  [along_x, along_y, along_z, along_w] = @placing_columns
-  var lanes = [F32(0); 8]
+// The lanes for one of a placement's columns.
+inline fn Estimator.apply(self, placement: Mat4<F32>, i: Int) -> Lanes {
+  require 0 <= i < 4
+
+  var parts = [[F32(0); 8]; 4]
+  for j in 0..4 {
+    entry = [placement.columns[i][j]; 8]
+    for k in 0..8 { parts[j][k] = @placing_columns[j][k] * entry[k] }
+  }
+
+  plus(plus(parts[0], parts[1]), plus(parts[2], parts[3]))
+}
+
+inline fn total(factors: [Lanes; 3], values: [Lanes; 3], start: Lanes) -> Lanes {
+  var lanes = start
   for k in 0..8 {
-    lanes[k] = (along_x[k] * x + along_y[k] * y) + (along_z[k] * z + along_w[k] * w)
+    lanes[k] = (factors[0][k] * values[0][k] + factors[1][k] * values[1][k])
+      + (factors[2][k] * values[2][k] + start[k])
   }
 
   lanes
 }
 
-// Where a box may be. The first four of `bounds` are a left, a top, a right and a bottom, in 128ths
-// of a pixel, and the fifth is half of a depth that the box is nowhere before. But if `outside` has
-// a bit set, the box is out of view, and they mean nothing.
-pub data Region { bounds: [u32; 8], outside: u8 }
+inline fn plus(a: Lanes, b: Lanes) -> Lanes {
+  var lanes = a
+  for k in 0..8 { lanes[k] += b[k] }
+  lanes
+}
 
-// Returns none if the box may cross the near plane, or has odd numbers.
-pub inline fn Estimator.locate(self, estimate: Estimate) -> Region? {
-  var most = [F32(0); 8], least = [F32(0); 8]
+inline fn sizes_of(signed: Lanes) -> Lanes {
+  var lanes = signed
+  for k in 0..8 { lanes[k] = signed[k].abs() }
+  lanes
+}
+
+// The first four lanes of one vector, and the last four of another.
+inline fn halves(first: Lanes, last: Lanes) -> Lanes {
+  var lanes = first
   for k in 0..8 {
-    error = estimate.weight[k] * relative_error
-    most[k] = estimate.center[k] + estimate.spread[k] + error
-    least[k] = estimate.center[k] - estimate.spread[k] - error
+    lanes[k] = if k < 4 { first[k] } else { last[k] }
+  }
+
+  lanes
+}
+
+// Where a box may be. That isn't known if it has odd numbers, or may cross the near plane. The
+// first four of `bounds` are a left, a top, a right and a bottom, in 128ths of a pixel, and the
+// fifth is half of a depth that the box is nowhere before. But if `outside` has a bit set, the box
+// is out of view, and they mean nothing.
+pub data Region { is_known: Bool, bounds: [u32; 8], outside: u8 }
+
+inline fn Estimator.region_of(self, estimate: Estimate) -> Region {
+  var least = [F32(0); 8], most = [F32(0); 8], is_small: u8 = 0
+  for k in 0..8 {
+    least[k] = estimate.center[k] - estimate.radius[k]
+    most[k] = estimate.center[k] + estimate.radius[k]
+    is_small |= if estimate.bulk[k] <= @bulk_limits[k] { u8(1) << k } else { 0 }
   }
 
   // Bits 5 and 6 say that z and w are positive everywhere, and bit 7 that z is negative. Then the
@@ -219,8 +248,6 @@ pub inline fn Estimator.locate(self, estimate: Estimate) -> Region? {
   for k in 0..8 {
     sides |= if least[k] > most[(k & 4) + [3, 3, 3, 1][k % 4]] { u8(1) << k } else { 0 }
   }
-
-  if sides < 0b0110_0000 { return none }
 
   var outside: u8 = 0, ratios = [F32(0); 8], at = [u32(0); 8]
   for k in 0..8 {
@@ -233,15 +260,15 @@ pub inline fn Estimator.locate(self, estimate: Estimate) -> Region? {
     at[k] = (if position > bias { position } else { bias }).bits() -% bias.bits()
   }
 
-  Region { bounds: at, outside }
+  Region { is_known: is_small >= 0b1111_0000 and sides >= 0b0110_0000, bounds: at, outside }
 }
 
 // Whether the box is surely out of view or behind guaranteed depths. Which of those it is can't be
 // predicted, so they share one branch.
-pub inline fn Estimator.rules_out(self, estimate: Estimate, grid: Grid) -> Bool {
-  claim if result { @locate(estimate) is some(region) and region.is_hidden(grid) }
+pub inline fn rules_out(region: Region, grid: Grid) -> Bool {
+  claim if result { region.is_hidden(grid) }
 
-  region = @locate(estimate) else return false
+  if not region.is_known { return false }
   at = region.bounds
 
   // Only the first two sizes count. They may wrap if the box is outside, and are then ignored.
@@ -258,6 +285,7 @@ pub inline fn Estimator.rules_out(self, estimate: Estimate, grid: Grid) -> Bool 
 
 // It's out of view, or each of its pixels is blocked at a nearer depth.
 pub spec fn Region.is_hidden(self, grid: Grid) -> Bool {
+  if not @is_known { return false }
   @outside != 0 or every y in 0..grid.height {
     every x in 0..grid.width {
       if @bounds[0] / 128 <= x <= @bounds[2] / 128 and @bounds[1] / 128 <= y <= @bounds[3] / 128 {

@@ -7,7 +7,7 @@ must not panic
 
 import vectors { Vec3 }
 import extra/space { Bounds, Mat4 }
-import ./estimate { Estimate, Estimator }
+import ./estimate { Estimator, Region, rules_out }
 import ./footprint { Footprint, crosses_near_plane }
 import ./grid { Grid }
 import ./mesh { bounds_of, draw, draw_lone, gains_only_mesh, gains_only_triangle }
@@ -93,8 +93,7 @@ pub simd fn Buffer.add_mesh(
 
   // If the triangles use only a small part of the vertices, those aren't worth measuring.
   if vertices.size / 4 <= triangles.size {
-    estimate = @estimator.of_placed(bounds_of(vertices), placement)
-    if @estimator.rules_out(estimate, @grid) { return }
+    if rules_out(@estimator.locate_placed(bounds_of(vertices), placement), @grid) { return }
   }
 
   draw(edit @grid, vertices, triangles, @camera.placed(placement), facing)
@@ -103,20 +102,19 @@ pub simd fn Buffer.add_mesh(
 // Returns false only if no part of the box can be seen, as it's behind blockers or out of view.
 pub simd fn Buffer.is_visible(self, box: Bounds<F32>) -> Bool {
   tested claim if crosses_near_plane(box, @camera) { result }
-  claim result or @hides(box, @camera, @estimator.of(box))
+  claim result or @hides(box, @camera, @estimator.locate(box))
   claim never allocates
 
-  not @estimator.rules_out(@estimator.of(box), @grid) and @shows(box, @camera)
+  not rules_out(@estimator.locate(box), @grid) and @shows(box, @camera)
 }
 
 // The same for a box around a model, which `placement` takes to the world.
 pub simd fn Buffer.is_visible_at(self, box: Bounds<F32>, placement: Mat4<F32>) -> Bool {
   tested claim if crosses_near_plane(box, @camera.placed(placement)) { result }
-  claim result or @hides(box, @camera.placed(placement), @estimator.of_placed(box, placement))
+  claim result or @hides(box, @camera.placed(placement), @estimator.locate_placed(box, placement))
   claim never allocates
 
-  not @estimator.rules_out(@estimator.of_placed(box, placement), @grid)
-    and @shows_at(box, placement)
+  not rules_out(@estimator.locate_placed(box, placement), @grid) and @shows_at(box, placement)
 }
 
 // Few boxes get this far, and the estimate is quicker with this kept apart from it.
@@ -137,9 +135,8 @@ inline fn Buffer.shows(self, box: Bounds<F32>, camera: Projection) -> Bool {
 }
 
 // The box is hidden wherever its estimate or its footprint says that it may be.
-spec fn Buffer.hides(self, box: Bounds<F32>, camera: Projection, estimate: Estimate) -> Bool {
-  (@estimator.locate(estimate) is some(region) and region.is_hidden(@grid))
-    or Footprint.of(box, camera, @grid.width, @grid.height).is_hidden(@grid)
+spec fn Buffer.hides(self, box: Bounds<F32>, camera: Projection, region: Region) -> Bool {
+  region.is_hidden(@grid) or Footprint.of(box, camera, @grid.width, @grid.height).is_hidden(@grid)
 }
 
 // The depth beyond which nothing can be seen in the whole of this pixel's tile. It goes from 0 at
