@@ -3,6 +3,7 @@ import vectors { Vec4 }
 import extra/space { Bounds }
 import ./block { Lane }
 import ./grid { Grid, Rectangle }
+import ./near_plane { corner_of, crosses, value_at }
 import ./polygon { Side, max_side }
 import ./projection { Projection }
 import ./tile { Depth, far_depth }
@@ -31,7 +32,9 @@ pub inline fn corner(projection: Projection, box: Bounds<F32>, k: Int) -> Vec4<F
 data Corners { xs: [F64; 8], ys: [F64; 8], zs: [F64; 8], ws: [F64; 8] }
 
 inline fn Corners.of(box: Bounds<F32>, projection: Projection) -> Corners {
-  claim every k in 0..8 { identical(result.zs[k], corner(projection, box, k).z) }
+  claim every k in 0..8 {
+    identical(result.zs[k], value_at(projection.near_plane(), corner_of(box, k)))
+  }
 
   var xs = [0.0; 8], ys = [0.0; 8], zs = [0.0; 8], ws = [0.0; 8]
   for k in 0..8 {
@@ -60,7 +63,7 @@ pub inline fn Footprint.of(
   width: Side,
   height: Side,
 ) -> Footprint {
-  claim if crosses_near_plane(box, projection) { result is :unbounded }
+  claim if crosses(box, projection.near_plane()) { result is :unbounded }
 
   corners = Corners.of(box, projection)
   reach = box.low.to_f64().map(n => n.abs()) + box.high.to_f64().map(n => n.abs())
@@ -116,10 +119,4 @@ pub spec fn Footprint.is_hidden(self, grid: Grid) -> Bool {
     :unbounded => false
     :within(area, nearest) => grid.is_closed(area.left, area.top, area.right, area.bottom, nearest)
   }
-}
-
-// The box has a corner on each side of the near plane, or one that's on it.
-pub spec fn crosses_near_plane(box: Bounds<F32>, projection: Projection) -> Bool {
-  (any k in 0..8 { corner(projection, box, k).z <= 0.0 })
-    and any k in 0..8 { corner(projection, box, k).z >= 0.0 }
 }

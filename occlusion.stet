@@ -8,9 +8,10 @@ must not panic
 import vectors { Vec3 }
 import extra/space { Bounds, Mat4 }
 import ./estimate { Estimator, Region, rules_out }
-import ./footprint { Footprint, crosses_near_plane }
+import ./footprint { Footprint }
 import ./grid { Grid }
 import ./mesh { bounds_of, draw, draw_lone, gains_only_mesh, gains_only_triangle }
+import ./near_plane { crosses, near_plane, seen_from }
 import ./polygon
 import ./projection { Projection }
 import ./tile { far_depth }
@@ -29,6 +30,9 @@ pub type Buffer { grid: Grid, depth_range: DepthRange, camera: Projection, estim
   claim identical(@estimator, Estimator(@camera, @grid.width, @grid.height))
   // Only a new frame can move a tile's guaranteed depth farther away.
   claim every method except [begin_frame] { @grid.is_no_farther_than((old self).grid) }
+  claim every method except [begin_frame] {
+    identical(@camera, old @camera) and @depth_range == old @depth_range
+  }
 
 // A mesh's triangle names a vertex that the mesh doesn't have. Both are counted from 0.
 pub data MissingVertex { triangle: Size, vertex: u32 }
@@ -42,6 +46,8 @@ MissingVertex is Shown {
 // `depth_range` says where the game's matrices put the near and far planes. Until the first frame
 // begins there's no camera, and every box is visible.
 pub fn Buffer.new(width: Side, height: Side, depth_range: DepthRange) -> Buffer {
+  claim result.depth_range == depth_range
+
   camera = Projection(Mat4 { columns: [[0; 4]; 4] }, depth_range)
   Buffer {
     grid: Grid(width, height),
@@ -56,7 +62,8 @@ pub fn Buffer.height(self) -> Side { @grid.height }
 
 // Forgets every blocker, and moves the camera. The matrix takes the world to clip space.
 pub fn Buffer.begin_frame(edit self, view_projection: Mat4<F32>) {
-  claim @grid.is_clear()
+  claim @grid.is_clear(), @depth_range == old @depth_range
+  claim identical(@camera.near_plane(), near_plane(view_projection, @depth_range))
   claim never allocates
 
   @grid.clear()
@@ -101,7 +108,7 @@ pub simd fn Buffer.add_mesh(
 
 // Returns false only if no part of the box can be seen, as it's behind blockers or out of view.
 pub simd fn Buffer.is_visible(self, box: Bounds<F32>) -> Bool {
-  tested claim if crosses_near_plane(box, @camera) { result }
+  tested claim if crosses(box, @camera.near_plane()) { result }
   claim result or @hides(box, @camera, @estimator.locate(box))
   claim never allocates
 
@@ -110,7 +117,7 @@ pub simd fn Buffer.is_visible(self, box: Bounds<F32>) -> Bool {
 
 // The same for a box around a model, which `placement` takes to the world.
 pub simd fn Buffer.is_visible_at(self, box: Bounds<F32>, placement: Mat4<F32>) -> Bool {
-  tested claim if crosses_near_plane(box, @camera.placed(placement)) { result }
+  tested claim if crosses(box, seen_from(placement, @camera.near_plane())) { result }
   claim result or @hides(box, @camera.placed(placement), @estimator.locate_placed(box, placement))
   claim never allocates
 
@@ -124,7 +131,7 @@ simd fn Buffer.shows_at(self, box: Bounds<F32>, placement: Mat4<F32>) -> Bool {
 
 // The exact test.
 inline fn Buffer.shows(self, box: Bounds<F32>, camera: Projection) -> Bool {
-  claim if crosses_near_plane(box, camera) { result }
+  claim if crosses(box, camera.near_plane()) { result }
   claim result or Footprint.of(box, camera, @grid.width, @grid.height).is_hidden(@grid)
 
   match Footprint.of(box, camera, @grid.width, @grid.height) {

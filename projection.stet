@@ -2,6 +2,7 @@
 // the rest of the package can tell when an answer is in doubt.
 import vectors { Vec3, Vec4, vec4 }
 import extra/space { Mat4 }
+import ./near_plane { Plane, near_plane, seen_from }
 
 // Where a projection matrix puts z / w for the near plane, and then for the far one. Direct3D,
 // Metal, Vulkan and WebGPU use `zero_to_one`, OpenGL uses `minus_one_to_one`, and `one_to_zero` is
@@ -17,6 +18,8 @@ pub data Projection { entries: [F64; 16], weights: [F64; 4] }
 pub const relative_error = 1.0 / F64(1 << 49)
 
 pub fn Projection.new(matrix: Mat4<F32>, range: DepthRange) -> Projection {
+  claim identical(result.near_plane(), near_plane(matrix, range))
+
   var projection = Projection { entries: [0.0; 16], weights: [0.0; 4] }
   for i, column in matrix.columns {
     (x, y, z, w) = (F64(column[0]), F64(column[1]), F64(column[2]), F64(column[3]))
@@ -35,6 +38,8 @@ pub fn Projection.new(matrix: Mat4<F32>, range: DepthRange) -> Projection {
 
 // The projection for a model, given the matrix that takes its points to the world.
 pub inline fn Projection.placed(self, placement: Mat4<F32>) -> Projection {
+  claim identical(result.near_plane(), seen_from(placement, @near_plane()))
+
   var camera = [0.0; 16], factors = [0.0; 16], entries = [0.0; 16], weights = [0.0; 4]
   for k in 0..16 {
     (camera[k], factors[k]) = (@entries[k], F64(placement.columns[k / 4][k % 4]))
@@ -51,6 +56,10 @@ pub inline fn Projection.placed(self, placement: Mat4<F32>) -> Projection {
   }
 
   Projection { entries, weights }
+}
+
+pub spec fn Projection.near_plane(self) -> Plane {
+  [@entries[2], @entries[6], @entries[10], @entries[14]]
 }
 
 pub inline fn Projection.column(self, i: Int) -> Vec4<F64> {

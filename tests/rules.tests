@@ -35,6 +35,31 @@ test "a box that's only just hidden by meshes with holes is hidden in the full b
   }
 }
 
+// The camera looks down -z, and its planes are at distances 1 and 9. A wall fills the view.
+test "a box that just touches the near plane is visible, and one a hair from it isn't" {
+  (range, scale, offset) = each(
+    (DepthRange.zero_to_one, F32(-1.125), F32(-1.125)),
+    (:minus_one_to_one, -1.25, -2.25),
+    (:one_to_zero, 0.125, 1.125),
+  )
+
+  var buffer = Buffer(64, 64, range)
+  buffer.begin_frame(Mat4 {
+    columns: [[1, 0, 0, 0], [0, 1, 0, 0], [0, 0, scale, -1], [0, 0, offset, 0]],
+  })
+
+  buffer.add_triangle([vec3(-9, -9, -1.0001), vec3(9, -9, -1.0001), vec3(0, 9, -1.0001)])
+  (end, hair) = each((F32(-5), F32(-0.001)), (3, 0.001))
+  (x, gap) = (each(F32(0), 1e4), each(0, hair))
+  box = Bounds.from_points([vec3(x, 0, gap - 1.0), vec3(x + 1.0, 1, end)])
+  expect buffer.is_visible(box) == (gap == 0.0)
+
+  // This placement swaps x and z, and moves the model 2 ahead.
+  placement = Mat4<F32> { columns: [[0, 0, 1, 0], [0, 1, 0, 0], [1, 0, 0, 0], [0, 0, -2, 1]] }
+  model = Bounds.from_points([vec3(gap + 1.0, 0, x), vec3(end + 2.0, 1, x + 1.0)])
+  expect buffer.is_visible_at(model, placement) == (gap == 0.0)
+}
+
 // The camera leaves x and y in pixels.
 test "a slit shows a box behind it, wherever in the box it is" {
   var buffer = Buffer(128, 128, :zero_to_one)
