@@ -5,6 +5,8 @@
 // So are those with numbers so large that an F32 might overflow.
 //
 // A fused multiply-add would save 3% here, but takes ten times as long where it has to be emulated.
+part proofs/estimate
+
 import extra/space { Bounds, Mat4 }
 import ./grid { Grid, pixels_are_within_cells }
 import ./polygon { Side }
@@ -32,9 +34,8 @@ const relative_error = 1.0 / F64(1 << 19)
 const max_bulk: F32 = 1e9
 const max_entry = 1e15
 
-// An underflow loses less than 2^-149, and is then multiplied by at most two numbers of the first
-// kind.
-const underflow_error: F32 = 1e-22
+// An underflow loses less than 2^-149. The proof lets it be multiplied by one number of each kind.
+const underflow_error: F32 = 1e-16
 
 // How much of the projection's weight goes into each lane's error. A footprint's numbers are in
 // doubt by 2^-49 of that. It's unbounded unless its w is over 2^-23 of it, so -w has more.
@@ -62,7 +63,7 @@ pub type Estimator {
   offset: Lanes,
   // A box is out of view if a lane, divided by w, stays below its limit.
   limits: Lanes,
-  // Each is `max_bulk`, or negative if the camera's numbers are too large.
+  // Each is `max_bulk`, or NaN if the camera's numbers are too large.
   bulk_limits: Lanes,
 }
 
@@ -72,6 +73,8 @@ pub type Estimator {
 type Estimate { center: Lanes, radius: Lanes, bulk: Lanes }
 
 pub fn Estimator.new(projection: Projection, width: Side, height: Side) -> Estimator {
+  claim result.is_for(projection)
+
   var columns = [[F32(0); 8]; 4], errors = [[F32(0); 8]; 4]
   var placing_columns = [[F32(0); 8]; 4], placing_errors = [[F32(0); 8]; 4]
   for i in 0..4 {
@@ -79,11 +82,33 @@ pub fn Estimator.new(projection: Projection, width: Side, height: Side) -> Estim
     values = [at.x, at.y, at.z - at.w, -at.w]
     for k in 0..8 {
       columns[i][k] = F32(values[sources[k]]) * signs[k]
-      errors[i][k] =
-        F32(values[sources[k]].abs() * relative_error + projection.weights[i] * shares[k])
+      errors[i][k] = error_for(values[sources[k]], projection.weights[i], shares[k])
       placing_columns[i][k] = if k < 4 { F32(values[k]) } else { F32(Int(k == 4 + i)) }
       placing_errors[(8 + i - k) % 4][k] = errors[i][k]
     }
+  }
+
+  spec (z, w) = (projection.near_plane(), w_row(projection))
+  prove every i in 0..4 {
+    identical(columns[i][5], F32(z[i] - w[i])) and identical(columns[i][7], F32(-w[i]))
+  } by {
+    cases i
+  }
+
+  prove every i in 0..4 {
+    identical(placing_errors[(3 + i) % 4][5], errors[i][5])
+      and identical(placing_errors[(1 + i) % 4][7], errors[i][7])
+  } by {
+    cases i
+  }
+
+  prove if is_ordinary(projection) {
+    every i in 0..4 { allow_for(errors[i][5], errors[i][7], weight_of(z[i], w[i])) }
+  } by {
+    errors_allow_for(z[0], w[0], projection.weights[0])
+    errors_allow_for(z[1], w[1], projection.weights[1])
+    errors_allow_for(z[2], w[2], projection.weights[2])
+    errors_allow_for(z[3], w[3], projection.weights[3])
   }
 
   // A footprint's depth is up to two steps nearer than its box, and `step` allows for rounding too.
@@ -102,8 +127,12 @@ pub fn Estimator.new(projection: Projection, width: Side, height: Side) -> Estim
     scale: [-across, -down, across, down, -bias, 0, 0, 0],
     offset: [left, top, right, bottom, bias * (2.0 - step), 0, 0, 0],
     limits: [beside, above, beside, above, -step, -1, no_limit, no_limit],
-    bulk_limits: [if is_ordinary(projection) { max_bulk } else { -1 }; 8],
+    bulk_limits: [if is_ordinary(projection) { max_bulk } else { F32.nan() }; 8],
   }
+}
+
+inline fn error_for(value: F64, weight: F64, share: F64) -> F32 {
+  F32(value.abs() * relative_error + weight * share)
 }
 
 fn is_ordinary(projection: Projection) -> Bool {
@@ -131,6 +160,8 @@ inline fn Estimator.of(self, box: Bounds<F32>) -> Estimate {
 }
 
 inline fn Estimator.of_placed(self, box: Bounds<F32>, placement: Mat4<F32>) -> Estimate {
+  claim @is_placed_estimate(result, spans_of(box), placement.columns)
+
   steps = [@apply(placement, 0), @apply(placement, 1), @apply(placement, 2)]
   origin = plus(@apply(placement, 3), @apply(placement, 3))
   Axes { sums, sizes, lengths } = Axes.of(box)
@@ -142,6 +173,18 @@ inline fn Estimator.of_placed(self, box: Bounds<F32>, placement: Mat4<F32>) -> E
   spreads = [sizes_of(steps[0]), sizes_of(steps[1]), sizes_of(steps[2])]
   start = halves([underflow_error; 8], sizes_of(origin))
   reach = total(spreads, spans, start)
+
+  prove every k in 0..8 {
+    identical(center[k], @center_in(placement.columns, k, spans_of(box)))
+  } by {
+    cases k
+  }
+
+  prove every k in 0..8 {
+    identical(reach[k], @reach_in(placement.columns, k, spans_of(box)))
+  } by {
+    cases k
+  }
 
   var world = [F32(0); 8], terms = [[F32(0); 8]; 4]
   for k in 0..8 { world[k] = reach[4 + k % 4] }
@@ -187,6 +230,8 @@ inline fn Axes.of(box: Bounds<F32>) -> Axes {
 inline fn Estimator.apply(self, placement: Mat4<F32>, i: Int) -> Lanes {
   require 0 <= i < 4
 
+  claim every k in 0..8 { identical(result[k], @applied(placement.columns[i], k)) }
+
   var parts = [[F32(0); 8]; 4]
   for j in 0..4 {
     entry = [placement.columns[i][j]; 8]
@@ -207,12 +252,16 @@ inline fn total(factors: [Lanes; 3], values: [Lanes; 3], start: Lanes) -> Lanes 
 }
 
 inline fn plus(a: Lanes, b: Lanes) -> Lanes {
+  claim every k in 0..8 { identical(result[k], a[k] + b[k]) }
+
   var lanes = a
   for k in 0..8 { lanes[k] += b[k] }
   lanes
 }
 
 inline fn sizes_of(signed: Lanes) -> Lanes {
+  claim every k in 0..8 { identical(result[k], signed[k].abs()) }
+
   var lanes = signed
   for k in 0..8 { lanes[k] = signed[k].abs() }
   lanes
@@ -235,6 +284,10 @@ inline fn halves(first: Lanes, last: Lanes) -> Lanes {
 pub data Region { is_known: Bool, bounds: [u32; 8], outside: u8 }
 
 inline fn Estimator.region_of(self, estimate: Estimate) -> Region {
+  claim if result.is_known {
+    estimate.has_side() and every k in 4..8 { estimate.bulk[k] <= @bulk_limits[k] }
+  }
+
   var least = [F32(0); 8], most = [F32(0); 8], is_small: u8 = 0
   for k in 0..8 {
     least[k] = estimate.center[k] - estimate.radius[k]

@@ -7,7 +7,9 @@ must not panic
 
 import vectors { Vec3 }
 import extra/space { Bounds, Mat4 }
-import ./estimate { Estimator, Region, rules_out }
+import ./estimate {
+  Estimator, Region, crossing_box_has_no_region, crossing_model_has_no_region, rules_out,
+}
 import ./footprint { Footprint }
 import ./grid { Grid }
 import ./mesh { bounds_of, draw, draw_lone, gains_only_mesh, gains_only_triangle }
@@ -27,7 +29,8 @@ pub type DepthRange = projection.DepthRange
 pub type Facing = triangle.Facing
 
 pub type Buffer { grid: Grid, depth_range: DepthRange, camera: Projection, estimator: Estimator }
-  claim identical(@estimator, Estimator(@camera, @grid.width, @grid.height))
+  claim identical(@estimator, Estimator(@camera, @grid.width, @grid.height)),
+    @estimator.is_for(@camera)
   // Only a new frame can move a tile's guaranteed depth farther away.
   claim every method except [begin_frame] { @grid.is_no_farther_than((old self).grid) }
   claim every method except [begin_frame] {
@@ -108,19 +111,21 @@ pub simd fn Buffer.add_mesh(
 
 // Returns false only if no part of the box can be seen, as it's behind blockers or out of view.
 pub simd fn Buffer.is_visible(self, box: Bounds<F32>) -> Bool {
-  tested claim if crosses(box, @camera.near_plane()) { result }
+  claim if crosses(box, @camera.near_plane()) { result }
   claim result or @hides(box, @camera, @estimator.locate(box))
   claim never allocates
 
+  proof crossing_box_has_no_region(@estimator, @camera, box)
   not rules_out(@estimator.locate(box), @grid) and @shows(box, @camera)
 }
 
 // The same for a box around a model, which `placement` takes to the world.
 pub simd fn Buffer.is_visible_at(self, box: Bounds<F32>, placement: Mat4<F32>) -> Bool {
-  tested claim if crosses(box, seen_from(placement, @camera.near_plane())) { result }
+  claim if crosses(box, seen_from(placement, @camera.near_plane())) { result }
   claim result or @hides(box, @camera.placed(placement), @estimator.locate_placed(box, placement))
   claim never allocates
 
+  proof crossing_model_has_no_region(@estimator, @camera, box, placement)
   not rules_out(@estimator.locate_placed(box, placement), @grid) and @shows_at(box, placement)
 }
 
