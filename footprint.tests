@@ -44,3 +44,18 @@ test "a box with an odd number is unbounded" {
   odd = each(F32.nan(), F32.infinity(), F32.max_value())
   expect footprint_of((0, 0, -4), (odd, 1, -2)) == :unbounded
 }
+
+test "a box's border is a little over a pixel" {
+  // Its left is 1/256 of a pixel past the center of column 50.
+  expect footprint_of(((0.5 + 1.0 / 256.0) / 25.0, 0, -2), (1, 1, -2)) is :within(area, _)
+    and area.left == 49
+}
+
+// Its w is 2, but that's what is left of two numbers near a billion.
+test "a box is unbounded if rounding leaves its depth in doubt" {
+  matrix = Mat4<F32> { columns: [[0, 0, 0, 1], [0, 0, 0, -1], [0, 0, 0, 0], [0, 0, 1, 2]] }
+  (far, near) = (vec3(F32(1e9), 1e9, 0), vec3(F32(1e3), 1e3, 0))
+  projection = Projection(matrix, :zero_to_one)
+  expect Footprint.of(Bounds { low: far, high: far }, projection, 100, 100) == :unbounded
+  expect Footprint.of(Bounds { low: near, high: near }, projection, 100, 100) is :within(_, _)
+}

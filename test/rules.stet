@@ -17,6 +17,7 @@ fn main() -> u8 {
     }
 
     var scene = Scene(rng, width, height)
+    if seed % 7 == 6 { scene.tilt_near_plane() }
     for _ in 0..1 + seed % 4 {
       scene.add_random_sheet()
       scene.add_random_triangle()

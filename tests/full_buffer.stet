@@ -77,9 +77,8 @@ fn widened(matrix: Mat4<F32>) -> Mat4<F64> {
   wide
 }
 
-// Fragments beyond the far plane are included, since they fail every depth test.
 fn FullBuffer.fragments(self, outline: [Vec4<F64>], facing: Facing) -> List<Fragment> {
-  points = clipped_to_near_plane(outline).map(point => {
+  points = clipped_to_view(outline).map(point => {
     // Dividing last keeps a corner exact if it's on a half pixel.
     x = (point.w + point.x) * F64(@width) / (2.0 * point.w)
     y = (point.w - point.y) * F64(@height) / (2.0 * point.w)
@@ -106,14 +105,26 @@ fn FullBuffer.fragments(self, outline: [Vec4<F64>], facing: Facing) -> List<Frag
   fragments
 }
 
-fn clipped_to_near_plane(outline: [Vec4<F64>]) -> List<Vec4<F64>> {
+// The sides are well outside the screen, so most edges are left exact. They're needed because a
+// tilted near plane meets the far one where w is 0.
+fn clipped_to_view(outline: [Vec4<F64>]) -> List<Vec4<F64>> {
+  var kept = clipped(clipped(outline, point => point.z), point => point.w - point.z)
+  for sign in [-1.0, 1.0] {
+    kept = clipped(kept, point => 64.0 * point.w + sign * point.x)
+    kept = clipped(kept, point => 64.0 * point.w + sign * point.y)
+  }
+
+  kept
+}
+
+// The part of an outline where `inside` isn't negative.
+fn clipped(outline: [Vec4<F64>], inside: fn(Vec4<F64>) -> F64) -> List<Vec4<F64>> {
   var kept = List<Vec4<F64>>()
   for i, from in outline {
     to = outline[(i + 1) % outline.size]
-    if from.z >= 0.0 { kept.push(from) }
-    if (from.z >= 0.0) != (to.z >= 0.0) {
-      kept.push(from + (to - from) * (from.z / (from.z - to.z)))
-    }
+    (start, end) = (inside(from), inside(to))
+    if start >= 0.0 { kept.push(from) }
+    if (start >= 0.0) != (end >= 0.0) { kept.push(from + (to - from) * (start / (start - end))) }
   }
 
   kept

@@ -185,6 +185,30 @@ test "a wall of any size doesn't hide a box that touches it" (seed: u64) {
   }
 }
 
+// The wall's edge is exactly on the line where x is 0, and the full buffer gets one of an ordinary
+// size that covers all that the camera can see on that side.
+test "a wall of any size leaves every pixel cautious" (seed: u64) {
+  var rng = random.new(seed)
+  view = Mat4.look_at(scatter(edit rng, 1), vec3(F32(0), 0, -5), vec3(F32(0), 1, 0))
+    else panic("it's not upright")
+
+  camera = Mat4<F32>.perspective(1, 1.3, 2, 20).times(view)
+  for power in 3..=18 {
+    var scene = Scene.seen_by(rng, Vec3.zero(), 16, 12, camera, :zero_to_one)
+    size = scatter(edit rng, F32(10).powi(power)).abs()
+    scene.masked.add_triangle([vec3(0, -size.x, -5), vec3(0, size.y, -5), vec3(size.z, 0, -5)])
+    scene.full.draw([vec3(0, -99, -5), vec3(0, 99, -5), vec3(99, 0, -5)], :both, in_place)
+    expect scene.rash_pixels() == []
+  }
+}
+
+test "a tilted near plane leaves every pixel cautious" (seed: u64) {
+  var scene = small_scene(seed)
+  scene.tilt_near_plane()
+  for _ in 0..6 { scene.add_random_triangle() }
+  expect scene.rash_pixels() == []
+}
+
 test "a box of any size is visible if it reaches into the open view" (seed: u64) {
   var scene = small_scene(seed)
   for power in 0..=38 {

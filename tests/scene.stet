@@ -40,6 +40,15 @@ pub fn Scene.seen_by(
   Scene { rng, focus, masked, full: FullBuffer(width, height, camera, range) }
 }
 
+// Begins again with a tilted near plane, as for a mirror. A point can then be past it and yet
+// behind the camera.
+pub fn Scene.tilt_near_plane(edit self) {
+  tilt = scatter(edit @rng, 2)
+  var tilted = copy @full.camera
+  for edit column in tilted.columns { column[2] += tilt.x * column[0] + tilt.y * column[1] }
+  self = Scene.seen_by(@rng, @focus, @full.width, @full.height, tilted, @full.range)
+}
+
 fn in_range(lens: Mat4<F32>, range: DepthRange) -> Mat4<F32> {
   var changed = lens
   for edit column in changed.columns {

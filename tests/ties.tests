@@ -52,6 +52,17 @@ test "a center on a long, nearly level edge goes to the triangle that's right of
   expect wrong_pixels(edit buffer, [ends.0, ends.1, apex], center) == []
 }
 
+test "a center on a level edge goes to the triangle below it, in whichever row" {
+  var buffer = Buffer(7, each(49, 107, 1080, 30_001), :zero_to_one)
+  for i in 0..25 {
+    y = 2 * (i * buffer.height() / 25) + 1
+    for apex in [Spot { x: 7, y: y - 99 }, Spot { x: 7, y: y + 99 }] {
+      corners = [Spot { x: -9 - i, y }, Spot { x: 40, y }, apex]
+      expect wrong_pixels(edit buffer, corners, Spot { x: 7, y }) == []
+    }
+  }
+}
+
 // It's level, upright, nearly one of those or anything between, and may be as long as the screen.
 fn any_step(edit rng: Rng, buffer: Buffer) -> Spot {
   [x, y] = [buffer.width(), buffer.height()].map(side => {
