@@ -91,15 +91,11 @@ pub fn Estimator.new(projection: Projection, width: Side, height: Side) -> Estim
   spec (z, w) = (projection.near_plane(), w_row(projection))
   prove every i in 0..4 {
     identical(columns[i][5], F32(z[i] - w[i])) and identical(columns[i][7], F32(-w[i]))
-  } by {
-    cases i
   }
 
   prove every i in 0..4 {
     identical(placing_errors[(3 + i) % 4][5], errors[i][5])
       and identical(placing_errors[(1 + i) % 4][7], errors[i][7])
-  } by {
-    cases i
   }
 
   prove if is_ordinary(projection) {
@@ -173,18 +169,6 @@ inline fn Estimator.of_placed(self, box: Bounds<F32>, placement: Mat4<F32>) -> E
   spreads = [sizes_of(steps[0]), sizes_of(steps[1]), sizes_of(steps[2])]
   start = halves([underflow_error; 8], sizes_of(origin))
   reach = total(spreads, spans, start)
-
-  prove every k in 0..8 {
-    identical(center[k], @center_in(placement.columns, k, spans_of(box)))
-  } by {
-    cases k
-  }
-
-  prove every k in 0..8 {
-    identical(reach[k], @reach_in(placement.columns, k, spans_of(box)))
-  } by {
-    cases k
-  }
 
   var world = [F32(0); 8], terms = [[F32(0); 8]; 4]
   for k in 0..8 { world[k] = reach[4 + k % 4] }

@@ -86,8 +86,6 @@ pub simd fn Grid.draw(edit self, polygon: Polygon) {
 
     var left = to, right = from
     for strip in max(2 * band, first_strip)..min(2 * band + 2, end_strip) {
-      invariant @is_no_farther_than(old self), @gains_only(old self, scanner)
-
       (start, stop) = @draw_strip(scanner, strip, from, to)
       (left, right) = (min(left, start), max(right, stop))
     }
@@ -126,8 +124,6 @@ inline fn Grid.draw_strip(
 
     if inner_start <= column < inner_stop {
       for inner in column..min(inner_stop, stop) {
-        invariant @is_no_farther_than(old self), @gains_only(old self, scanner)
-
         spec before = self
         @tiles.cover(row + inner, scanner.tile_depths(inner * block_width, top))
         proof block_is_drawn(before, @tiles, scanner, inner, strip, [all_pixels; 8])
@@ -166,13 +162,6 @@ inline fn Grid.summarize(edit self, from: Size, to: Size, band: Size) {
   (upper, lower) = (2 * band * across, min(2 * band + 1, blocks_down(@height) - 1) * across)
   uppers = @tiles.guaranteed[upper..upper + across]
   lowers = @tiles.guaranteed[lower..lower + across]
-  prove every column in from..to {
-    cells_of(uppers[column], lowers[column]).0
-        == farthest_in_cell(@width, @height, @tiles, 2 * column, band)
-      and cells_of(uppers[column], lowers[column]).1
-        == farthest_in_cell(@width, @height, @tiles, 2 * column + 1, band)
-  }
-
   @pyramid.set_band(from, to, band, column => cells_of(uppers[column], lowers[column]))
 }
 

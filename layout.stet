@@ -65,17 +65,6 @@ pub fn Layout.new(across: Count, down: Count) -> Layout {
     invariant cell_level <= top <= max(level - 1, cell_level),
       1 <= size <= 1 + (level - cell_level) * 4_300_000
     invariant if level > cell_bits { top >= cell_bits }
-    invariant every done in cell_level..level {
-      strides[done] == stride_of(across, done)
-        and starts[done] + room_for(across, down, done) <= size
-    }
-
-    invariant every upper in cell_level..=top {
-      every lower in cell_level..upper {
-        starts[lower] + room_for(across, down, lower) <= starts[upper]
-      }
-    }
-
     invariant every done in top..level { starts[done] == starts[top] }
     invariant if top < level - 1 {
       windows_along(across, top) == 1 and windows_along(down, top) == 1

@@ -22,16 +22,12 @@ pub simd fn draw(
   claim gains_only_mesh(grid, old grid, vertices, triangles, camera, facing)
 
   for first in 0..triangles.size by 8 {
-    invariant grid.is_no_farther_than(old grid)
-    invariant gains_only_mesh(grid, old grid, vertices, triangles, camera, facing)
-
     // A short batch is filled up with its last triangle.
     count = min(triangles.size - first, 8)
     batch = Batch.of(k => corners_of(triangles[first + min(k, count - 1)], vertices))
     sifted = batch.sift(camera, facing, grid.width, grid.height)
     var kept = u64(sifted.kept & (0xff >> (8 - count)))
     while kept != 0 {
-      invariant grid.is_no_farther_than(old grid)
       invariant gains_only_mesh(grid, old grid, vertices, triangles, camera, facing)
       invariant every lane in 0..64 {
         if has_bit(kept, lane) { lane < count and has_bit(sifted.kept, lane) }

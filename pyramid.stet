@@ -78,17 +78,8 @@ pub simd fn Pyramid.clear(edit self) {
     }
 
     for y in 0..windows_along(@layout.down, level) {
-      invariant @depths.size == @layout.size
-      invariant every done in cell_level..level {
-        are_rows_far(@layout, @depths, done, windows_along(@layout.down, done))
-      }
-
-      invariant are_rows_far(@layout, @depths, level, y)
-
-      spec before = @depths
       row = @layout.row(level, y)
       @depths[row..row + windows_along(@layout.across, level)].fill(far_depth)
-      proof other_rows_are_kept(@layout, before, @depths, level, y)
     }
   }
 }

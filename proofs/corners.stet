@@ -221,11 +221,6 @@ proof fn exact_size(pair: Pair) {
 
   claim pair.exact.abs()
     <= 1.000000001 * (F64(pair.u).abs() + F64(pair.v).abs() + pair.error) + 1e-44
-
-  prove pair.exact.abs()
-      <= 1.0000000001 * (F64(pair.u).abs() + F64(pair.v).abs() + pair.miss().abs()) + 1e-45 by {
-    cases pair.u >= 0.0, pair.v >= 0.0, pair.exact >= 0.0
-  }
 }
 
 // The arithmetic of `term_is_sound`, on sizes alone.

@@ -146,7 +146,6 @@ proof fn plain_box_has_side(estimator: Estimator, z: Plane, w: Plane, box: Bound
     total_of([u[0], u[1], u[2]], lengths, u[3] + u[3]),
     total_of([v[0], v[1], v[2]], lengths, v[3] + v[3]),
   )
-  prove estimator.of(box).bulk[4] <= max_bulk
   lengths_are_small(spans)
   prove every i in 0..4 { camera_step(z[i], w[i]).is_sound() } by {
     camera_step_is_sound(z[i], w[i])
@@ -317,12 +316,9 @@ proof fn placed_box_has_side(
   errors = placed_errors(u, v, world)
   prove every i in 0..4 {
     every j in 0..4 { identical(estimator.applied(p[i], 4 + j), picked(p[i], j)) }
-  } by {
-    cases j
   }
 
-  prove every j in 0..4 { identical(estimator.reach_in(p, 4 + j, spans), world[j]) } by { cases j }
-  prove every j in 0..4 { identical(estimate.bulk[4 + j], bulk_in(p, j, spans)) } by { cases j }
+  prove every j in 0..4 { identical(estimator.reach_in(p, 4 + j, spans), world[j]) }
   prove identical(estimate.center[5], center_of(a.u, b.u, c.u, d.u, spans))
   prove identical(estimate.center[7], center_of(a.v, b.v, c.v, d.v, spans))
   prove identical(estimate.radius[5], radius_of(a.u, b.u, c.u, spans, underflow_error, errors.0))
@@ -365,7 +361,6 @@ pub proof fn crossing_model_has_no_region(
     not estimator.locate_placed(box, placement).is_known
   }
 
-  unfold estimator.is_for(camera)
   if estimator.region_of(estimator.of_placed(box, placement)).is_known {
     placed_box_has_side(
       estimator,

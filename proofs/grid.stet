@@ -47,25 +47,11 @@ spec fn Grid.is_closed_in_cell(
   }
 }
 
-proof fn pixel_is_within_cell(grid: Grid, x: Size, y: Size) {
-  require x < grid.width, y < grid.height
-
-  claim grid.depth_at(x, y) <= grid.pyramid.cell(x / cell_side, y / cell_side)
-
-  prove grid.depth_at(x, y) <= grid.guaranteed_depth(x, y)
-  prove grid.guaranteed_depth(x, y)
-    <= farthest_in_strip(grid.tiles, blocks_across(grid.width), x / cell_side, y / block_height)
-  prove grid.guaranteed_depth(x, y)
-    <= farthest_in_cell(grid.width, grid.height, grid.tiles, x / cell_side, y / cell_side)
-}
-
 pub proof fn pixels_are_within_cells(grid: Grid) {
   claim every y in 0..grid.height {
     every x in 0..grid.width {
       grid.depth_at(x, y) <= grid.pyramid.cell(x / cell_side, y / cell_side)
     }
-  } by {
-    pixel_is_within_cell(grid, x, y)
   }
 }
 

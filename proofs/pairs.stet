@@ -174,8 +174,6 @@ pub proof fn triangle(a: F64, b: F64, gap: F64, size: F64) {
   require (a - b).abs() <= gap, b.abs() <= size
 
   claim a.abs() <= 1.000000001 * (gap + size) + 1e-44
-
-  prove a.abs() <= 1.000000001 * ((a - b).abs() + b.abs()) + 1e-44
 }
 
 proof fn through(a: F64, b: F64, c: F64, first: F64, second: F64, size: F64) {
@@ -220,8 +218,6 @@ proof fn sum_size(a: F64, b: F64, m: F64, n: F64) {
     b.abs() <= 1e38
 
   claim (a + b).abs() <= 1.000000001 * (m + n) + 1e-44
-
-  prove (a + b).abs() <= 1.000000001 * (a.abs() + b.abs()) + 1e-44
 }
 
 pub proof fn parts_scale(a: F64, b: F64, size: F64, x: F64) {

@@ -135,8 +135,8 @@ spec fn joined(layout: Layout, depths: [Depth], level: Level, x: Int, y: Int) ->
 proof fn window_halves(cell: Int, cells: Count, level: Level) {
   require level > cell_bits, 0 <= cell < cells
 
-  claim window_of(cell, level) == window_of(cell, level - 1) / 2 by { cases level }
-  claim 0 <= window_of(cell, level - 1) < windows_along(cells, level - 1) by { cases level }
+  claim window_of(cell, level) == window_of(cell, level - 1) / 2
+  claim 0 <= window_of(cell, level - 1) < windows_along(cells, level - 1)
 }
 
 proof fn joined_covers_cells(layout: Layout, depths: [Depth], level: Level, x: Size, y: Size) {
@@ -210,8 +210,6 @@ proof fn one_window_spans(level: Level, start: u32, size: u32, cells: Count) {
       takes_in(level, Int(start) >> level, cell)
         and Int(start) >> level < windows_along(cells, level)
     }
-  } by {
-    cases level
   }
 }
 
@@ -252,7 +250,6 @@ proof fn two_windows_span(level: Level, first: Size, last: Size) {
     takes_in(level, windows.0, cell) or takes_in(level, windows.1, cell)
   }
 
-  prove window_of(last / cell_side, level) <= window_of(first / cell_side, level) + 3 by {
-    cases level
-  }
+  // The area is under three steps wide, so it reaches into at most four.
+  prove window_of(last / cell_side, level) <= window_of(first / cell_side, level) + 3
 }

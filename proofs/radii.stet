@@ -322,9 +322,6 @@ proof fn spread_is_small(u: F64, v: F64, weight: F64, size: F64, length: F64) {
     length <= 1e9
 
   claim u * size + v * size <= 1.0015 * (weight * length) + 1e-23
-
-  parts_scale(u, v, 1.001 * weight + 1e-33, size)
-  prove (1.001 * weight + 1e-33) * size <= (1.001 * weight + 1e-33) * length
 }
 
 proof fn spreads_add(u: [F64; 3], v: [F64; 3], bulk: [F64; 4]) {
@@ -359,9 +356,6 @@ proof fn error_scales(u: F32, v: F32, weight: F64, exact: F64, x: F32) {
     0.999 * exact <= F64(x) + 1e-33
 
   claim 1.89e-6 * (weight * exact) <= F64(u * x) + F64(v * x) + 1e-22
-
-  prove (1.9e-6 * weight) * F64(x) <= (F64(u) + F64(v) + 1e-43) * F64(x)
-  prove weight * (0.999 * exact) <= weight * (F64(x) + 1e-33)
 }
 
 proof fn errors_total(u: [F32; 4], v: [F32; 4], parts: [F64; 4], bulk: F64) {
@@ -422,6 +416,4 @@ proof fn scaled_up(a: F64, b: F64, x: F64) {
   require 0.0 <= a <= 2e9, 0.0 <= b <= 2e9, 0.0 <= x <= 1e9, 0.9999 * a <= b + 1e-43
 
   claim 0.9998 * (a * x) <= b * x + 2e-34
-
-  prove (0.9999 * a) * x <= (b + 1e-43) * x
 }
