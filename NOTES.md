@@ -6,9 +6,9 @@
   centers, gives a tie to a top or left edge, clips at the near and far planes, and shows a box that
   is exactly as deep as a blocker. To allow for the others, a box is also tested one pixel beyond
   its outline. That doesn't help in a slit that's under a pixel wide, where a graphics card's
-  rounding may uncover a pixel that the ideal buffer covers. We differ from the ideal buffer in one
-  way: a center that's within about 2^-24 of a pixel of an edge counts as a tie, since rounding
-  would otherwise leave cracks in walls. So a slit that's narrower than that shows nothing.
+  rounding may uncover a pixel that the ideal buffer covers. There's one way that we can hide
+  what the ideal buffer shows: a center within about 2^-24 of a pixel of an edge counts as a tie,
+  since rounding would otherwise leave cracks in walls. So a slit that narrow shows nothing.
 - **Is a box that crosses the near plane visible even when it's off to one side?** We follow the
   spec's words, so it is.
 

@@ -63,35 +63,52 @@ of a busy virtual Xeon with AVX-512, a frame takes:
 | 640 by 360 | 0.3 ms | 3.3 ms | 95 KB |
 | 1920 by 1080 | 0.6 ms | 3.5 ms | 510 KB |
 
-A box that's visible takes about four times as long as one that's ruled out. bench/main.stet times
-a simpler city.
+A box that's visible takes about four times as long as one that's ruled out. So does any box whose
+numbers add up to around a billion or more, since it gets no estimate. bench/main.stet times a
+simpler city.
 
 ## What's proved
-- Adding a blocker never moves a tile's guaranteed depth farther away.
-- When a tile merges or discards, no pixel's depth comes nearer unless the new blocker covers that
-  pixel, and then no nearer than the blocker. A blocker that covers a whole tile always counts.
-  Storing the tiles, and the shortcut for eight that are all covered, are only tested.
-- The exact test calls a box visible if its projected corners lie on both sides of the near plane,
-  or one is on it. Projecting them is only tested, and so is that the estimate never rules such a
-  box out first.
-- The search of a block of eight tiles says "hidden" only if each of the rectangle's pixels in it is
-  blocked at a nearer depth. Choosing the blocks by the pyramid is only tested.
+- **Adding a blocker never moves a tile's guaranteed depth farther away.**
+- **A box that crosses or touches the near plane is visible,** whatever its numbers are, and with or
+  without a placement. near_plane.stet defines that from the game's own matrices, in F64, so the
+  proof doesn't cover a crossing that's too slight for an F64 to show.
+- **A box is never hidden wrongly, as far as pixels and whole-number depths go.** That has three
+  parts:
+  - A frame begins with nothing blocked.
+  - Adding a triangle or a mesh brings a pixel nearer only if one of those triangles' spans has that
+    pixel, and then no nearer than that triangle's depth in the pixel's tile. That covers merging,
+    discarding and storing the tiles, and every shortcut in drawing.
+  - A box is called hidden only if it was found to be out of view, or if every pixel of its
+    rectangle is blocked nearer than its depth. That covers the pyramid and the search, for both the
+    estimate's rectangle and the exact test's.
+
+  The proof stops at the floating-point geometry. It takes as given a triangle's spans and depths, a
+  box's rectangle and depth, and the finding that a box is out of view.
 - A mesh is refused exactly if it names a missing vertex, and then nothing changes.
 - No numbers cause a panic, and beginning a frame, adding blockers and testing boxes allocate
   nothing. A screen's size and a pixel's position are checked as they're passed in, and panic if
   they're out of range.
 
-## What's only tested
-**That a box is never called hidden if a full depth buffer would show it** is tested as a whole, on
-random scenes against a plain depth buffer in tests/. The proofs cover the tiles, but not the
-pyramid, or the floating-point geometry that finds a triangle's pixels and depths, or a box's
-rectangle and depth. NOTES.md says which depth buffer is meant.
+The lemmas are in proofs/. Most of them follow the estimate's rounding for the near-plane rule, so
+changing the order of its sums means changing them too.
 
-**That a box which crosses the near plane is visible** is also only tested as a whole.
+## What's only tested
+**That a box is never called hidden if a full depth buffer would show it** is tested as a whole,
+against a plain depth buffer that shares no code with the package. NOTES.md says which depth buffer
+is meant. The random scenes have meshes with holes, tilted near planes and screens of real sizes,
+and each box is slid to where it's only just hidden. The geometry also has tests of its own:
+- Pixels that are exactly on an edge are checked in whole numbers, at any slope, on screens up to
+  32,768 wide or high.
+- The projection's bound on its rounding is checked in exact arithmetic.
+- The estimate's rectangle and depth have to take in the exact test's. Its allowances for rounding
+  are proved to be enough for the near plane, and only tested for the rest.
 
 **That the shortcuts change nothing** is tested against tests/plain.stet, which has none. Every
-pixel's depth and every answer has to be the same. For a longer run than the gate's, build
-test/answers.stet and give it a number of scenes.
+pixel's depth and every answer has to be the same.
 
-It's also only tested that walls do hide things, that triangles which share an edge leave no crack,
-and that huge or NaN coordinates hide nothing wrongly.
+For a longer run than the gate's, build test/rules.stet or test/answers.stet, and give it a number
+of scenes.
+
+A buffer that hid nothing would meet the proved rules too. It's only tested that walls do hide
+things, that triangles which share an edge leave no crack, and that huge or NaN coordinates hide
+nothing wrongly.
