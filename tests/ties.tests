@@ -3,7 +3,7 @@
 import occlusion { Buffer }
 import random { Rng }
 import vectors { Vec3, vec3 }
-import extra/space { Mat4 }
+import extra/space { Bounds, Mat4 }
 
 data Spot { x: Int, y: Int }
 
@@ -101,4 +101,17 @@ test "a level sliver that points at a center doesn't reach it" (power: u8, gap: 
   (tip, half) = (1.0 / 64.0 + F32(1 + gap % 8) / 1024.0, F32(0.5).powi(20 + power % 16))
   buffer.add_triangle([vec3(tip, 0, 0.5), vec3(1, half, 0.5), vec3(1, -half, 0.5)])
   expect buffer.depth_at(32, 0) == 1.0
+}
+
+// The slit runs from the centers of row 31 down to those of row 32, so it shows row 31.
+test "a level slit of one pixel shows what's behind it, under a short edge" {
+  var buffer = Buffer(1366, 768, :zero_to_one)
+  buffer.begin_frame(Mat4 {
+    columns: [[768.0 / 1366.0, 0, 0, 0], [0, 1, 0, 0], [0, 0, -1, -1], [0, 0, -0.1, 0]],
+  })
+
+  (top, bottom) = (F32(705) / 128.0, F32(703) / 128.0)
+  buffer.add_triangle([vec3(5.2, top, -6), vec3(5.28, top, -6), vec3(5.2, 9, -6)])
+  buffer.add_triangle([vec3(-99, bottom, -6), vec3(99, bottom, -6), vec3(0, -99, -6)])
+  expect buffer.is_visible(Bounds { low: vec3(10.46, 11.005, -12), high: vec3(10.5, 11.025, -12) })
 }
