@@ -1,5 +1,5 @@
-// Checks the top-left rule on long edges and large screens, in whole numbers. Positions are in half
-// pixels from the top left, so a pixel's center is at odd ones.
+// Checks the top-left rule on all kinds of edges and screens, in whole numbers. Positions are in
+// half pixels from the top left, so a pixel's center is at odd ones.
 import occlusion { Buffer }
 import random { Rng }
 import vectors { Vec3, vec3 }
@@ -20,17 +20,25 @@ fn covers(corners: [Spot; 3], spot: Spot) -> Bool {
   })
 }
 
-// Draws just one triangle, and lists the pixels around `center` that it gets wrong.
-fn wrong_pixels(edit buffer: Buffer, corners: [Spot; 3], center: Spot) -> List<(Int, Int)> {
+// Draws just one triangle, and lists the pixels around `center` that it gets wrong. Each corner is
+// at its own distance, in a model with its own unit. Neither moves it on the screen, but they give
+// the package more digits than it can multiply exactly.
+fn wrong_pixels(
+  edit buffer: Buffer,
+  corners: [Spot; 3],
+  center: Spot,
+  distances: [Int; 3] = [1; 3],
+  unit: F32 = 1,
+) -> List<(Int, Int)> {
   (width, height) = (F32(buffer.width()), F32(buffer.height()))
   w = width * height
   buffer.begin_frame(Mat4 {
-    columns: [[height, 0, 0, 0], [0, -width, 0, 0], [0, 0, w, 0], [-w, w, 0, w]],
+    columns: [[height, 0, 0, 0], [0, -width, 0, 0], [-w, w, w, w], [0, 0, -w / 2.0, 0]],
   })
 
-  var points = [Vec3<F32>.zero(); 3]
-  for i, corner in corners { points[i] = vec3(F32(corner.x), F32(corner.y), 0.5) }
-  buffer.add_triangle(points)
+  points = List.filled_by(3, i => vec3(F32(corners[i].x), F32(corners[i].y), 1) * F32(distances[i]))
+  placement = Mat4<F32>.identity() * unit
+  buffer.add_mesh(points, [[0, 1, 2]], placement: placement) catch e { panic("{e}") }
 
   var wrong = List<(Int, Int)>()
   for y in max(center.y / 2 - 2, 0)..min(center.y / 2 + 3, buffer.height()) {
@@ -91,6 +99,24 @@ test "ties go by the top-left rule, at any slope and on any screen" (seed: u64) 
     // A triangle of under four pixels may be left out on the largest screens.
     if side_of(from, to, apex).abs() < 32 { continue }
     expect wrong_pixels(edit buffer, [from, to, apex], center) == []
+  }
+}
+
+test "ties go by the top-left rule on short edges, at any distances and in any unit" (seed: u64) {
+  var rng = random.new(seed)
+  (width, height) = [(1920, 1080), (1366, 767), (640, 360), (33, 4096)][rng.below(4)]
+  var buffer = Buffer(width, height, :zero_to_one)
+  for _ in 0..6 {
+    center = Spot { x: 2 * rng.below(width) + 1, y: 2 * rng.below(height) + 1 }
+    step = Spot { x: rng.below(17) - 8, y: [0, rng.below(17) - 8][rng.below(2)] }
+    from = Spot { x: center.x - step.x, y: center.y - step.y }
+    to = Spot { x: center.x + step.x, y: center.y + step.y }
+    apex = Spot { x: center.x + rng.below(129) - 64, y: center.y + rng.below(129) - 64 }
+    if side_of(from, to, apex).abs() < 32 { continue }
+
+    distances = [1 + rng.below(16), 1 + rng.below(16), 1 + rng.below(16)]
+    unit = F32(0.1 + rng.float())
+    expect wrong_pixels(edit buffer, [from, to, apex], center, distances, unit) == []
   }
 }
 
