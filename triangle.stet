@@ -62,9 +62,9 @@ pub inline fn to_polygon(
   extent = Extent.of([a, b, c])
   Polygon {
     edges: [
-      nudged(pixels.linear(facing_a * inward), height),
-      nudged(pixels.linear(facing_b * inward), height),
-      nudged(pixels.linear(facing_c * inward), height),
+      nudged(pixels.linear(facing_a * inward), line_error(b, c), height),
+      nudged(pixels.linear(facing_b * inward), line_error(c, a), height),
+      nudged(pixels.linear(facing_c * inward), line_error(a, b), height),
       pixels.linear(depth - margin),
     ],
     depth: pixels.linear((depth + margin) * F64(far_depth)),
@@ -91,11 +91,18 @@ pub inline fn line_through(from: Vec4<F64>, to: Vec4<F64>) -> Vec3<F64> {
   vec3(from.y * to.w - from.w * to.y, from.w * to.x - from.x * to.w, from.x * to.y - from.y * to.x)
 }
 
+// How far rounding can change that line's value, anywhere on the screen. It doesn't shrink as the
+// points come together, though the line's factors do. Swapping the points changes no bit of it.
+inline fn line_error(from: Vec4<F64>, to: Vec4<F64>) -> F64 {
+  relative_error * (size_of(from) * size_of(to))
+}
+
 // Divided by the volume, this bounds the error in a depth or an edge anywhere on the screen.
 //
 // Both come from determinants of the corners. Moving one corner changes those by at most 24 times
 // the move, times the other two corners' leverage. Working them out adds under 16 times
-// `relative_error` of the product of the corners' sizes.
+// `relative_error` of the product of the corners' sizes, and nudging the edges by `line_error` adds
+// under 8 times.
 inline fn volume_error(corners: [Vertex; 3]) -> F64 {
   [a, b, c] = corners
   moved =
@@ -132,10 +139,11 @@ inline fn nudge_size(line: Linear, height: Side) -> F64 {
   line.per_column.abs() * sideways_nudge + line.per_row.abs() * (upright_nudge * F64(height))
 }
 
-// Moves a top or left edge out, and any other in. One fixed direction wouldn't do, since an edge
-// that's nearly level would then pass for a top or a bottom one.
-inline fn nudged(edge: Linear, height: Side) -> Linear {
-  size = nudge_size(edge, height)
+// Moves a top or left edge out, and any other in, by the nudge and by the edge's own error. One
+// fixed direction wouldn't do, since an edge that's nearly level would then pass for a top or a
+// bottom one.
+inline fn nudged(edge: Linear, error: F64, height: Side) -> Linear {
+  size = nudge_size(edge, height) + error
   Linear { ..edge, at_origin: edge.at_origin + if edge.is_top_or_left() { size } else { -size } }
 }
 

@@ -121,9 +121,11 @@ pub fn PlainBuffer.add(edit self, points: [Vec3<F32>; 3], facing: Facing, placem
   if not (doubt * F64(max(@width, @height)) < 1.0 / 256.0) { return }
 
   depth = (lines[0] * a.z + lines[1] * b.z + lines[2] * c.z) * scale
-  var edges = lines.map(line => {
-    edge = @in_pixels(line * F64(1.0).copysign(volume))
-    Vec3 { ..edge, z: edge.z + @nudge_size(edge) * if is_top_or_left(edge) { 1.0 } else { -1.0 } }
+  var edges = List.filled_by(3, i => {
+    edge = @in_pixels(lines[i] * F64(1.0).copysign(volume))
+    rounding = relative_error * (size_of(corners[(i + 1) % 3]) * size_of(corners[(i + 2) % 3]))
+    nudge = @nudge_size(edge) + rounding
+    Vec3 { ..edge, z: edge.z + if is_top_or_left(edge) { nudge } else { -nudge } }
   })
 
   margin = vec3(0.0, 0.0, doubt + @nudge_size(@in_pixels(depth)))
