@@ -202,6 +202,17 @@ test "a wall of any size leaves every pixel cautious" (seed: u64) {
   }
 }
 
+// Its corners are near 1e103 in clip space, so a product of three overflows an F64.
+test "an enormous wall that's far away doesn't hide a box in front of it" {
+  var buffer = Buffer(64, 48, :zero_to_one)
+  buffer.begin_frame(Mat4<F32>.perspective(1, 1.3, 0.1, F32.infinity()) * 1e33)
+  placement =
+    Mat4.from_scale_rotation_translation(vec3(F32(1), 1, 1) * 1e33, Quat.identity(), Vec3.zero())
+  wall: [Vec3<F32>; 3] = [vec3(-1e37, -1e37, -1e37), vec3(1e37, -1e37, -1e37), vec3(0, 1e37, -1e37)]
+  buffer.add_mesh(wall, [[0, 1, 2]], placement: placement)
+  expect buffer.is_visible(Bounds { low: vec3(-1, -1, -9), high: vec3(1, 1, -8) })
+}
+
 test "a tilted near plane leaves every pixel cautious" (seed: u64) {
   var scene = small_scene(seed)
   scene.tilt_near_plane()
