@@ -202,6 +202,27 @@ test "a wall of any size leaves every pixel cautious" (seed: u64) {
   }
 }
 
+// The three scales multiply, so clip space goes through all the sizes that F32s can give it.
+test "a wall leaves every pixel cautious, at any scale of its camera, placement and corners" {
+  var rng = random.new(u64(each(0..4)))
+  lens = Mat4<F32>.perspective(1, 1.3, 0.1, F32.infinity())
+  for total in 3 * -149..3 * 124 {
+    [of_camera, of_placement, of_corners] =
+      [0, 1, 2].map(i => F32(F64(2).powi((total + i).floor_div(3)))) else panic("there are three")
+
+    var scene = Scene.seen_by(rng, Vec3.zero(), 8, 4, lens * of_camera, :zero_to_one)
+    var placement = in_place * of_placement
+    placement.columns[3][3] = min(of_placement * of_corners, F32.max_value())
+    wall = [vec3(F32(-4), -4, -5), vec3(F32(4), -4, -5), vec3(F32(0), 4, -5)].map(
+      corner => (corner + scatter(edit rng, 3)) * of_corners
+    )
+
+    scene.masked.add_mesh(wall, [[0, 1, 2]], placement: placement)
+    scene.full.draw([wall[0], wall[1], wall[2]], :both, placement)
+    expect scene.rash_pixels() == []
+  }
+}
+
 // Its corners are near 1e103 in clip space, so a product of three overflows an F64.
 test "an enormous wall that's far away doesn't hide a box in front of it" {
   var buffer = Buffer(64, 48, :zero_to_one)
