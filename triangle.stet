@@ -53,10 +53,13 @@ pub inline fn to_polygon(
   doubt = volume_error(corners) * scale.abs()
   if not (doubt * F64(max(width, height)) < max_edge_error) { return none }
 
+  // Finite corners can still overflow, since each of these has products of three.
+  depth = (facing_a * a.z + facing_b * b.z + facing_c * c.z) * scale
+  if not (volume.is_finite() and depth.is_finite()) { return none }
+
   // On a steep slope even a hair matters, so the depth has to hold both at a pixel's center and
   // where the edges are sampled. The center may be just outside the triangle.
   pixels = Pixels.of(width, height)
-  depth = (facing_a * a.z + facing_b * b.z + facing_c * c.z) * scale
   margin = vec3(0.0, 0.0, doubt + nudge_size(pixels.linear(depth), height))
   inward = F64(1.0).copysign(volume)
   extent = Extent.of([a, b, c])

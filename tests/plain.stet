@@ -121,6 +121,8 @@ pub fn PlainBuffer.add(edit self, points: [Vec3<F32>; 3], facing: Facing, placem
   if not (doubt * F64(max(@width, @height)) < 1.0 / 256.0) { return }
 
   depth = (lines[0] * a.z + lines[1] * b.z + lines[2] * c.z) * scale
+  if not (volume.is_finite() and depth.is_finite()) { return }
+
   var edges = List.filled_by(3, i => {
     edge = @in_pixels(lines[i] * F64(1.0).copysign(volume))
     rounding = relative_error * (size_of(corners[(i + 1) % 3]) * size_of(corners[(i + 2) % 3]))
