@@ -120,6 +120,15 @@ test "ties go by the top-left rule on short edges, at any distances and in any u
   }
 }
 
+// Its ends are rounded differently in clip space, which tilts it by a hair.
+test "a level edge that runs into the distance is still a top or a bottom one" {
+  var buffer = Buffer(1366, 767, :zero_to_one)
+  center = Spot { x: 301, y: 101 }
+  corners = [Spot { x: 201, y: 101 }, Spot { x: 401, y: 101 }, Spot { x: 301, y: each(1, 201) }]
+  distances = [30_001, each(30_002..30_012), 30_003]
+  expect wrong_pixels(edit buffer, corners, center, distances, 0.7) == []
+}
+
 // Both of its long edges are left ones, so the nudge moves them apart.
 test "a level sliver that points at a center doesn't reach it" (power: u8, gap: u8) {
   var buffer = Buffer(64, 1, :zero_to_one)
