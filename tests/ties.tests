@@ -114,7 +114,10 @@ test "ties go by the top-left rule on short edges, at any distances and in any u
     apex = Spot { x: center.x + rng.below(129) - 64, y: center.y + rng.below(129) - 64 }
     if side_of(from, to, apex).abs() < 32 { continue }
 
-    distances = [1 + rng.below(16), 1 + rng.below(16), 1 + rng.below(16)]
+    // The farthest corners only just fit in an F32, and are rounded in clip space.
+    least = [1, (1 << 20) / (2 * max(width, height) + 64)][rng.below(2)]
+    var distances = [least; 3]
+    for edit distance in distances { distance += rng.below(15 * least + 1) }
     unit = F32(0.1 + rng.float())
     expect wrong_pixels(edit buffer, [from, to, apex], center, distances, unit) == []
   }
