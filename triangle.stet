@@ -65,9 +65,9 @@ pub inline fn to_polygon(
   extent = Extent.of([a, b, c])
   Polygon {
     edges: [
-      nudged(pixels.linear(facing_a * inward), line_error(b, c), height),
-      nudged(pixels.linear(facing_b * inward), line_error(c, a), height),
-      nudged(pixels.linear(facing_c * inward), line_error(a, b), height),
+      pixels.edge(facing_a * inward, line_error(b, c), height),
+      pixels.edge(facing_b * inward, line_error(c, a), height),
+      pixels.edge(facing_c * inward, line_error(a, b), height),
       pixels.linear(depth - margin),
     ],
     depth: pixels.linear((depth + margin) * F64(far_depth)),
@@ -142,12 +142,15 @@ inline fn nudge_size(line: Linear, height: Side) -> F64 {
   line.per_column.abs() * sideways_nudge + line.per_row.abs() * (upright_nudge * F64(height))
 }
 
-// Moves a top or left edge out, and any other in, by the nudge and by the edge's own error. One
+// Moves a top or left edge out, and any other in, by the nudge and by the line's own error. One
 // fixed direction wouldn't do, since an edge that's nearly level would then pass for a top or a
-// bottom one.
-inline fn nudged(edge: Linear, error: F64, height: Side) -> Linear {
+// bottom one. But it does count as level if that error could be all of its tilt.
+inline fn Pixels.edge(self, line: Vec3<F64>, error: F64, height: Side) -> Linear {
+  edge = @linear(line)
   size = nudge_size(edge, height) + error
-  Linear { ..edge, at_origin: edge.at_origin + if edge.is_top_or_left() { size } else { -size } }
+  is_level = line.x.abs() <= error < line.y.abs()
+  moves_out = if is_level { edge.per_row > 0.0 } else { edge.is_top_or_left() }
+  Linear { ..edge, at_origin: edge.at_origin + if moves_out { size } else { -size } }
 }
 
 // The range of y / w and the greatest z / w, over the part of a triangle that's past the near

@@ -127,7 +127,9 @@ pub fn PlainBuffer.add(edit self, points: [Vec3<F32>; 3], facing: Facing, placem
     edge = @in_pixels(lines[i] * F64(1.0).copysign(volume))
     rounding = relative_error * (size_of(corners[(i + 1) % 3]) * size_of(corners[(i + 2) % 3]))
     nudge = @nudge_size(edge) + rounding
-    Vec3 { ..edge, z: edge.z + if is_top_or_left(edge) { nudge } else { -nudge } }
+    is_level = lines[i].x.abs() <= rounding and lines[i].y.abs() > rounding
+    moves_out = is_top_or_left(if is_level { Vec3 { ..edge, x: 0.0 } } else { edge })
+    Vec3 { ..edge, z: edge.z + if moves_out { nudge } else { -nudge } }
   })
 
   margin = vec3(0.0, 0.0, doubt + @nudge_size(@in_pixels(depth)))
