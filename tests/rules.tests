@@ -154,6 +154,33 @@ test "a wall of many slivers hides what's behind it, in whatever order they come
   expect not buffer.is_visible(Bounds { low: vec3(-99, -99, -60), high: vec3(99, 99, -5.01) })
 }
 
+// A flat wall that's 3 high, in upright strips between these positions along x.
+fn add_strips(edit buffer: Buffer, cuts: [F32], placement: Mat4<F32>) {
+  vertices = cuts.flat_map(x => [vec3(x, -1.5, 0), vec3(x, 1.5, 0)])
+  triangles = List.filled_by(vertices.size - 2, i => [u32(i), u32(i + 1), u32(i + 2)])
+  buffer.add_mesh(vertices, triangles, placement: placement) catch e { panic("{e}") }
+}
+
+fn moved_to(spot: Vec3<F32>, turn: F32 = 0) -> Mat4<F32> {
+  Mat4.from_scale_rotation_translation(
+    vec3(1, 1, 1),
+    Quat.from_rotation_vector(vec3(0, turn, 0)),
+    spot,
+  )
+}
+
+// The strip is 4 mm wide, and two pixels on the screen.
+test "a wall with a narrow strip has no crack, 14 km from the origin" {
+  var buffer = Buffer(1920, 1080, :zero_to_one)
+  eye = vec3(F32(1e4), 0, 1e4)
+  buffer.begin_frame(Mat4<F32>.perspective(1, 16.0 / 9.0, 0.1, 1000).times(moved_to(-eye)))
+  add_strips(edit buffer, [-2, 0, 0.004, 2], moved_to(eye + vec3(F32(0), 0, -2)))
+  expect not buffer.is_visible_at(
+    Bounds { low: vec3(-1, -1, -9), high: vec3(1, 1, -8) },
+    moved_to(eye),
+  )
+}
+
 test "no numbers cause a panic" (
   camera: Mat4<F32>,
   triangles: List<[Vec3<F32>; 3]>,
