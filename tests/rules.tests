@@ -169,6 +169,26 @@ fn moved_to(spot: Vec3<F32>, turn: F32 = 0) -> Mat4<F32> {
   )
 }
 
+// The strips are from 1 mm wide up, and the wall may run behind the camera.
+test "a wall blocks the same pixels however it's cut up, anywhere in the world" (seed: u64) {
+  var rng = random.new(seed), whole = Buffer([640, 1920, 3840][rng.below(3)], 8, :zero_to_one)
+  eye = scatter(edit rng, [F32(0), 1000, 50_000][rng.below(3)])
+  whole.begin_frame(Mat4<F32>.perspective(1, 16.0 / 9.0, 0.1, 1000).times(moved_to(-eye)))
+  var cut = copy whole, cuts: List<F32> = [-4, 4]
+  for start in -4..4 {
+    at = F32(start) + F32(0.1 + 0.4 * rng.float())
+    cuts.extend([at, at + F32(0.001 * F64(400).pow(rng.float()))])
+  }
+
+  placement = moved_to(eye + vec3(F32(0), 0, -2), F32(2.0 * rng.float() - 1.0))
+  add_strips(edit whole, [-4, 4], placement)
+  add_strips(edit cut, cuts.sorted(), placement)
+  expect whole.depth_at(whole.width() / 2, 4) < 1.0
+  for x in 0..whole.width() {
+    expect (cut.depth_at(x, 4) < 1.0) == (whole.depth_at(x, 4) < 1.0)
+  }
+}
+
 // The strip is 4 mm wide, and two pixels on the screen.
 test "a wall with a narrow strip has no crack, 14 km from the origin" {
   var buffer = Buffer(1920, 1080, :zero_to_one)
