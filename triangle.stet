@@ -15,8 +15,13 @@ pub type Facing = both | counterclockwise | clockwise
 pub data Vertex { at: Vec4<F64>, error: F64 }
 
 // A triangle is left out if rounding could move its edges by more of a pixel than this, which is
-// what graphics cards round to. Only one that's seen edge-on or is absurdly large comes near it.
+// what graphics cards round to. Only a speck, or one that's seen edge-on or is absurdly large,
+// comes near it.
 const max_edge_error = 1.0 / 256.0
+
+// It's also left out if its depth is in doubt by this much. The bounds on its errors hold only
+// while they're a small share of its volume.
+const max_doubt = 1.0 / 256.0
 
 // Edges are sampled a hair to the right of each pixel's center, and far less than that above or
 // below. So a center that's exactly on an edge goes by the top-left rule, and not by how the edge
@@ -50,8 +55,17 @@ pub inline fn to_polygon(
 
   // A NaN or an infinity anywhere in the triangle fails this test.
   scale = 1.0 / volume
-  doubt = volume_error(corners) * scale.abs()
-  if not (doubt * F64(max(width, height)) < max_edge_error) { return none }
+  (of_corners, of_products) =
+    (corners_error(corners) * scale.abs(), products_error(a, b, c) * scale.abs())
+  doubt = of_corners + of_products
+  if not (doubt < max_doubt) { return none }
+
+  // The corners' errors can tilt a thin triangle a long way, but they move no point of it by more
+  // than the largest of them.
+  extent = Extent.of([a, b, c])
+  largest = greater(greater(corners[0].error, corners[1].error), corners[2].error)
+  edge_error = lesser(2.0 * largest * extent.magnification, of_corners) + of_products
+  if not (edge_error * F64(max(width, height)) < max_edge_error) { return none }
 
   // Finite corners can still overflow, since each of these has products of three.
   depth = (facing_a * a.z + facing_b * b.z + facing_c * c.z) * scale
@@ -62,7 +76,6 @@ pub inline fn to_polygon(
   pixels = Pixels.of(width, height)
   margin = vec3(0.0, 0.0, doubt + nudge_size(pixels.linear(depth), height))
   inward = F64(1.0).copysign(volume)
-  extent = Extent.of([a, b, c])
   Polygon {
     edges: [
       pixels.edge(facing_a * inward, line_error(b, c), height),
@@ -100,17 +113,20 @@ inline fn line_error(from: Vec4<F64>, to: Vec4<F64>) -> F64 {
   relative_error * (size_of(from) * size_of(to))
 }
 
-// Divided by the volume, this bounds the error in a depth or an edge anywhere on the screen.
-//
-// Both come from determinants of the corners. Moving one corner changes those by at most 24 times
-// the move, times the other two corners' leverage. Working them out adds under 16 times
-// `relative_error` of the product of the corners' sizes, and nudging the edges by `line_error` adds
-// under 8 times.
-inline fn volume_error(corners: [Vertex; 3]) -> F64 {
+// Divided by the volume, this and `products_error` bound the error in a depth or an edge anywhere
+// on the screen. Both come from determinants of the corners. Moving one corner changes those by at
+// most 24 times the move, times the other two corners' leverage.
+inline fn corners_error(corners: [Vertex; 3]) -> F64 {
   [a, b, c] = corners
   moved =
     a.error * leverage(b.at, c.at) + b.error * leverage(c.at, a.at) + c.error * leverage(a.at, b.at)
-  32.0 * (moved + relative_error * size_of(a.at) * size_of(b.at) * size_of(c.at))
+  32.0 * moved
+}
+
+// Working out the determinants adds under 16 times `relative_error` of the product of the corners'
+// sizes, and nudging the edges by `line_error` adds under 8 times.
+inline fn products_error(a: Vec4<F64>, b: Vec4<F64>, c: Vec4<F64>) -> F64 {
+  32.0 * relative_error * size_of(a) * size_of(b) * size_of(c)
 }
 
 inline fn leverage(a: Vec4<F64>, b: Vec4<F64>) -> F64 {
@@ -153,12 +169,12 @@ inline fn Pixels.edge(self, line: Vec3<F64>, error: F64, height: Side) -> Linear
   Linear { ..edge, at_origin: edge.at_origin + if moves_out { size } else { -size } }
 }
 
-// The range of y / w and the greatest z / w, over the part of a triangle that's past the near
-// plane.
-data Extent { lowest: F64, highest: F64, farthest: F64 }
+// The range of y / w, the greatest z / w and the greatest 1 / w, over the part of a triangle that's
+// past the near plane.
+data Extent { lowest: F64, highest: F64, farthest: F64, magnification: F64 }
 
 inline fn Extent.of(corners: [Vec4<F64>; 3]) -> Extent {
-  var extent = Extent { lowest: 1.0, highest: -1.0, farthest: 0.0 }
+  var extent = Extent { lowest: 1.0, highest: -1.0, farthest: 0.0, magnification: 0.0 }
   for i in 0..3 {
     (from, to) = (corners[i], corners[(i + 1) % 3])
     if from.z >= 0.0 { extent.include(from) }
@@ -171,7 +187,7 @@ inline fn Extent.of(corners: [Vec4<F64>; 3]) -> Extent {
 inline fn Extent.include(edit self, point: Vec4<F64>) {
   // With a tilted near plane, a point can be past it and yet behind the camera.
   if point.w <= 0.0 {
-    self = Extent { lowest: -1.0, highest: 1.0, farthest: 1.0 }
+    self = Extent { lowest: -1.0, highest: 1.0, farthest: 1.0, magnification: F64.infinity() }
     return
   }
 
@@ -179,6 +195,7 @@ inline fn Extent.include(edit self, point: Vec4<F64>) {
   @lowest = lesser(point.y * scale, @lowest)
   @highest = greater(point.y * scale, @highest)
   @farthest = greater(point.z * scale, @farthest)
+  @magnification = greater(scale, @magnification)
 }
 
 // The row that has y / w, counted on by `extra` rows.

@@ -117,8 +117,15 @@ pub fn PlainBuffer.add(edit self, points: [Vec3<F32>; 3], facing: Facing, placem
   errors = points.map(point => camera.error_at(point.to_f64().abs()))
   moved = errors[0] * leverage(b, c) + errors[1] * leverage(c, a) + errors[2] * leverage(a, b)
   scale = 1.0 / volume
-  doubt = 32.0 * (moved + relative_error * size_of(a) * size_of(b) * size_of(c)) * scale.abs()
-  if not (doubt * F64(max(@width, @height)) < 1.0 / 256.0) { return }
+  of_corners = 32.0 * moved * scale.abs()
+  of_products = 32.0 * relative_error * size_of(a) * size_of(b) * size_of(c) * scale.abs()
+  doubt = of_corners + of_products
+  if not (doubt < 1.0 / 256.0) { return }
+
+  (lowest, highest, farthest, magnification) = extent_of(corners)
+  shift = 2.0 * max(max(errors[0], errors[1]), errors[2]) * magnification
+  edge_error = shift.min_ignoring_nan(of_corners) + of_products
+  if not (edge_error * F64(max(@width, @height)) < 1.0 / 256.0) { return }
 
   depth = (lines[0] * a.z + lines[1] * b.z + lines[2] * c.z) * scale
   if not (volume.is_finite() and depth.is_finite()) { return }
@@ -135,7 +142,6 @@ pub fn PlainBuffer.add(edit self, points: [Vec3<F32>; 3], facing: Facing, placem
   margin = vec3(0.0, 0.0, doubt + @nudge_size(@in_pixels(depth)))
   edges.push(@in_pixels(depth - margin))
   plane = @in_pixels((depth + margin) * F64(far))
-  (lowest, highest, farthest) = extent_of(corners)
   top = ((1.0 - highest) * 0.5 * F64(@height)).to_int_clamped(0, @height)
   bottom = ((1.0 - lowest) * 0.5 * F64(@height) + 1.0).to_int_clamped(0, @height)
   for row in top / 8 * 8..min(bottom.round_up(8), @height) by 4 {
@@ -201,8 +207,9 @@ fn PlainBuffer.nudge_size(self, line: Vec3<F64>) -> F64 {
 
 fn is_top_or_left(edge: Vec3<F64>) -> Bool { edge.x > 0.0 or (edge.x == 0.0 and edge.y > 0.0) }
 
-// The least and greatest y / w and the greatest z / w, of the part that's past the near plane.
-fn extent_of(corners: [Vec4<F64>; 3]) -> (F64, F64, F64) {
+// The least and greatest y / w, and the greatest z / w and 1 / w, of the part that's past the near
+// plane.
+fn extent_of(corners: [Vec4<F64>; 3]) -> (F64, F64, F64, F64) {
   var points = List<Vec4<F64>>()
   for i, from in corners {
     to = corners[(i + 1) % 3]
@@ -210,19 +217,20 @@ fn extent_of(corners: [Vec4<F64>; 3]) -> (F64, F64, F64) {
     if (from.z >= 0.0) != (to.z >= 0.0) { points.push(from.mix(to, from.z / (from.z - to.z))) }
   }
 
-  var lowest = 1.0, highest = -1.0, farthest = 0.0
+  var lowest = 1.0, highest = -1.0, farthest = 0.0, magnification = 0.0
   for point in points {
     if point.w <= 0.0 {
-      (lowest, highest, farthest) = (-1.0, 1.0, 1.0)
+      (lowest, highest, farthest, magnification) = (-1.0, 1.0, 1.0, F64.infinity())
       continue
     }
 
     lowest = lowest.min_ignoring_nan(point.y * (1.0 / point.w))
     highest = highest.max_ignoring_nan(point.y * (1.0 / point.w))
     farthest = farthest.max_ignoring_nan(point.z * (1.0 / point.w))
+    magnification = magnification.max_ignoring_nan(1.0 / point.w)
   }
 
-  (lowest, highest, farthest)
+  (lowest, highest, farthest, magnification)
 }
 
 // The columns of a row that are inside every edge. Those past the screen go with its last one.
