@@ -249,6 +249,34 @@ test "a wall of any size leaves every pixel cautious" (seed: u64) {
   }
 }
 
+// At z = 1 the camera adds a large number to x and takes it off again, which only rounds it.
+test "rounding never moves an edge by 1/256 of a pixel" {
+  var buffer = Buffer(32_768, 1, :zero_to_one)
+  large = F32(2).powi(each(20..50))
+  buffer.begin_frame(Mat4 {
+    columns: [[1, 0, 0, 0], [0, 1, 0, 0], [large, 0, 0, 0], [-large, 0, 0.5, 1]],
+  })
+
+  // The edge is that far to the right of column 16,384's center.
+  edge = F32(0.5 + 1.0 / 256.0) / 16_384.0
+  buffer.add_triangle([vec3(edge, -1, 1), vec3(edge, 1, 1), vec3(1, 0, 1)])
+  expect buffer.depth_at(16_384, 0) == 1.0
+  expect buffer.depth_at(16_385, 0) < 1.0 or large > 1e7
+}
+
+// The same is done to z here. The pixel's center is on the wall's farthest edge.
+test "rounding never brings a wall's far end nearer" {
+  var buffer = Buffer(1, 1, :zero_to_one)
+  (large, depth) = (F32(2).powi(each(20..50)), each(F32(0.3), 0.6, 0.7, 0.9))
+  buffer.begin_frame(Mat4 {
+    columns: [[-1, 0, depth, 0], [0, 1, 0, 0], [0, 0, large, 0], [1, 0, -large, 1]],
+  })
+
+  buffer.add_triangle([vec3(1, -1, 1), vec3(1, 1, 1), vec3(0.1, 0, 1)])
+  expect buffer.depth_at(0, 0) >= F64(depth)
+  expect buffer.depth_at(0, 0) < 1.0 or large > 1e9
+}
+
 // The three scales multiply, so clip space goes through all the sizes that F32s can give it.
 test "a wall leaves every pixel cautious, at any scale of its camera, placement and corners" {
   var rng = random.new(u64(each(0..4)))
