@@ -11,6 +11,9 @@
   since rounding would otherwise leave cracks in walls. So a slit that narrow shows nothing.
 - **Is a box that crosses the near plane visible even when it's off to one side?** We follow the
   spec's words, so it is.
+- **Should the buffer be told that a game's y points down, as in Vulkan?** It assumes y is up, and
+  README.md tells such a game to swap `facing`. One that doesn't has objects hidden by faces that it
+  never draws. The alternative is another argument to `Buffer`.
 
 ## Rules that must always hold
 1. An object is never called hidden if a full depth buffer of the same size would show any of its

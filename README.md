@@ -35,8 +35,14 @@ fn main() {
 | `is_visible(box)`, `is_visible_at(box, placement)` | Returns false if the box is behind blockers or out of view. |
 | `guaranteed_depth(x, y)`, `depth_at(x, y)` | Read a tile's depth or a pixel's, for a debug view. |
 
-Blockers have to be opaque, and no larger than what the game draws. If it culls their back faces,
-pass `facing`. Add the nearest first, which is faster and hides more.
+Blockers have to be opaque, and no larger than what the game draws. Add the nearest first, which is
+faster and hides more. The answers are for a screen of the buffer's size, so a larger one may show
+an object through a gap that falls between the buffer's pixels.
+
+If the game culls its blockers' back faces, pass `facing`. That's the order of the corners after all
+the matrices, with clip space's y pointing up. So swap it if your projection flips y, as is usual in
+Vulkan, and for a placement that mirrors a mesh if your engine makes up for that. Otherwise the
+faces that aren't drawn will hide things.
 
 demo/main.stet looks through a doorway from three places, and prints what the buffer holds. Build it
 with `stet build demo/main.stet -o tmp/demo`.

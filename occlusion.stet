@@ -26,6 +26,7 @@ pub type Side = polygon.Side
 pub type DepthRange = projection.DepthRange
 
 // Which triangles block: `:both`, or just those that look `:counterclockwise` or `:clockwise`.
+// That's with clip space's y pointing up, so swap the two if the camera flips y, as for Vulkan.
 pub type Facing = triangle.Facing
 
 pub type Buffer { grid: Grid, depth_range: DepthRange, camera: Projection, estimator: Estimator }

@@ -102,6 +102,17 @@ test "a mesh blocks where it's placed, if it faces the right way" {
   expect buffer.is_visible(crate_at(-4, 8))
 }
 
+test "a camera that flips y, or a placement that mirrors, turns a mesh's facing around" {
+  (is_flipped, is_mirrored) = (each(false, true), each(false, true))
+  var buffer = new_frame(), camera = Mat4<F32>.perspective(1, 1.5, 0.5, 100)
+  var placement = scaled_and_moved(3, 0, -5)
+  if is_flipped { camera.columns[1][1] *= -1.0 }
+  if is_mirrored { placement.columns[0][0] *= -1.0 }
+  buffer.begin_frame(camera)
+  buffer.add_mesh(square, square_triangles, :counterclockwise, placement)
+  expect buffer.is_visible(crate_at(0, 8)) == (is_flipped != is_mirrored)
+}
+
 test "a box is tested where it's placed" {
   var buffer = new_frame()
   buffer.add_wall(-3, 3, 5)

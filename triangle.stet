@@ -7,8 +7,8 @@ import ./polygon { Coordinate, Linear, Polygon, Side, greater, lesser }
 import ./projection { Projection, relative_error }
 import ./tile { far_depth }
 
-// Which triangles block, by the order of their corners as the camera sees them, with y up. This has
-// to match the game's own back-face culling, since a face that isn't drawn hides nothing.
+// Which triangles block, by the order of their corners in clip space, with y up. This has to match
+// the game's own back-face culling, since a face that isn't drawn hides nothing.
 pub type Facing = both | counterclockwise | clockwise
 
 // A corner in clip space, and how far rounding may have moved each of its coordinates.
