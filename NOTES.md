@@ -6,9 +6,15 @@
   centers, gives a tie to a top or left edge, clips at the near and far planes, and shows a box that
   is exactly as deep as a blocker. To allow for the others, a box is also tested one pixel beyond
   its outline. That doesn't help in a slit that's under a pixel wide, where a graphics card's
-  rounding may uncover a pixel that the ideal buffer covers. There's one way that we can hide
-  what the ideal buffer shows: a center within about 2^-24 of a pixel of an edge counts as a tie,
-  since rounding would otherwise leave cracks in walls. So a slit that narrow shows nothing.
+  rounding may uncover a pixel that the ideal buffer covers. We can also hide what the ideal buffer
+  shows, where a pixel's center is within rounding of a blocker's edge. One that's within about
+  2^-24 of a pixel counts as a tie, since walls would otherwise have cracks, so a slit that narrow
+  shows nothing. For an enormous triangle, or very far from the origin, the edge can be off by more,
+  though never by 1/256 of a pixel. The alternative is exact arithmetic, which would be slower.
+- **Does it matter that specks block nothing?** A wall that's made of them hides nothing, which is
+  safe but wastes drawing. A speck is a triangle of under about 1/6 of a pixel across at 1920 by
+  1080, half a pixel at 3840 by 2160, or 11 pixels on the widest screen, or a sliver of the same
+  area. More precise products would shrink those, at a cost to every triangle.
 - **Is a box that crosses the near plane visible even when it's off to one side?** We follow the
   spec's words, so it is.
 - **Should the buffer be told that a game's y points down, as in Vulkan?** It assumes y is up, and
@@ -21,7 +27,7 @@
 2. A box that crosses the camera's near plane counts as visible.
 3. Adding a blocker never moves a tile's guaranteed depth farther away.
 4. A flat wall hides what is well behind it, with no cracks between its triangles or at the screen's
-   edges.
+   edges, so long as those triangles block at all (see below).
 5. Odd numbers, such as NaN or huge coordinates, never crash the game or make an object vanish.
 
 ## Other rules
@@ -32,8 +38,9 @@
 - Depths have 24 bits. A box has to be two or three steps behind a blocker to be hidden, so a wall
   never hides its own box. That holds for reversed Z too.
 - The part of a blocker that's before the near plane or beyond the far one blocks nothing.
-- A triangle blocks nothing if it has a NaN or an infinity, or if rounding leaves its edges in doubt
-  by 1/256 of a pixel, as when it's seen edge-on. A box with such numbers is visible.
+- A triangle blocks nothing if it has a NaN or an infinity, or if its numbers overflow. Nor does it
+  if rounding could move its edges by 1/256 of a pixel or its depth by 1/256 of the range, as for a
+  speck or one that's seen edge-on. A box with a NaN or an infinity is visible.
 - Where blockers at very different depths meet in a tile, it may discard some coverage, so what's
   hidden can depend on their order. A later blocker can even make a hidden box visible again, though
   never one that's behind its tiles' guaranteed depths.

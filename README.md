@@ -75,9 +75,10 @@ simpler city.
 
 ## What's proved
 - **Adding a blocker never moves a tile's guaranteed depth farther away.**
-- **A box that crosses or touches the near plane is visible,** whatever its numbers are, and with or
+- **A box that crosses or touches the near plane is visible,** for any finite numbers, and with or
   without a placement. near_plane.stet defines that from the game's own matrices, in F64, so the
-  proof doesn't cover a crossing that's too slight for an F64 to show.
+  proof doesn't cover a crossing that's too slight for an F64 to show. That an infinite box is
+  visible is only tested.
 - **A box is never hidden wrongly, as far as pixels and whole-number depths go.** That has three
   parts:
   - A frame begins with nothing blocked.
@@ -92,8 +93,8 @@ simpler city.
   box's rectangle and depth, and the finding that a box is out of view.
 - A mesh is refused exactly if it names a missing vertex, and then nothing changes.
 - No numbers cause a panic, and beginning a frame, adding blockers and testing boxes allocate
-  nothing. A screen's size and a pixel's position are checked as they're passed in, and panic if
-  they're out of range.
+  nothing in a native build. A screen's size and a pixel's position are checked as they're passed
+  in, and panic if they're out of range.
 
 The lemmas are in proofs/. Most of them follow the estimate's rounding for the near-plane rule, so
 changing the order of its sums means changing them too.
@@ -104,7 +105,9 @@ against a plain depth buffer that shares no code with the package. NOTES.md says
 is meant. The random scenes have meshes with holes, tilted near planes and screens of real sizes,
 and each box is slid to where it's only just hidden. The geometry also has tests of its own:
 - Pixels that are exactly on an edge are checked in whole numbers, at any slope, on screens up to
-  32,768 wide or high.
+  32,768 wide or high, and with corners whose numbers get rounded.
+- A triangle's margins for rounding are checked on cameras that are built to lose digits, and walls
+  are drawn at every scale from underflow to overflow.
 - The projection's bound on its rounding is checked in exact arithmetic.
 - The estimate's rectangle and depth have to take in the exact test's. Its allowances for rounding
   are proved to be enough for the near plane, and only tested for the rest.
@@ -116,5 +119,5 @@ For a longer run than the gate's, build test/rules.stet or test/answers.stet, an
 of scenes.
 
 A buffer that hid nothing would meet the proved rules too. It's only tested that walls do hide
-things, that triangles which share an edge leave no crack, and that huge or NaN coordinates hide
-nothing wrongly.
+things, that a wall has no cracks, even with narrow strips far from the origin, and that huge or NaN
+coordinates hide nothing wrongly.
