@@ -14,8 +14,10 @@ import ./footprint { Footprint }
 import ./grid { Grid }
 import ./mesh { bounds_of, draw, draw_lone, gains_only_mesh, gains_only_triangle }
 import ./near_plane { crosses, near_plane, seen_from }
+import ./object
 import ./polygon
 import ./projection { Projection }
+import ./scene
 import ./tile { far_depth }
 import ./triangle
 
@@ -28,6 +30,12 @@ pub type DepthRange = projection.DepthRange
 // Which triangles block: `:both`, or just those that look `:counterclockwise` or `:clockwise`.
 // That's with clip space's y pointing up, so swap the two if the camera flips y, as for Vulkan.
 pub type Facing = triangle.Facing
+
+// Keeps the game's objects from frame to frame, and lists the visible ones in one call.
+pub type Scene = scene.Scene
+
+// An object's `box`, its optional `placement` and its `mask` of layers, as a scene returns them.
+pub type Object = object.Object
 
 pub type Buffer { grid: Grid, depth_range: DepthRange, camera: Projection, estimator: Estimator }
   claim identical(@estimator, Estimator(@camera, @grid.width, @grid.height)),
