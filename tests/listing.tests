@@ -3,6 +3,7 @@ import occlusion { Buffer, Object, Scene }
 import sim
 import vectors { vec3 }
 import extra/space { Bounds, Mat4 }
+import ./crowd { Crowd }
 
 const sofa = Bounds<F32> { low: vec3(-1, -1, -9), high: vec3(1, 0, -8) }
 const chair = Bounds<F32> { low: vec3(0, 0, -3), high: vec3(1, 1, -2) }
@@ -138,4 +139,15 @@ test "listing allocates nothing if the list has just enough room" {
   ids.reserve_exact(count)
   expect sim.bytes_allocated(() => scene.list_visible(buffer, edit ids)) == 0
   expect ids.size == count
+}
+
+// test/crowds.stet tries larger ones.
+test "after any changes, the list is what asking about each object gives" (seed: u64) {
+  var crowd = Crowd(seed, 96, 64, 300)
+  for _ in 0..10 {
+    crowd.change(120)
+    expect crowd.lists_agree()
+  }
+
+  expect crowd.objects_agree()
 }

@@ -6,7 +6,16 @@ import extra/space { Bounds, Mat4, Quat }
 import ./plain { PlainBuffer }
 
 // The scene is built around `focus`, which the camera faces from about 8 `unit`s away.
-pub type Twins { rng: Rng, focus: Vec3<F32>, unit: F32, fast: Buffer, plain: PlainBuffer }
+pub type Twins {
+  rng: Rng,
+  focus: Vec3<F32>,
+  unit: F32,
+  pub readonly fast: Buffer,
+  plain: PlainBuffer,
+}
+
+// A line for a box's center to slide along, before any placement. `half` is half of the box's size.
+pub data Track { from: Vec3<F32>, to: Vec3<F32>, half: Vec3<F32>, placement: Mat4<F32>? }
 
 const odd_numbers = [F32.nan(), F32.infinity(), -F32.infinity(), 3e38, -1e20, 1e-30, 1e-44, 0]
 
@@ -139,9 +148,8 @@ pub fn Twins.differing_pixel(self) -> (Int, Int)? {
   none
 }
 
-// Slides a box along a line, closing in on a place where its answer changes. That's where a
-// shortcut's rounding would show. Some boxes have their ends the wrong way round.
-pub fn Twins.differing_box(edit self) -> (Bounds<F32>, Mat4<F32>?)? {
+// Some boxes have their ends the wrong way round.
+pub fn Twins.any_track(edit self) -> Track {
   size = @any_point([F32(0), 0.05, 0.3, 1, 4][@rng.below(5)])
   var half = if @rng.chance(0.9) { size.abs() } else { size }
   var from = scatter(edit @rng, 6), to = scatter(edit @rng, [F32(6), 40][@rng.below(2)])
@@ -154,6 +162,15 @@ pub fn Twins.differing_box(edit self) -> (Bounds<F32>, Mat4<F32>?)? {
     (from, to, half) = (@focus + from * @unit, @focus + to * @unit, half * @unit)
   }
 
+  Track { from, to, half, placement }
+}
+
+// Slides a box along a line, closing in on a place where its answer changes. That's where a
+// shortcut's rounding would show.
+pub fn Twins.differing_box(edit self) -> (Bounds<F32>, Mat4<F32>?)? {
+  track = @any_track()
+  (half, placement) = (track.half, track.placement)
+  var from = track.from, to = track.to
   at_start = @plain.is_visible(Bounds { low: from - half, high: from + half }, placement)
   var spot = to
   for step in 0..26 {
