@@ -1,20 +1,29 @@
 // Finds where an object's bounding box lies on the screen.
-import vectors { Vec4 }
+import vectors { Vec4, vec4 }
 import extra/space { Bounds }
 import ./block { Lane }
+import ./extent { Extent }
 import ./grid { Grid, Rectangle }
 import ./near_plane { corner_of, crosses, value_at }
 import ./polygon { Side, max_side }
-import ./projection { Projection }
+import ./projection { Projection, relative_error }
 import ./tile { Depth, far_depth }
 
 // A box is `unbounded` if it crosses the near plane, or if its numbers are too odd to say where it
 // is. Otherwise all that's in view of it lies `within` an area, and at a depth or beyond.
 pub type Footprint = out_of_view | unbounded | within(Rectangle, Depth)
 
+// How many pixels an area is widened by, and how many steps are taken off its depth.
+data Margins { border: F64, steps: F64 }
+
 // A box's area takes in the pixels whose centers are this near to its outline. So if a graphics
-// card rounds a blocker's edge off a pixel of the box, the next pixel out is tested too.
-const border = 1.0 + 1.0 / 128.0
+// card rounds a blocker's edge off a pixel of the box, the next pixel out is tested too. The step
+// covers rounding, both here and in a 24-bit depth buffer.
+const for_box = Margins { border: 1.0 + 1.0 / 128.0, steps: 1.0 }
+
+// Rounding can put a box outside its extent by 1/2048 of a pixel on the widest screen, and by half
+// a step.
+const for_extent = Margins { border: for_box.border + 1.0 / 128.0, steps: for_box.steps + 1.0 }
 
 // If a corner's w is this many times its error, its depth is right to half a step.
 const needed_precision = F64(4 * far_depth)
@@ -79,11 +88,46 @@ pub inline fn Footprint.of(
   // A box that's wholly off to one side is out of view, even if its border isn't.
   is_left = at_every_corner(k => corners.xs[k] < -corners.ws[k])
   is_right = at_every_corner(k => corners.xs[k] > corners.ws[k])
-  if is_left | is_right { :out_of_view } else { corners.on_screen(width, height) }
+  if is_left | is_right { :out_of_view } else { corners.on_screen(width, height, for_box) }
+}
+
+// A footprint that takes in the one that `Footprint.of` gives to each box in an extent. So it's out
+// of view only if they all are, and it's unbounded if any of them may be.
+pub inline fn Footprint.around(
+  extent: Extent,
+  camera: Projection,
+  width: Side,
+  height: Side,
+) -> Footprint {
+  var corners = Corners { xs: [0.0; 8], ys: [0.0; 8], zs: [0.0; 8], ws: [0.0; 8] }
+  for k in 0..8 {
+    point = camera.apply(
+      if k & 1 == 0 { extent.low.x } else { extent.high.x },
+      if k & 2 == 0 { extent.low.y } else { extent.high.y },
+      if k & 4 == 0 { extent.low.z } else { extent.high.z },
+    )
+
+    (corners.xs[k], corners.ys[k], corners.zs[k], corners.ws[k]) =
+      (point.x, point.y, point.z, point.w)
+  }
+
+  // No box's own error is over `error`. Its rounding, the extent's and that of these corners add up
+  // to under twice that, so each limit here is strict enough for the box to meet its own.
+  [a, b, c, d] = camera.weights
+  error = vec4(a, b, c, d).dot(extent.reach) * relative_error
+  if at_every_corner(k => corners.zs[k] < -4.0 * error) { return :out_of_view }
+  least_w = 2.0 * error * needed_precision
+  if not at_every_corner(k => (corners.zs[k] > 4.0 * error) & (corners.ws[k] > least_w)) {
+    return :unbounded
+  }
+
+  // Being off to one side isn't enough here, as a box might round onto the screen's edge.
+  corners.on_screen(width, height, for_extent)
 }
 
 // Every corner has to be in front of the camera.
-inline fn Corners.on_screen(self, width: Side, height: Side) -> Footprint {
+inline fn Corners.on_screen(self, width: Side, height: Side, margins: Margins) -> Footprint {
+  Margins { border, steps } = margins
   (half_width, half_height) = (F64(width) / 2.0, F64(height) / 2.0)
   var left = i32(width), top = i32(height), right: i32 = 0, bottom: i32 = 0
   var nearest: i32 = far_depth + 1
@@ -95,10 +139,8 @@ inline fn Corners.on_screen(self, width: Side, height: Side) -> Footprint {
     right = max(right, pixel_from(x + border))
     top = min(top, pixel_from(y - border))
     bottom = max(bottom, pixel_from(y + border))
-
-    // The step that's taken off covers rounding, both here and in a 24-bit depth buffer.
     nearest =
-      min(nearest, i32((@zs[k] * scale * F64(far_depth) - 1.0).to_int_clamped(0, far_depth + 1)))
+      min(nearest, i32((@zs[k] * scale * F64(far_depth) - steps).to_int_clamped(0, far_depth + 1)))
   }
 
   area = Rectangle { left, top, right: min(right, i32(width)), bottom: min(bottom, i32(height)) }
