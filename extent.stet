@@ -19,6 +19,8 @@ pub const everywhere = Extent {
   reach: vec4(endless, endless, endless, endless),
 }
 
+pub const nowhere = Extent { low: everywhere.high, high: everywhere.low, reach: Vec4.zero() }
+
 pub inline fn Extent.of(object: Object) -> Extent {
   (low, high) = (object.box.low.to_f64(), object.box.high.to_f64())
   reach = low.abs() + high.abs()
@@ -40,7 +42,7 @@ inline fn Extent.of_placed(
   origin = column(placement, 3)
   terms = x.abs() * reach.x + y.abs() * reach.y + z.abs() * reach.z + origin.abs()
 
-  var from = everywhere.high, to = everywhere.low, least_w = endless
+  var from = nowhere.low, to = nowhere.high, least_w = endless
   for k in 0..8 {
     corner = x * (if k & 1 == 0 { low.x } else { high.x })
       + y * (if k & 2 == 0 { low.y } else { high.y })
