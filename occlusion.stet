@@ -10,6 +10,7 @@ import extra/space { Bounds, Mat4 }
 import ./estimate {
   Estimator, Region, crossing_box_has_no_region, crossing_model_has_no_region, rules_out,
 }
+import ./extent { Extent }
 import ./footprint { Footprint }
 import ./grid { Grid }
 import ./mesh { bounds_of, draw, draw_lone, gains_only_mesh, gains_only_triangle }
@@ -148,7 +149,18 @@ inline fn Buffer.shows(self, box: Bounds<F32>, camera: Projection) -> Bool {
   claim if crosses(box, camera.near_plane()) { result }
   claim result or Footprint.of(box, camera, @grid.width, @grid.height).is_hidden(@grid)
 
-  match Footprint.of(box, camera, @grid.width, @grid.height) {
+  @is_open(Footprint.of(box, camera, @grid.width, @grid.height))
+}
+
+// Returns false only if the exact test would for every box in the extent.
+internal simd fn Buffer.may_show(self, extent: Extent) -> Bool {
+  claim never allocates
+
+  @is_open(Footprint.around(extent, @camera, @grid.width, @grid.height))
+}
+
+inline fn Buffer.is_open(self, footprint: Footprint) -> Bool {
+  match footprint {
     :out_of_view => false
     :unbounded => true
     :within(area, nearest) => @grid.is_open(area, nearest)

@@ -1,6 +1,6 @@
 // Times 1,000 frames of a walk through a furnished building and its streets, at two resolutions.
 // The answers go to standard output, so that two builds can be compared, and the times to the log.
-import occlusion { Buffer, Side }
+import occlusion { Buffer, Scene, Side }
 import ./town { Town }
 import ./view { View, camera_at }
 
@@ -33,11 +33,23 @@ fn ask(buffer: Buffer, view: View, edit visible: List<Int>) {
   }
 }
 
+// The ids are the positions that `ask` gives.
+fn scene_of(view: View) -> Scene {
+  var scene = Scene()
+  for i, box in view.boxes { scene.set(u32(i), box) }
+  for i, model in view.models {
+    scene.set(u32(view.boxes.size + i), model.box, model.placement)
+  }
+
+  scene
+}
+
 fn time_walk(town: Town, width: Side, height: Side) {
-  var buffer = Buffer(width, height, :zero_to_one), visible = List<Int>()
-  var drawing = 0s, asking = 0s, triangles = 0, in_view = 0, seen = 0, checksum = 0
+  var buffer = Buffer(width, height, :zero_to_one), visible = List<Int>(), listed = List<u32>()
+  var drawing = 0s, asking = 0s, listing = 0s, triangles = 0, in_view = 0, seen = 0, checksum = 0
   for first in 0..frame_count by frames_per_view {
     view = View(town, F32(first) / F32(frame_count), 100_000)
+    scene = scene_of(view)
     buffer.begin_frame(camera_at(F32(first) / F32(frame_count)))
     ask(buffer, view, edit visible)
     in_view += visible.size * frames_per_view
@@ -47,7 +59,11 @@ fn time_walk(town: Town, width: Side, height: Side) {
       draw(edit buffer, town, view)
       drawn = Clock.monotonic()
       ask(buffer, view, edit visible)
-      asking += Clock.monotonic() - drawn
+      asked = Clock.monotonic()
+      scene.list_visible(buffer, edit listed)
+      listing += Clock.monotonic() - asked
+      if listed.map(id => Int(id)) != visible { panic("the scene's list differs in frame {frame}") }
+      asking += asked - drawn
       drawing += drawn - start
       triangles += view.triangles
       seen += visible.size
@@ -61,6 +77,7 @@ fn time_walk(town: Town, width: Side, height: Side) {
   )
 
   Log.line("{width}x{height}: blockers {drawing / frame_count}, boxes {asking / frame_count}")
+  Log.line("{width}x{height}: the same boxes from a scene {listing / frame_count}")
 }
 
 fn main() {
