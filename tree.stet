@@ -19,7 +19,8 @@ pub type Tree { groups: List<Top> }
 
 data Entry { key: Key, object: Object }
 
-// The keys inside are from `first` to `last`, though those two may have been removed.
+// The keys inside are from `first` to `last`, though those two may have been removed. `members` is
+// given no spare room, which would double the memory that a long series of changes takes.
 type Group<T: Member> { first: Key, last: Key, summary: Summary, members: List<T> }
 
 // `mask` has each layer that any of the objects is on.
@@ -80,6 +81,7 @@ Entry is Member {
   }
 
   fn insert_among(edit members: List<Entry>, entry: Entry, _summary: Summary) {
+    members.reserve_exact(1)
     members.insert(position_of(members, entry.key), entry)
   }
 
@@ -148,6 +150,7 @@ fn split_if_full<T: Member>(edit groups: List<Group<T>>, at: Size) {
 
   if groups[at].members.size < full_size { return }
   upper = groups[at].split_off(widest_gap(groups[at].members))
+  groups.reserve_exact(1)
   groups.insert(at + 1, upper)
 }
 
@@ -173,6 +176,7 @@ fn Group.insert(edit self, entry: Entry, summary: Summary) {
 
 fn Group.remove(edit self, key: Key) {
   T.remove_among(edit @members, key)
+  @members.shrink_to_fit()
   @summary = summary_of(@members)
 }
 
@@ -180,6 +184,7 @@ fn Group.remove(edit self, key: Key) {
 fn Group.absorb(edit self, take next: Group<T>) {
   @last = next.last
   @summary = @summary.union(next.summary)
+  @members.reserve_exact(next.members.size)
   @members.append(take next.members)
 }
 
@@ -188,6 +193,7 @@ fn Group.split_off(edit self, at: Size) -> Group<T> {
   require 0 < at < @members.size
 
   members = @members.split_off(at)
+  @members.shrink_to_fit()
   upper = Group {
     first: members[0].first_key(),
     last: @last,
