@@ -20,7 +20,8 @@ const blur = 1.0 / F64(1 << 23)
 pub fn Key.of(extent: Extent, id: u32) -> Key {
   claim result.id == id
 
-  size = (extent.high - extent.low).max_abs_component() + extent.reach.max_abs_component() * blur
+  size =
+    (extent.high - extent.low).max_abs_component() + extent.reach.xyz().max_abs_component() * blur
   spot = Vec4.of((extent.low + extent.high) * 0.5, size)
   largest = F32(spot.max_abs_component())
   if not largest.is_finite() { return Key { coarse: u64.max_value(), fine: 0, id } }

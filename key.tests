@@ -1,9 +1,12 @@
 import vectors { Vec3, vec3 }
+import extra/space { Bounds }
 import ./extent { everywhere }
+import ./object { Object }
 
 fn key_at(center: Vec3<F64>, size: F64 = 0.0, id: u32 = 0) -> Key {
   half = vec3(size, size, size) * 0.5
-  Key.of(Extent { low: center - half, high: center + half, reach: Vec4.of(center.abs(), 0.0) }, id)
+  box = Bounds { low: (center - half).to_f32(), high: (center + half).to_f32() }
+  Key.of(Extent.of(Object { box, placement: none, mask: 1 }), id)
 }
 
 test "spreading moves each bit to four times its position" {
