@@ -125,10 +125,7 @@ pub inline fn Pyramid.set_band(
       @depths[row + x] == if x % 2 == 0 { cells_of(x / 2).0 } else { cells_of(x / 2).1 }
     }
 
-    (left, right) = cells_of(column)
-    at = row + 2 * column
-    changes |= (@depths[at] ^ left) | (@depths[at + 1] ^ right)
-    (@depths[at], @depths[at + 1]) = (left, right)
+    changes |= store_pair(edit @depths, row + 2 * column, cells_of(column))
   }
 
   proof other_rows_are_kept(@layout, before, @depths, cell_level, y)
@@ -140,6 +137,16 @@ pub inline fn Pyramid.set_band(
     right: max(@stale.right, 2 * to),
     bottom: max(@stale.bottom, y + 1),
   }
+}
+
+// Returns the bits that changed. This is apart from `set_band` because claims can't remove a guard
+// from a function that takes a closure, in a package where a trait has claims.
+inline fn store_pair(edit depths: List<Depth>, at: Size, pair: (Depth, Depth)) -> i32 {
+  proved require at + 1 < depths.size
+
+  changes = (depths[at] ^ pair.0) | (depths[at + 1] ^ pair.1)
+  (depths[at], depths[at + 1]) = pair
+  changes
 }
 
 // Brings the windows up to date.
