@@ -7,8 +7,23 @@ import ./polygon { greater, lesser }
 // The objects' corners lie from `low` to `high`. That isn't enough to say that they're hidden,
 // since a box is visible if rounding leaves it in doubt, and a placement may cancel huge numbers to
 // get small ones. So `reach` bounds the total size of the terms in each of a corner's coordinates.
-// No number here is a NaN.
-pub data Extent { low: Vec3<F64>, high: Vec3<F64>, reach: Vec4<F64> }
+pub type Extent {
+  pub readonly low: Vec3<F64>,
+  pub readonly high: Vec3<F64>,
+  pub readonly reach: Vec4<F64>,
+}
+  // No number is a NaN, which a union might lose or spread.
+  claim is_at_most(@low, @low), is_at_most(@high, @high)
+  claim is_at_most(@reach.xyz(), @reach.xyz()), @reach.w <= @reach.w
+
+pub spec fn Extent.covers(self, inner: Extent) -> Bool {
+  is_at_most(@low, inner.low)
+    and is_at_most(inner.high, @high)
+    and is_at_most(inner.reach.xyz(), @reach.xyz())
+    and inner.reach.w <= @reach.w
+}
+
+spec fn is_at_most(a: Vec3<F64>, b: Vec3<F64>) -> Bool { a.x <= b.x and a.y <= b.y and a.z <= b.z }
 
 const endless = F64.infinity()
 
@@ -52,8 +67,9 @@ inline fn Extent.of_placed(
     (from, to, least_w) = (least(from, point), most(to, point), lesser(least_w, corner.w))
   }
 
-  if not (terms.is_finite() and least_w > 0.0) { return everywhere }
-  Extent { low: from, high: to, reach: terms * (1.0 / least_w) }
+  divided = terms * (1.0 / least_w)
+  is_known = least_w > 0.0 and from.is_finite() and to.is_finite() and divided.is_finite()
+  if is_known { Extent { low: from, high: to, reach: divided } } else { everywhere }
 }
 
 inline fn column(matrix: Mat4<F32>, i: Int) -> Vec4<F64> {
@@ -64,6 +80,8 @@ inline fn column(matrix: Mat4<F32>, i: Int) -> Vec4<F64> {
 }
 
 pub inline fn Extent.union(self, other: Extent) -> Extent {
+  claim result.covers(self), result.covers(other)
+
   Extent {
     low: least(@low, other.low),
     high: most(@high, other.high),

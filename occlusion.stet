@@ -154,6 +154,7 @@ inline fn Buffer.shows(self, box: Bounds<F32>, camera: Projection) -> Bool {
 
 // Returns false only if the exact test would for every box in the extent.
 internal simd fn Buffer.may_show(self, extent: Extent) -> Bool {
+  claim result or @hides_extent(extent)
   claim never allocates
 
   @is_open(Footprint.around(extent, @camera, @grid.width, @grid.height))
@@ -170,6 +171,10 @@ inline fn Buffer.is_open(self, footprint: Footprint) -> Bool {
 // The box is hidden wherever its estimate or its footprint says that it may be.
 spec fn Buffer.hides(self, box: Bounds<F32>, camera: Projection, region: Region) -> Bool {
   region.is_hidden(@grid) or Footprint.of(box, camera, @grid.width, @grid.height).is_hidden(@grid)
+}
+
+internal spec fn Buffer.hides_extent(self, extent: Extent) -> Bool {
+  Footprint.around(extent, @camera, @grid.width, @grid.height).is_hidden(@grid)
 }
 
 // The depth beyond which nothing can be seen in the whole of this pixel's tile. It goes from 0 at

@@ -9,8 +9,16 @@ import ./tree { Summary, Tree }
 
 // The tree has the objects, and `keys` says where each id is in it.
 pub type Scene { keys: Map<u32, Key>, tree: Tree }
+  claim every id, key in @keys { key.id == id and @tree.get(key) is not none }
+  claim every key: Key {
+    if @tree.get(key) is not none { @keys.get(key.id) == key }
+  }
 
-pub fn Scene.new() -> Scene { Scene { keys: Map(), tree: Tree() } }
+pub fn Scene.new() -> Scene {
+  claim result.count() == 0, every id: u32 { result.get(id) is none }
+
+  Scene { keys: Map(), tree: Tree() }
+}
 
 pub fn Scene.count(self) -> Size { @keys.size }
 
@@ -25,6 +33,10 @@ pub fn Scene.set(
   placement: Mat4<F32>? = none,
   mask: u32 = all_layers,
 ) {
+  claim identical(@get(id), some(Object { box, placement, mask }))
+  claim every other: u32 { other == id or identical(@get(other), (old self).get(other)) }
+  claim @count() == (old self).count() + Int((old self).get(id) is none)
+
   object = Object { box, placement, mask }
   key = Key.of(Extent.of(object), id)
   if @keys.put(id, key) is some(former) { @tree.remove(former) }
@@ -33,26 +45,55 @@ pub fn Scene.set(
 
 // Returns whether the object was there.
 pub fn Scene.remove(edit self, id: u32) -> ignorable Bool {
+  claim result == ((old self).get(id) is not none), @get(id) is none
+  claim every other: u32 { other == id or identical(@get(other), (old self).get(other)) }
+  claim @count() == (old self).count() - Int(result)
+
   key = @keys.swap_remove(id) else return false
   @tree.remove(key)
   true
 }
 
-pub fn Scene.clear(edit self) { self = Scene() }
+pub fn Scene.clear(edit self) {
+  claim @count() == 0, every id: u32 { @get(id) is none }
+
+  self = Scene()
+}
 
 // Replaces the contents of `ids` with those of the objects to draw, in rising order. They're the
 // ones that share a layer with `mask`, and that the buffer calls visible. If `ids` has room for
 // them, this allocates nothing.
 pub fn Scene.list_visible(self, buffer: Buffer, edit ids: List<u32>, mask: u32 = all_layers) {
-  ids.clear()
-  @tree.search(
+  claim every id: u32 { ids.count_of(id) <= 1 }
+  claim every id in ids {
+    @get(id) is some(object) and should_list(object, buffer, mask)
+  }
+
+  claim every id: u32 {
+    if @get(id) is some(object) and should_list(object, buffer, mask) {
+      ids.has(id) or is_in_hidden_extent(object, buffer)
+    }
+  }
+
+  @tree.list(
     summary => may_be_drawn(summary, buffer, mask),
-    (id, object) => {
-      if is_drawn(object, buffer, mask) { ids.push(id) }
-    },
+    object => is_drawn(object, buffer, mask),
+    edit ids,
   )
 
-  // The other sorts allocate.
+  prove @tree.has_distinct_ids()
+  prove every id in ids {
+    @get(id) is some(object) and should_list(object, buffer, mask)
+  }
+
+  sort(edit ids)
+}
+
+// The other sorts allocate. This one doesn't claim its order, so that's only tested.
+fn sort(edit ids: [u32]) {
+  claim is_permutation(ids, old ids)
+  claim never allocates
+
   sorted.sort_unstable(edit ids, (a, b) => a < b)
 }
 
@@ -65,5 +106,21 @@ inline fn is_drawn(object: Object, buffer: Buffer, mask: u32) -> Bool {
   match object.placement {
     some(placement) => buffer.is_visible_at(object.box, placement)
     none => buffer.is_visible(object.box)
+  }
+}
+
+spec fn should_list(object: Object, buffer: Buffer, mask: u32) -> Bool {
+  object.mask & mask != 0
+    and if object.placement is some(placement) {
+      buffer.is_visible_at(object.box, placement)
+    } else {
+      buffer.is_visible(object.box)
+    }
+}
+
+// This is where the proof stops. It's only tested that such an object is never visible.
+spec fn is_in_hidden_extent(object: Object, buffer: Buffer) -> Bool {
+  any extent: Extent {
+    extent.covers(Extent.of(object)) and buffer.hides_extent(extent)
   }
 }

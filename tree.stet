@@ -3,6 +3,8 @@
 //
 // Its shape depends little on the order of the changes, and no change touches more than a few
 // groups on each level.
+part proofs/tree
+
 import ./extent { Extent, nowhere }
 import ./key { Key }
 import ./object { Object }
@@ -16,12 +18,17 @@ const least_size = full_size / 4
 type Top = Group<Group<Group<Group<Group<Entry>>>>>
 
 pub type Tree { groups: List<Top> }
+  claim are_in_order(@groups)
 
 data Entry { key: Key, object: Object }
 
 // The keys inside are from `first` to `last`, though those two may have been removed. `members` is
 // given no spare room, which would double the memory that a long series of changes takes.
 type Group<T: Member> { first: Key, last: Key, summary: Summary, members: List<T> }
+  claim @first <= @last, are_in_order(@members), are_within(@members, @first, @last)
+  claim every entry: Entry {
+    if is_among(@members, entry) { @summary.covers(Summary.of(entry.object)) }
+  }
 
 // `mask` has each layer that any of the objects is on.
 pub data Summary { extent: Extent, mask: u32 }
@@ -33,38 +40,175 @@ inline fn Summary.of(object: Object) -> Summary {
 }
 
 inline fn Summary.union(self, other: Summary) -> Summary {
+  claim result.covers(self), result.covers(other)
+
   Summary { extent: @extent.union(other.extent), mask: @mask | other.mask }
 }
 
 // An entry, or a group. The calls that end in `among` work on a list of them that's in order.
 trait Member: Owned + Copy {
   first_key(self) -> Key
+
   last_key(self) -> Key
+    claim @first_key() <= result
+
   summarize(self) -> Summary
-  search(self, is_open: fn(Summary) -> Bool, visit: fn(u32, Object))
+
+  spec has(self, entry: Entry) -> Bool
+    claim if result {
+      @first_key() <= entry.key <= @last_key() and @summarize().covers(Summary.of(entry.object))
+    }
+
+  collect(
+    self,
+    is_open: pure fn(Summary) -> Bool,
+    is_wanted: pure fn(Object) -> Bool,
+    edit ids: List<u32>,
+  )
+    claim every id: u32 { ids.count_of(id) >= (old ids).count_of(id) }
+    claim every id: u32 {
+      if ids.count_of(id) > (old ids).count_of(id) {
+        any entry: Entry {
+          @has(entry) and entry.key.id == id and is_wanted(entry.object)
+        }
+      }
+    }
+    claim every entry: Entry {
+      if @has(entry) and is_wanted(entry.object) and not may_be_skipped(entry.object, is_open) {
+        ids.count_of(entry.key.id) > (old ids).count_of(entry.key.id)
+      }
+    }
+    claim if has_distinct_ids(self) {
+      every id: u32 { ids.count_of(id) <= (old ids).count_of(id) + 1 }
+    }
+
   find_among(members: [Self], key: Key) -> Object?
+    proved require are_in_order(members)
+    claim if result is some(object) { is_among(members, Entry { key, object }) }
+    claim every entry: Entry {
+      if is_among(members, entry) and entry.key == key { identical(result, some(entry.object)) }
+    }
+
   insert_among(edit members: List<Self>, entry: Entry, summary: Summary)
+    proved require are_in_order(members), identical(summary, Summary.of(entry.object))
+    proved require every other: Entry {
+      if is_among(members, other) { other.key != entry.key }
+    }
+    claim are_in_order(members)
+    claim every other: Entry {
+      is_among(members, other) == (is_among(old members, other) or identical(other, entry))
+    }
+    claim every first: Key, last: Key {
+      if are_within(old members, first, last) and first <= entry.key <= last {
+        are_within(members, first, last)
+      }
+    }
+
   remove_among(edit members: List<Self>, key: Key)
+    proved require are_in_order(members)
+    claim are_in_order(members), keep_within(members, old members)
+    claim every other: Entry {
+      is_among(members, other) == (is_among(old members, other) and other.key != key)
+    }
 }
 
-pub fn Tree.new() -> Tree { Tree { groups: [] } }
+pub fn Tree.new() -> Tree {
+  claim every key: Key { result.get(key) is none }
+
+  Tree { groups: [] }
+}
 
 pub fn Tree.get(self, key: Key) -> Object? { Top.find_among(@groups, key) }
 
-// The key mustn't be in the tree already.
 pub fn Tree.insert(edit self, key: Key, object: Object) {
+  proved require @get(key) is none
+
+  claim identical(@get(key), some(object))
+  claim every other: Key {
+    other == key or identical(@get(other), (old self).get(other))
+  }
+
   Top.insert_among(edit @groups, Entry { key, object }, Summary.of(object))
 }
 
-pub fn Tree.remove(edit self, key: Key) { Top.remove_among(edit @groups, key) }
+pub fn Tree.remove(edit self, key: Key) {
+  claim @get(key) is none
+  claim every other: Key {
+    other == key or identical(@get(other), (old self).get(other))
+  }
 
-// Calls `visit` with each object and its id, except in the groups that aren't open.
-pub fn Tree.search(self, is_open: fn(Summary) -> Bool, visit: fn(u32, Object)) {
-  for group in @groups { group.search(is_open, visit) }
+  Top.remove_among(edit @groups, key)
+}
+
+// Replaces `ids` with those of the objects that are wanted, except in the groups that aren't open.
+pub fn Tree.list(
+  self,
+  is_open: pure fn(Summary) -> Bool,
+  is_wanted: pure fn(Object) -> Bool,
+  edit ids: List<u32>,
+) {
+  claim every id in ids {
+    any key: Key {
+      key.id == id and @get(key) is some(object) and is_wanted(object)
+    }
+  }
+
+  claim every key: Key {
+    if @get(key) is some(object) and is_wanted(object) {
+      ids.has(key.id) or may_be_skipped(object, is_open)
+    }
+  }
+
+  claim if @has_distinct_ids() {
+    every id: u32 { ids.count_of(id) <= 1 }
+  }
+
+  ids.clear()
+  collect_among(@groups, is_open, is_wanted, edit ids)
+  proof entries_are_found(self)
+  prove every id in ids { ids.count_of(id) > 0 }
+  prove every id in ids {
+    any entry: Entry {
+      is_among(@groups, entry) and entry.key.id == id and is_wanted(entry.object)
+    }
+  }
+}
+
+fn collect_among<T: Member>(
+  members: [T],
+  is_open: pure fn(Summary) -> Bool,
+  is_wanted: pure fn(Object) -> Bool,
+  edit ids: List<u32>,
+) {
+  proved require are_in_order(members)
+
+  claim are_collected(members, members.size, is_open, is_wanted, old ids, ids)
+
+  for at, member in members {
+    invariant are_collected(members, at, is_open, is_wanted, old ids, ids)
+
+    spec before = ids
+    member.collect(is_open, is_wanted, edit ids)
+    prove if have_distinct_ids(members) {
+      every id: u32 { ids.count_of(id) <= (old ids).count_of(id) + 1 }
+    } by {
+      ids_are_apart(members, at)
+      prove every id: u32 { ids.count_of(id) <= before.count_of(id) + 1 }
+      prove every id: u32 { before.count_of(id) <= (old ids).count_of(id) + 1 }
+      prove every id: u32 {
+        ids.count_of(id) <= before.count_of(id) or before.count_of(id) <= (old ids).count_of(id)
+      }
+    }
+  }
 }
 
 // The position of the first member that doesn't end before this key.
 inline fn position_of<T: Member>(members: [T], key: Key) -> Size {
+  proved require are_in_order(members)
+
+  claim result <= members.size
+  claim every at in 0..members.size { (members[at].last_key() < key) == (at < result) }
+
   members.partition_point(member => member.last_key() < key)
 }
 
@@ -72,8 +216,16 @@ Entry is Member {
   fn first_key(self) -> Key { @key }
   fn last_key(self) -> Key { @key }
   fn summarize(self) -> Summary { Summary.of(@object) }
+  spec fn has(self, entry: Entry) -> Bool { identical(self, entry) }
 
-  fn search(self, _is_open: fn(Summary) -> Bool, visit: fn(u32, Object)) { visit(@key.id, @object) }
+  fn collect(
+    self,
+    _is_open: pure fn(Summary) -> Bool,
+    is_wanted: pure fn(Object) -> Bool,
+    edit ids: List<u32>,
+  ) {
+    if is_wanted(@object) { ids.push(@key.id) }
+  }
 
   fn find_among(members: [Entry], key: Key) -> Object? {
     entry = try members.get(position_of(members, key))
@@ -95,10 +247,15 @@ Group<T: Member> is Member {
   fn first_key(self) -> Key { @first }
   fn last_key(self) -> Key { @last }
   fn summarize(self) -> Summary { @summary }
+  spec fn has(self, entry: Entry) -> Bool { is_among(@members, entry) }
 
-  fn search(self, is_open: fn(Summary) -> Bool, visit: fn(u32, Object)) {
-    if not is_open(@summary) { return }
-    for member in @members { member.search(is_open, visit) }
+  fn collect(
+    self,
+    is_open: pure fn(Summary) -> Bool,
+    is_wanted: pure fn(Object) -> Bool,
+    edit ids: List<u32>,
+  ) {
+    if is_open(@summary) { collect_among(@members, is_open, is_wanted, edit ids) }
   }
 
   fn find_among(members: [Group<T>], key: Key) -> Object? {
@@ -124,8 +281,7 @@ Group<T: Member> is Member {
       members.remove(at)
     } else if members[at].members.size < least_size and members.size > 1 {
       left = max(at - 1, 0)
-      right = members.remove(left + 1)
-      members[left].absorb(right)
+      join(edit members, left)
       split_if_full(edit members, left)
     }
   }
@@ -133,7 +289,11 @@ Group<T: Member> is Member {
 
 // The group that a new key belongs in. If it falls between two, that's the nearer.
 fn home_of<T: Member>(groups: [Group<T>], key: Key) -> Size {
-  require groups.size > 0
+  proved require groups.size > 0, are_in_order(groups)
+
+  claim result < groups.size
+  claim every at in 0..result { groups[at].last < key }
+  claim every at in result + 1..groups.size { key < groups[at].first }
 
   at = position_of(groups, key)
   if at == groups.size { return at - 1 }
@@ -145,8 +305,22 @@ fn home_of<T: Member>(groups: [Group<T>], key: Key) -> Size {
   at
 }
 
+// Joins a group and the next one.
+fn join<T: Member>(edit groups: List<Group<T>>, at: Size) {
+  proved require at + 1 < groups.size, are_in_order(groups)
+
+  claim are_in_order(groups), keep_within(groups, old groups), groups.size == old groups.size - 1
+  claim every entry: Entry { is_among(groups, entry) == is_among(old groups, entry) }
+
+  next = groups.remove(at + 1)
+  groups[at].absorb(next)
+}
+
 fn split_if_full<T: Member>(edit groups: List<Group<T>>, at: Size) {
-  require at < groups.size
+  proved require at < groups.size, are_in_order(groups)
+
+  claim are_in_order(groups), keep_within(groups, old groups)
+  claim every entry: Entry { is_among(groups, entry) == is_among(old groups, entry) }
 
   if groups[at].members.size < full_size { return }
   upper = groups[at].split_off(widest_gap(groups[at].members))
@@ -158,6 +332,8 @@ fn split_if_full<T: Member>(edit groups: List<Group<T>>, at: Size) {
 fn widest_gap<T: Member>(members: [T]) -> Size {
   require members.size >= full_size
 
+  claim 0 < result < members.size
+
   var best = members.size / 2, widest = -1
   for at in least_size..=members.size - least_size {
     gap = members[at - 1].last_key().distance_to(members[at].first_key())
@@ -168,6 +344,17 @@ fn widest_gap<T: Member>(members: [T]) -> Size {
 }
 
 fn Group.insert(edit self, entry: Entry, summary: Summary) {
+  proved require identical(summary, Summary.of(entry.object))
+  proved require every other: Entry {
+    if is_among(@members, other) { other.key != entry.key }
+  }
+
+  claim @first == if entry.key < old @first { entry.key } else { old @first }
+  claim @last == if entry.key > old @last { entry.key } else { old @last }
+  claim every other: Entry {
+    is_among(@members, other) == (is_among(old @members, other) or identical(other, entry))
+  }
+
   if entry.key < @first { @first = entry.key }
   if entry.key > @last { @last = entry.key }
   @summary = @summary.union(summary)
@@ -175,6 +362,11 @@ fn Group.insert(edit self, entry: Entry, summary: Summary) {
 }
 
 fn Group.remove(edit self, key: Key) {
+  claim @first == old @first, @last == old @last
+  claim every other: Entry {
+    is_among(@members, other) == (is_among(old @members, other) and other.key != key)
+  }
+
   T.remove_among(edit @members, key)
   @members.shrink_to_fit()
   @summary = summary_of(@members)
@@ -182,6 +374,13 @@ fn Group.remove(edit self, key: Key) {
 
 // Takes in the members of the group that comes next.
 fn Group.absorb(edit self, take next: Group<T>) {
+  proved require @last < next.first
+
+  claim @first == old @first, @last == next.last
+  claim every entry: Entry {
+    is_among(@members, entry) == (is_among(old @members, entry) or is_among(next.members, entry))
+  }
+
   @last = next.last
   @summary = @summary.union(next.summary)
   @members.reserve_exact(next.members.size)
@@ -191,6 +390,11 @@ fn Group.absorb(edit self, take next: Group<T>) {
 // Moves the members from `at` on to a new group.
 fn Group.split_off(edit self, at: Size) -> Group<T> {
   require 0 < at < @members.size
+
+  claim @first == old @first, @last < result.first, result.last == old @last
+  claim every entry: Entry {
+    is_among(old @members, entry) == (is_among(@members, entry) or is_among(result.members, entry))
+  }
 
   members = @members.split_off(at)
   @members.shrink_to_fit()
@@ -207,6 +411,8 @@ fn Group.split_off(edit self, at: Size) -> Group<T> {
 }
 
 simd fn summary_of<T: Member>(members: [T]) -> Summary {
+  claim every member in members { result.covers(member.summarize()) }
+
   var summary = no_objects
   for member in members { summary = summary.union(member.summarize()) }
   summary

@@ -16,10 +16,10 @@ fn tree_of(numbers: [Int]) -> Tree {
   tree
 }
 
-fn ids_in(tree: Tree, is_open: fn(Summary) -> Bool) -> List<Int> {
-  var ids = List<Int>()
-  tree.search(is_open, (id, _) => ids.push(id))
-  ids
+fn ids_in(tree: Tree, is_open: pure fn(Summary) -> Bool) -> List<Int> {
+  var ids = List<u32>()
+  tree.list(is_open, _ => true, edit ids)
+  ids.map(id => Int(id))
 }
 
 type Order = rising | falling | shuffled
