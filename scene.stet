@@ -81,7 +81,6 @@ pub fn Scene.list_visible(self, buffer: Buffer, edit ids: List<u32>, mask: u32 =
     edit ids,
   )
 
-  prove @tree.has_distinct_ids()
   prove every id in ids {
     @get(id) is some(object) and should_list(object, buffer, mask)
   }

@@ -187,17 +187,11 @@ fn collect_among<T: Member>(
   for at, member in members {
     invariant are_collected(members, at, is_open, is_wanted, old ids, ids)
 
-    spec before = ids
     member.collect(is_open, is_wanted, edit ids)
     prove if have_distinct_ids(members) {
       every id: u32 { ids.count_of(id) <= (old ids).count_of(id) + 1 }
     } by {
       ids_are_apart(members, at)
-      prove every id: u32 { ids.count_of(id) <= before.count_of(id) + 1 }
-      prove every id: u32 { before.count_of(id) <= (old ids).count_of(id) + 1 }
-      prove every id: u32 {
-        ids.count_of(id) <= before.count_of(id) or before.count_of(id) <= (old ids).count_of(id)
-      }
     }
   }
 }
