@@ -47,6 +47,10 @@ fn Crowd.remove(edit self, ids: [u32]) {
 // Most neighborhoods are only just hidden or only just visible, and some are all in one spot.
 fn Crowd.set_together(edit self, ids: [u32]) {
   var track = @world.any_track()
+  if edit track.placement is some(placement) and @rng.chance(0.4) {
+    distort(edit placement, edit @rng)
+  }
+
   if @rng.chance(0.7) { track = at_edge(track, @world.fast) }
   spread = (track.to - track.from) * [F32(0), 1, 1, 100][@rng.below(4)]
   (shared_mask, has_odd_ones) = (masks[@rng.below(6)], @rng.chance(0.3))
@@ -58,6 +62,12 @@ fn Crowd.set_together(edit self, ids: [u32]) {
     @scene.set(id, box, own.placement, mask)
     @plain[id] = Object { box, placement: own.placement, mask }
   }
+}
+
+// Gives a placement a w that isn't 1. It may differ between a box's corners, or be negative.
+fn distort(edit placement: Mat4<F32>, edit rng: Rng) {
+  if rng.chance(0.5) { placement.columns[rng.below(3)][3] = F32(rng.float() - 0.5) }
+  placement = placement * [F32(1), 0.3, 5, -1][rng.below(4)]
 }
 
 // Narrows a track down to where the buffer's answer changes, if it does.
