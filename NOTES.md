@@ -1,7 +1,11 @@
 # Notes
 
 ## Open questions
-None.
+- **Does listing have to be 20 times as fast when the objects crowd right up to a wall's edge?** We
+  take "nearly all behind a wall" to mean that nearly all their neighborhoods are too. One that
+  reaches past the edge has to be opened, so a million objects that fill the wall's shadow to within
+  two pixels of its edge are listed only 4 or 5 times as fast as asking about each. If they fill
+  nine tenths of it, that's about 50 times.
 
 ## Rules that must always hold
 1. An object is never called hidden if a full depth buffer of the same size would show any of its
@@ -45,6 +49,8 @@ None.
 - Until the first frame begins, every box is visible.
 - A scene's list is in rising order of id. Listing changes neither the scene nor the buffer, and
   allocates nothing if the game's list has room.
-- Among a million objects that are nearly all hidden, listing is at least 20 times as fast as asking
-  about each, and setting or removing one takes microseconds on average, whatever their order.
+- Among a million objects that are nearly all in hidden neighborhoods, listing is at least 20 times
+  as fast as asking about each. Setting or removing one takes microseconds on average, in any order.
+- An object with a NaN or an infinity, or whose placement doesn't give each corner a positive w, is
+  asked about alone in every list.
 - A scene's memory follows the most objects that it has held at once.

@@ -1,7 +1,8 @@
 # occlusion
 Tells a 3D game which objects are certainly hidden behind its walls, so that it needn't draw them.
 Each frame, the game adds its biggest triangles as blockers, and then asks about each object's
-bounding box. The answer errs only one way: a hidden box may be called visible.
+bounding box, or has a scene list the visible ones in one call. The answer errs only one way: a
+hidden box may be called visible.
 
 Add it to a Stet program with `stet add PATH_TO_THIS_FOLDER game/occlusion`.
 
@@ -47,6 +48,73 @@ faces that aren't drawn will hide things.
 demo/main.stet looks through a doorway from three places, and prints what the buffer holds. Build it
 with `stet build demo/main.stet -o tmp/demo`.
 
+## A scene
+A scene keeps the game's objects from frame to frame, and lists those to draw. The list is exactly
+what asking about each would give, but neighborhoods that are hidden or out of view cost next to
+nothing. A scene belongs to no buffer, so one can serve the camera and each light.
+
+```stet
+import vectors { vec3 }
+import extra/space { Bounds, Mat4 }
+import game/occlusion { Buffer, Scene }
+
+const furniture: u32 = 1
+const casts_shadow: u32 = 2
+
+fn main() {
+  sofa = Bounds<F32> { low: vec3(-1, -1, -9), high: vec3(1, 0, -8) }
+  lamp = Bounds<F32> { low: vec3(5, -1, -9), high: vec3(6, 1, -8) }
+  var scene = Scene(), ids = List<u32>()
+  scene.set(7, sofa, mask: furniture | casts_shadow)
+  scene.set(3, lamp, mask: furniture)
+
+  var buffer = Buffer(640, 360, :zero_to_one)
+  buffer.begin_frame(Mat4<F32>.perspective(1, 16.0 / 9.0, 0.1, 1000))
+  buffer.add_mesh(
+    [vec3(-3, -2, -5), vec3(3, -2, -5), vec3(3, 2, -5), vec3(-3, 2, -5)],
+    [[0, 1, 2], [0, 2, 3]],
+  )
+
+  scene.list_visible(buffer, edit ids)
+  Console.print("{ids}")  // [3]
+
+  // Setting the sofa again moves it in front of the wall.
+  var placement = Mat4<F32>.identity()
+  placement.columns[3] = [0, 0, 5, 1]
+  scene.set(7, sofa, placement, furniture | casts_shadow)
+  scene.list_visible(buffer, edit ids, casts_shadow)
+  Console.print("{ids}")  // [7]
+}
+```
+
+| Call | What it does |
+|-|-|
+| `Scene()` | Makes an empty scene. |
+| `set(id, box, placement, mask)` | Adds an object, or wholly replaces the one with that id, which is any `u32`. The placement is optional. The mask has a bit for each of 32 layers, and has them all by default. |
+| `remove(id)` | Removes an object, and returns whether it was there. |
+| `get(id)`, `count()`, `clear()` | Read an `Object` back, count the objects, or empty the scene. |
+| `list_visible(buffer, edit ids, mask)` | Replaces the contents of `ids` with the visible objects that share a layer with the mask, in rising order. The mask has all layers by default. If `ids` has room, this allocates nothing. |
+
+These times are from bench/walk/main.stet and bench/million.stet, on one core of a busy virtual
+Xeon. The ranges cover objects with and without placements. For a million, they also cover the
+scene as it was first set, and after every object has moved and some enormous, remote and NaN ones
+have been added.
+
+| Objects | Listing | Asking about each |
+|-|-|-|
+| 100,000 in the walk through the town, with 4,500 visible | 1.2 ms | 3.1 ms |
+| A million in a field or a line behind a wall, or in one spot | under 0.02 ms | 20 to 45 ms |
+| A million around the camera, out of view | 0.1 to 0.3 ms | 20 to 35 ms |
+| A million that fill nine tenths of a wall's shadow, across and up | 0.4 to 0.8 ms | 30 to 50 ms |
+
+Among a million, adding an object takes 0.5 to 3 microseconds, removing one 1 to 4, and moving one
+2 to 8. Each takes about 200 bytes, with or without a placement, or 220 after a long series of
+changes (bench/memory.stet).
+
+An object is still asked about alone if it's visible, or if its neighborhood reaches past a
+blocker's edge or across the near plane. So a million that fill a wall's shadow to within two pixels
+of its edge are listed only 4 or 5 times as fast as asking about each.
+
 ## How it works
 A tile is 8 by 4 pixels. It has a guaranteed depth for all of them, and a nearer depth for those in
 its 32-bit mask. A new blocker is merged into the mask, and once that's full the guarantee moves up.
@@ -73,6 +141,10 @@ A box that's visible takes about four times as long as one that's ruled out. So 
 numbers add up to around a billion or more, since it gets no estimate. bench/main.stet times a
 simpler city.
 
+A scene is a B-tree, in an order that keeps neighbors of a similar size together. Each group has an
+extent: the box around its objects in the world, and a bound on their rounding. A group is skipped
+if its extent is hidden by a stricter form of the exact test.
+
 ## What's proved
 - **Adding a blocker never moves a tile's guaranteed depth farther away.**
 - **A box that crosses or touches the near plane is visible,** for any finite numbers, and with or
@@ -92,9 +164,15 @@ simpler city.
   The proof stops at the floating-point geometry. It takes as given a triangle's spans and depths, a
   box's rectangle and depth, and the finding that a box is out of view.
 - A mesh is refused exactly if it names a missing vertex, and then nothing changes.
-- No numbers cause a panic, and beginning a frame, adding blockers and testing boxes allocate
-  nothing in a native build. A screen's size and a pixel's position are checked as they're passed
-  in, and panic if they're out of range.
+- **A scene holds just what was set and not removed.** A change leaves the other objects as they
+  were, the count follows it, and `remove` says whether the object was there.
+- **A scene lists only objects that are on the chosen layers and that the buffer calls visible,**
+  and none twice. It leaves such an object out only if it lies in an extent whose footprint on the
+  screen is hidden. That holds after any series of changes. The proof takes as given each object's
+  extent, and each extent's footprint.
+- No numbers and no changes to a scene cause a panic. Beginning a frame, adding blockers and testing
+  boxes allocate nothing in a native build. A screen's size and a pixel's position are checked as
+  they're passed in, and panic if they're out of range.
 
 The lemmas are in proofs/. Most of them follow the estimate's rounding for the near-plane rule, so
 changing the order of its sums means changing them too.
@@ -115,8 +193,15 @@ and each box is slid to where it's only just hidden. The geometry also has tests
 **That the shortcuts change nothing** is tested against tests/plain.stet, which has none. Every
 pixel's depth and every answer has to be the same.
 
-For a longer run than the gate's, build test/rules.stet or test/answers.stet, and give it a number
-of scenes.
+**That a scene never leaves out a visible object** is only tested, since it needs every object in a
+hidden extent to be hidden itself. Random crowds are compared with asking about each object. They
+have odd numbers, cameras and placements, and most are only just hidden or only just visible. An
+extent's margins are tested on placements that are built to lose digits. It's also only tested that
+the list is in rising order and allocates nothing, and that a scene is as fast and as small as it
+should be (test/costs.sh).
+
+For a longer run than the gate's, build test/rules.stet, test/answers.stet or test/crowds.stet, and
+give it a number of scenes.
 
 A buffer that hid nothing would meet the proved rules too. It's only tested that walls do hide
 things, that a wall has no cracks, even with narrow strips far from the origin, and that huge or NaN
