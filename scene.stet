@@ -9,10 +9,9 @@ import ./tree { Summary, Tree }
 
 // The tree has the objects, and `keys` says where each id is in it.
 pub type Scene { keys: Map<u32, Key>, tree: Tree }
-  claim every id, key in @keys { key.id == id and @tree.get(key) is not none }
-  claim every key: Key {
-    if @tree.get(key) is not none { @keys.get(key.id) == key }
-  }
+  // These can't use `Tree.get`, or a game that never calls `get` would fail to prove them.
+  claim every id, key in @keys { key.id == id }
+  claim every key: Key { @tree.has_key(key) == (@keys.get(key.id) == key) }
 
 pub fn Scene.new() -> Scene {
   claim result.count() == 0, every id: u32 { result.get(id) is none }
@@ -81,6 +80,7 @@ pub fn Scene.list_visible(self, buffer: Buffer, edit ids: List<u32>, mask: u32 =
     edit ids,
   )
 
+  prove @tree.has_distinct_ids()
   prove every id in ids {
     @get(id) is some(object) and should_list(object, buffer, mask)
   }

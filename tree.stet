@@ -20,7 +20,7 @@ type Top = Group<Group<Group<Group<Group<Entry>>>>>
 pub type Tree { groups: List<Top> }
   claim are_in_order(@groups)
 
-data Entry { key: Key, object: Object }
+pub data Entry { key: Key, object: Object }
 
 // The keys inside are from `first` to `last`, though those two may have been removed. `members` is
 // given no spare room, which would double the memory that a long series of changes takes.
@@ -91,12 +91,14 @@ trait Member: Owned + Copy {
 
   insert_among(edit members: List<Self>, entry: Entry, summary: Summary)
     proved require are_in_order(members), identical(summary, Summary.of(entry.object))
-    proved require every other: Entry {
-      if is_among(members, other) { other.key != entry.key }
-    }
     claim are_in_order(members)
     claim every other: Entry {
-      is_among(members, other) == (is_among(old members, other) or identical(other, entry))
+      is_among(members, other)
+        == if other.key == entry.key {
+          identical(other, entry)
+        } else {
+          is_among(old members, other)
+        }
     }
     claim every first: Key, last: Key {
       if are_within(old members, first, last) and first <= entry.key <= last {
@@ -113,29 +115,39 @@ trait Member: Owned + Copy {
 }
 
 pub fn Tree.new() -> Tree {
-  claim every key: Key { result.get(key) is none }
+  claim every key: Key { not result.has_key(key) }
 
   Tree { groups: [] }
 }
 
-pub fn Tree.get(self, key: Key) -> Object? { Top.find_among(@groups, key) }
-
-pub fn Tree.insert(edit self, key: Key, object: Object) {
-  proved require @get(key) is none
-
-  claim identical(@get(key), some(object))
-  claim every other: Key {
-    other == key or identical(@get(other), (old self).get(other))
+pub fn Tree.get(self, key: Key) -> Object? {
+  claim (result is not none) == @has_key(key)
+  claim if result is some(object) { @has(Entry { key, object }) }
+  claim every entry: Entry {
+    if @has(entry) and entry.key == key { identical(result, some(entry.object)) }
   }
+
+  Top.find_among(@groups, key)
+}
+
+// Replaces any object that has the same key.
+pub fn Tree.insert(edit self, key: Key, object: Object) {
+  claim every other: Key {
+    @has_key(other) == (other == key or (old self).has_key(other))
+  }
+
+  claim @has(Entry { key, object })
+  claim every other: Entry { other.key == key or @has(other) == (old self).has(other) }
 
   Top.insert_among(edit @groups, Entry { key, object }, Summary.of(object))
 }
 
 pub fn Tree.remove(edit self, key: Key) {
-  claim @get(key) is none
   claim every other: Key {
-    other == key or identical(@get(other), (old self).get(other))
+    @has_key(other) == (other != key and (old self).has_key(other))
   }
+
+  claim every other: Entry { @has(other) == ((old self).has(other) and other.key != key) }
 
   Top.remove_among(edit @groups, key)
 }
@@ -148,14 +160,14 @@ pub fn Tree.list(
   edit ids: List<u32>,
 ) {
   claim every id in ids {
-    any key: Key {
-      key.id == id and @get(key) is some(object) and is_wanted(object)
+    any entry: Entry {
+      @has(entry) and entry.key.id == id and is_wanted(entry.object)
     }
   }
 
-  claim every key: Key {
-    if @get(key) is some(object) and is_wanted(object) {
-      ids.has(key.id) or may_be_skipped(object, is_open)
+  claim every entry: Entry {
+    if @has(entry) and is_wanted(entry.object) {
+      ids.has(entry.key.id) or may_be_skipped(entry.object, is_open)
     }
   }
 
@@ -165,13 +177,8 @@ pub fn Tree.list(
 
   ids.clear()
   collect_among(@groups, is_open, is_wanted, edit ids)
-  proof entries_are_found(self)
+  proof entries_have_keys(self)
   prove every id in ids { ids.count_of(id) > 0 }
-  prove every id in ids {
-    any entry: Entry {
-      is_among(@groups, entry) and entry.key.id == id and is_wanted(entry.object)
-    }
-  }
 }
 
 fn collect_among<T: Member>(
@@ -180,15 +187,13 @@ fn collect_among<T: Member>(
   is_wanted: pure fn(Object) -> Bool,
   edit ids: List<u32>,
 ) {
-  proved require are_in_order(members)
-
   claim are_collected(members, members.size, is_open, is_wanted, old ids, ids)
 
   for at, member in members {
     invariant are_collected(members, at, is_open, is_wanted, old ids, ids)
 
     member.collect(is_open, is_wanted, edit ids)
-    prove if have_distinct_ids(members) {
+    prove if are_in_order(members) and have_distinct_ids(members) {
       every id: u32 { ids.count_of(id) <= (old ids).count_of(id) + 1 }
     } by {
       ids_are_apart(members, at)
@@ -227,8 +232,13 @@ Entry is Member {
   }
 
   fn insert_among(edit members: List<Entry>, entry: Entry, _summary: Summary) {
-    members.reserve_exact(1)
-    members.insert(position_of(members, entry.key), entry)
+    at = position_of(members, entry.key)
+    if at < members.size and members[at].key == entry.key {
+      members[at] = entry
+    } else {
+      members.reserve_exact(1)
+      members.insert(at, entry)
+    }
   }
 
   fn remove_among(edit members: List<Entry>, key: Key) {
@@ -339,14 +349,16 @@ fn widest_gap<T: Member>(members: [T]) -> Size {
 
 fn Group.insert(edit self, entry: Entry, summary: Summary) {
   proved require identical(summary, Summary.of(entry.object))
-  proved require every other: Entry {
-    if is_among(@members, other) { other.key != entry.key }
-  }
 
   claim @first == if entry.key < old @first { entry.key } else { old @first }
   claim @last == if entry.key > old @last { entry.key } else { old @last }
   claim every other: Entry {
-    is_among(@members, other) == (is_among(old @members, other) or identical(other, entry))
+    is_among(@members, other)
+      == if other.key == entry.key {
+        identical(other, entry)
+      } else {
+        is_among(old @members, other)
+      }
   }
 
   if entry.key < @first { @first = entry.key }

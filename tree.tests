@@ -76,3 +76,9 @@ test "a search passes over the groups that aren't open" {
   ids = ids_in(tree, summary => summary.extent.low.x <= 1234.0 <= summary.extent.high.x)
   expect ids.has(1234) and ids.size < full_size
 }
+
+test "inserting replaces the object that has the same key" {
+  var tree = tree_of([1, 2, 3])
+  tree.insert(key_of(2), object_at(9))
+  expect tree.get(key_of(2)) == object_at(9) and ids_in(tree, _ => true) == [1, 2, 3]
+}

@@ -1,6 +1,14 @@
 // The terms that the tree's claims use.
 part of tree
 
+pub spec fn Tree.has(self, entry: Entry) -> Bool { is_among(@groups, entry) }
+
+pub spec fn Tree.has_key(self, key: Key) -> Bool {
+  opaque
+
+  any entry: Entry { @has(entry) and entry.key == key }
+}
+
 spec fn is_among<T: Member>(members: [T], entry: Entry) -> Bool {
   any member in members { member.has(entry) }
 }
@@ -46,7 +54,7 @@ spec fn have_distinct_ids<T: Member>(members: [T]) -> Bool {
 
 pub spec fn Tree.has_distinct_ids(self) -> Bool {
   every a: Key, b: Key {
-    if @get(a) is not none and @get(b) is not none and a.id == b.id { a == b }
+    if @has_key(a) and @has_key(b) and a.id == b.id { a == b }
   }
 }
 
@@ -79,7 +87,7 @@ spec fn are_collected<T: Member>(
         }
       }
     })
-    and if have_distinct_ids(members) {
+    and if are_in_order(members) and have_distinct_ids(members) {
       every id: u32 { after.count_of(id) <= before.count_of(id) + 1 }
     }
 }
@@ -95,9 +103,9 @@ proof fn ids_are_apart<T: Member>(members: [T], at: Size) {
   }
 }
 
-proof fn entries_are_found(tree: Tree) {
+proof fn entries_have_keys(tree: Tree) {
   claim every entry: Entry {
-    if is_among(tree.groups, entry) { identical(tree.get(entry.key), some(entry.object)) }
+    if tree.has(entry) { tree.has_key(entry.key) }
   }
 
   claim if tree.has_distinct_ids() { have_distinct_ids(tree.groups) }

@@ -1,0 +1,32 @@
+#!/bin/sh
+# Adds the package to a new game, and proves programs that each use just a part of a scene. A game's
+# build proves the package's types again, but only from the code that the game reaches. Run this
+# from the package's folder.
+set -e
+package=$PWD
+folder=$(mktemp -d)
+trap 'rm -rf "$folder"' EXIT
+stet new "$folder/game" tool empty
+cd "$folder/game"
+stet add "$package" game/occlusion
+
+for call in \
+  'scene.clear()' \
+  'scene.remove(1)' \
+  'Console.print("{scene.get(1) is none}")' \
+  'scene.set(1, Bounds.empty())' \
+  'scene.list_visible(Buffer(8, 8, :zero_to_one), edit ids)' \
+  'scene.set(1, Bounds.empty()); scene.list_visible(Buffer(8, 8, :zero_to_one), edit ids)'
+do
+  cat > src/main.stet <<END
+import extra/space { Bounds }
+import game/occlusion { Buffer, Scene }
+
+fn main() {
+  var scene = Scene(), ids = List<u32>()
+  $call
+  Console.print("{scene.count()} {ids}")
+}
+END
+  stet prove
+done
