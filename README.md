@@ -201,7 +201,8 @@ the list is in rising order and allocates nothing, and that a scene is as fast a
 should be (test/costs.sh).
 
 For a longer run than the gate's, build test/rules.stet, test/answers.stet or test/crowds.stet, and
-give it a number of scenes.
+give it a number of scenes. After changing the scene's claims, run slow/game.sh, which proves them
+in a game that imports the package.
 
 A buffer that hid nothing would meet the proved rules too. It's only tested that walls do hide
 things, that a wall has no cracks, even with narrow strips far from the origin, and that huge or NaN
