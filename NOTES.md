@@ -1,11 +1,10 @@
 # Notes
 
 ## Open questions
-- **Does listing have to be 20 times as fast when the objects crowd right up to a wall's edge?** We
-  take "nearly all behind a wall" to mean that nearly all their neighborhoods are too. One that
-  reaches past the edge has to be opened, so a million objects that fill the wall's shadow to within
-  two pixels of its edge are listed only 4 or 5 times as fast as asking about each. If they fill
-  nine tenths of it, that's about 50 times.
+- **Should a merge be refused when the cameras differ, even if one buffer has no blockers?** We
+  refuse it. Another camera's depths would hide objects that can be seen, against rule 1, and a game
+  should learn of that mistake in every frame. A buffer that hasn't begun a frame has no camera, so
+  it can't be merged with one that has, either way round.
 
 ## Rules that must always hold
 1. An object is never called hidden if a full depth buffer of the same size would show any of its
@@ -25,6 +24,9 @@
    it's asked about each, once each, however the scene came to hold them.
 7. No numbers and no series of changes to a scene crash the game, and one object's odd numbers never
    change whether another is listed.
+8. After a merge that's accepted, each tile's guaranteed depth is at least as near as it was in
+   either buffer. Rule 1 then holds for the blockers of both.
+9. A merge that's refused changes nothing, and no merge crashes the game.
 
 ## Other rules
 - A screen's sides are from 1 to 32,768 pixels, and needn't be whole numbers of tiles.
@@ -47,10 +49,18 @@
   hidden can depend on their order. A later blocker can even make a hidden box visible again, though
   never one that's behind its tiles' guaranteed depths.
 - Until the first frame begins, every box is visible.
+- A merge is refused if the sizes, the depth ranges or the cameras differ, and names the first of
+  those that does. Cameras have to match number for number, though 0 matches -0 and a NaN matches a
+  NaN. Two buffers that haven't begun a frame match.
+- A merge leaves the other buffer as it was, and allocates nothing. Merging a buffer with no
+  blockers changes nothing, and merging into one gives it the other's depths and answers.
+- In a merge, each tile takes the nearer guarantee, and then the other's partial coverage as one
+  more blocker. So what's hidden can depend on which buffer is merged into which.
 - A scene's list is in rising order of id. Listing changes neither the scene nor the buffer, and
   allocates nothing if the game's list has room.
 - Among a million objects that are nearly all in hidden neighborhoods, listing is at least 20 times
-  as fast as asking about each. Setting or removing one takes microseconds on average, in any order.
+  as fast as asking about each. It needn't be if they crowd right up to a blocker's edge. Setting or
+  removing one takes microseconds on average, in any order.
 - An object with a NaN or an infinity, or whose placement doesn't give each corner a positive w, is
   asked about alone in every list.
 - A scene's memory follows the most objects that it has held at once.
