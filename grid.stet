@@ -152,6 +152,15 @@ inline fn Grid.draw_strip(
   if has_moved { (start, stop) } else { (to, from) }
 }
 
+// Adds another grid's blockers, and brings the pyramid up to date.
+pub simd fn Grid.merge(edit self, other: Grid) {
+  require other.width == @width, other.height == @height
+
+  for i in 0..@tiles.guaranteed.size { @tiles.merge_block(i, other.tiles) }
+  for band in 0..bands_down(@height) { @summarize(0, blocks_across(@width), band) }
+  @settle()
+}
+
 // Sets the pyramid's cells for a range of a band's blocks. Each block has two.
 inline fn Grid.summarize(edit self, from: Size, to: Size, band: Size) {
   proved require from < to, to <= blocks_across(@width), band < bands_down(@height)

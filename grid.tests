@@ -89,3 +89,50 @@ test "tiles that hang over the screen's edge still fill, and clearing empties th
     every x in 0..width { grid.depth_at(x, y) == far_depth }
   }
 }
+
+fn merged(ours: [Patch], theirs: [Patch]) -> Grid {
+  var grid = grid_of(ours)
+  grid.merge(grid_of(theirs))
+  grid
+}
+
+// A blocker over some columns of the top row of tiles.
+fn columns(left: Column, right: Column, depth: Level) -> Patch {
+  Patch { columns: (left, right), rows: (0, 4), depth }
+}
+
+test "a merge keeps the nearer guarantee, and makes up no depth" (
+  ours: List<Patch>,
+  theirs: List<Patch>,
+) {
+  (first, second, both) = (grid_of(ours), grid_of(theirs), merged(ours, theirs))
+  for y in 0..height {
+    for x in 0..width {
+      expect both.depth_at(x, y) >= min(first.depth_at(x, y), second.depth_at(x, y))
+      expect both.guaranteed_depth(x, y)
+        <= min(first.guaranteed_depth(x, y), second.guaranteed_depth(x, y))
+    }
+  }
+}
+
+test "two grids' halves of a tile fill it, even at the screen's edge" {
+  (left, middle, right) = each((i32(0), i32(3), i32(8)), (64, 67, width))
+  (near, far) = ([columns(left, middle, 3)], [columns(middle, right, 5)])
+  grid = if each(false, true) { merged(near, far) } else { merged(far, near) }
+  expect grid.guaranteed_depth(left, 0) == 5 and grid.depth_at(left, 0) == 3
+}
+
+test "a mask that's behind the other grid's guarantee doesn't hold back the other's mask" {
+  (behind, ahead) = ([columns(0, 2, 6)], [columns(0, 8, 5), columns(4, 6, 4)])
+  grid = if each(false, true) { merged(behind, ahead) } else { merged(ahead, behind) }
+  expect grid.depth_at(0, 0) == 5 and grid.depth_at(4, 0) == 4
+}
+
+// A stale pyramid would give the same answers, but slowly.
+test "the pyramid knows of a merge at once" (ours: List<Patch>, theirs: List<Patch>) {
+  grid = merged(ours, theirs)
+  var settled = copy grid
+  for band in 0..bands_down(height) { settled.summarize(0, blocks_across(width), band) }
+  settled.settle()
+  expect grid.pyramid == settled.pyramid
+}

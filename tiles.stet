@@ -106,3 +106,13 @@ pub inline fn Tiles.cover(edit self, i: Size, depths: [Depth; 8]) {
   for lane in 0..8 { nearer[lane] = min(depths[lane], @guaranteed[i][lane]) }
   @guaranteed[i] = nearer
 }
+
+// Adds what another screen's block `i` holds to this one's. The guarantees go first, so that a mask
+// which they hide can't hold back one that's in front of them.
+pub inline fn Tiles.merge_block(edit self, i: Size, other: Tiles) {
+  require i < @guaranteed.size, i < other.guaranteed.size
+
+  block = other.block(i)
+  @cover(i, block.guaranteed)
+  if other.slots[i] != 0 { _ = @add_blocker(i, block.masks, block.partial) }
+}
