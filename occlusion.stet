@@ -56,6 +56,19 @@ MissingVertex is Shown {
   }
 }
 
+// Why a merge was refused: the first of these in which the two buffers differ.
+pub type Mismatch = size | depth_range | camera
+
+Mismatch is Shown {
+  fn text(self) -> Text {
+    match self {
+      :size => "the buffers' sizes differ"
+      :depth_range => "the buffers' depth ranges differ"
+      :camera => "the buffers' frames weren't begun with the same camera"
+    }
+  }
+}
+
 // `depth_range` says where the game's matrices put the near and far planes. Until the first frame
 // begins there's no camera, and every box is visible.
 pub fn Buffer.new(width: Side, height: Side, depth_range: DepthRange) -> Buffer {
@@ -117,6 +130,17 @@ pub simd fn Buffer.add_mesh(
   }
 
   draw(edit @grid, vertices, triangles, @camera.placed(placement), facing)
+}
+
+// Adds another buffer's blockers to this one's. Both have to have the same size and depth range,
+// and to have begun their frames with the same camera. Otherwise nothing is added.
+pub fn Buffer.merge(edit self, other: Buffer) fails Mismatch {
+  if other.width() != @width() or other.height() != @height() { fail :size }
+  if other.depth_range != @depth_range { fail :depth_range }
+
+  // Depths that were seen from somewhere else would hide objects that can be seen from here.
+  if not other.camera.matches(@camera) { fail :camera }
+  @grid.merge(other.grid)
 }
 
 // Returns false only if no part of the box can be seen, as it's behind blockers or out of view.

@@ -58,6 +58,19 @@ pub inline fn Projection.placed(self, placement: Mat4<F32>) -> Projection {
   Projection { entries, weights }
 }
 
+// Like `==`, except that a NaN matches a NaN, so that any camera matches itself.
+pub fn Projection.matches(self, other: Projection) -> Bool {
+  are_alike(@entries, other.entries) and are_alike(@weights, other.weights)
+}
+
+fn are_alike<n>(ours: [F64; n], theirs: [F64; n]) -> Bool {
+  for i in 0..n {
+    if ours[i] != theirs[i] and not (ours[i].is_nan() and theirs[i].is_nan()) { return false }
+  }
+
+  true
+}
+
 pub spec fn Projection.near_plane(self) -> Plane {
   [@entries[2], @entries[6], @entries[10], @entries[14]]
 }
