@@ -17,18 +17,31 @@ fn main() -> u8 {
 
     var twins = Twins(u64(seed), width, height)
     for _ in 0..rng.below(40) { twins.add_blocker() }
-    if twins.differing_pixel() is some(pixel) {
-      Log.line("scene {seed} differs at pixel ({pixel.0}, {pixel.1})")
-      return 1
+    if not agree(edit twins, "scene {seed}") { return 1 }
+
+    for _ in 0..1 + rng.below(2) {
+      twins.merge_blockers(rng.below(15))
+      for _ in 0..rng.below(3) { twins.add_blocker() }
     }
 
-    for _ in 0..100 {
-      if twins.differing_box() is some((box, _)) {
-        Log.line("scene {seed} differs for the box at {box.low.x}, {box.low.y}, {box.low.z}")
-        return 1
-      }
-    }
+    if not agree(edit twins, "merged scene {seed}") { return 1 }
   }
 
   0
+}
+
+fn agree(edit twins: Twins, name: Str) -> Bool {
+  if twins.differing_pixel() is some(pixel) {
+    Log.line("{name} differs at pixel ({pixel.0}, {pixel.1})")
+    return false
+  }
+
+  for _ in 0..100 {
+    if twins.differing_box() is some((box, _)) {
+      Log.line("{name} differs for the box at {box.low.x}, {box.low.y}, {box.low.z}")
+      return false
+    }
+  }
+
+  true
 }

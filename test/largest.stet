@@ -1,4 +1,5 @@
-// Draws a wall with a small hole in it on the largest screen that's allowed.
+// Draws a wall with a small hole in it on the largest screen that's allowed, and fills the hole by
+// a merge.
 import occlusion { Buffer }
 import vectors { vec3 }
 import extra/space { Bounds, Mat4 }
@@ -14,7 +15,16 @@ fn main() -> u8 {
   buffer.add_triangle([vec3(-9, 9, 0.5), vec3(-9, -9.0 - edge, 0.5), vec3(9.0 + edge, 9, 0.5)])
   whole_view = Bounds<F32> { low: vec3(-1, -1, 0.6), high: vec3(1, 1, 0.7) }
   all_but_the_right = Bounds { ..whole_view, high: vec3(0.9998, 1, 0.7) }
-  if buffer.is_visible(whole_view) and not buffer.is_visible(all_but_the_right) { return 0 }
-  Log.line("the wall should hide everything but one pixel")
+  if not buffer.is_visible(whole_view) or buffer.is_visible(all_but_the_right) {
+    Log.line("the wall should hide everything but one pixel")
+    return 1
+  }
+
+  var plug = Buffer(side, side, :zero_to_one)
+  plug.begin_frame(Mat4.identity())
+  plug.add_triangle([vec3(9, -9, 0.5), vec3(-9, -9.0 - edge, 0.5), vec3(9.0 + edge, 9, 0.5)])
+  buffer.merge(plug)
+  if not buffer.is_visible(whole_view) { return 0 }
+  Log.line("the merge should hide the last pixel")
   1
 }

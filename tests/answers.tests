@@ -19,6 +19,21 @@ test "every depth and every answer is the plain version's" (
   for _ in 0..12 { expect twins.differing_box() is none }
 }
 
+test "so it is after merges, with more blockers between them" (
+  seed: u64,
+  width: Width,
+  height: Height,
+) {
+  var twins = Twins(seed, width, height)
+  for count in [3, 0, 5] {
+    twins.merge_blockers(count)
+    twins.add_blocker()
+  }
+
+  expect twins.differing_pixel() is none
+  for _ in 0..12 { expect twins.differing_box() is none }
+}
+
 // Where it passes pixel 7, the sliver is behind the wall, and a hair to the right of the center.
 // The nudge gives it that pixel, though its plane is in front of the wall at the center itself.
 test "a sliver that's behind a wall doesn't bring a pixel nearer" {

@@ -158,6 +158,14 @@ pub fn PlainBuffer.add(edit self, points: [Vec3<F32>; 3], facing: Facing, placem
   }
 }
 
+// Each of the other's tiles is two blockers: one that covers it, and then its mask.
+pub fn PlainBuffer.merge(edit self, other: PlainBuffer) {
+  for i, tile in other.tiles {
+    @tiles[i].add(all_pixels, tile.guaranteed)
+    @tiles[i].add(tile.mask, tile.partial)
+  }
+}
+
 fn Tile.add(edit self, coverage: u32, depth: Int) {
   before = self
   is_full = (coverage | @mask) == all_pixels

@@ -106,6 +106,43 @@ fn expect_cautious_depths(seed: u64) {
   }
 }
 
+test "a merge is as near as either guarantee, and hides nothing that could be seen" (seed: u64) {
+  var scene = small_scene(seed)
+  scene.add_random_sheet()
+  for _ in 0..2 {
+    theirs = scene.guaranteed_depths()
+    other = scene.set_aside()
+    for _ in 0..2 { _ = scene.add_random_wall() }
+    ours = scene.guaranteed_depths()
+    scene.masked.merge(other)
+    expect every i, depth in scene.guaranteed_depths() { depth <= min(ours[i], theirs[i]) }
+    expect scene.rash_pixels() == []
+  }
+
+  for _ in 0..6 {
+    if scene.barely_hidden_box() is some((box, placement)) {
+      expect not scene.has_to_show(box, placement)
+    }
+  }
+}
+
+test "merging with an empty buffer, either way, or with a copy gives the same depths" (seed: u64) {
+  var scene = small_scene(seed)
+  empty = scene.set_aside()
+  for _ in 0..3 { _ = scene.add_random_wall() }
+  filled = copy scene.masked
+  for (ours, theirs) in [(filled, empty), (empty, filled), (filled, filled)] {
+    var both = copy ours
+    both.merge(theirs)
+    for y in 0..both.height() {
+      for x in 0..both.width() {
+        expect both.depth_at(x, y) == filled.depth_at(x, y)
+        expect both.guaranteed_depth(x, y) == filled.guaranteed_depth(x, y)
+      }
+    }
+  }
+}
+
 // Corners lie on a lattice of half pixels, so edges often pass exactly through centers.
 type Step = Int where -4 <= it <= 52
 
@@ -140,9 +177,12 @@ test "each pixel of a closed room around the camera belongs to exactly one face"
   expect faces_at.all(count => count == 1)
 }
 
-test "a wall of many slivers hides what's behind it, in whatever order they come" (seed: u64) {
+test "a wall of many slivers hides what's behind it, in any order and dealt among buffers" (
+  seed: u64,
+) {
   var rng = random.new(seed), buffer = Buffer(1 + rng.below(200), 1 + rng.below(100), :zero_to_one)
   buffer.begin_frame(Mat4<F32>.perspective(1.5, 1.5, 0.1, 100))
+  var parts = List.filled(3, buffer), merged = copy buffer
   hub = Vec3.of(scatter(edit rng, 3).xy(), -5)
   rim = List.filled_by(
     40,
@@ -150,8 +190,14 @@ test "a wall of many slivers hides what's behind it, in whatever order they come
   )
   var slivers = List.filled_by(40, i => [hub, rim[i], rim[(i + 1) % 40]])
   rng.shuffle(edit slivers)
-  for sliver in slivers { buffer.add_triangle(sliver) }
-  expect not buffer.is_visible(Bounds { low: vec3(-99, -99, -60), high: vec3(99, 99, -5.01) })
+  for i, sliver in slivers {
+    buffer.add_triangle(sliver)
+    parts[i % 3].add_triangle(sliver)
+  }
+
+  for part in parts { merged.merge(part) }
+  behind = Bounds<F32> { low: vec3(-99, -99, -60), high: vec3(99, 99, -5.01) }
+  expect not buffer.is_visible(behind) and not merged.is_visible(behind)
 }
 
 // A flat wall that's 3 high, in upright strips between these positions along x.

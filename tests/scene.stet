@@ -49,6 +49,13 @@ pub fn Scene.tilt_near_plane(edit self) {
   self = Scene.seen_by(@rng, @focus, @full.width, @full.height, tilted, @full.range)
 }
 
+// Hands over the masked buffer, and goes on with an empty one. The full buffer keeps its blockers.
+pub fn Scene.set_aside(edit self) -> Buffer {
+  var empty = Buffer(@full.width, @full.height, @full.range)
+  empty.begin_frame(@full.camera)
+  replace(edit @masked, empty)
+}
+
 fn in_range(lens: Mat4<F32>, range: DepthRange) -> Mat4<F32> {
   var changed = lens
   for edit column in changed.columns {

@@ -10,6 +10,8 @@ pub type Twins {
   rng: Rng,
   focus: Vec3<F32>,
   unit: F32,
+  camera: Mat4<F32>,
+  range: DepthRange,
   pub readonly fast: Buffer,
   plain: PlainBuffer,
 }
@@ -44,7 +46,7 @@ pub fn Twins.new(seed: u64, width: Side, height: Side) -> Twins {
   fast.add_triangle([scatter(edit rng, 3), scatter(edit rng, 3), scatter(edit rng, 3)])
   fast.begin_frame(camera)
   plain = PlainBuffer(width, height, camera, range)
-  Twins { rng, focus: (eye + ahead * 8) * unit, unit, fast, plain }
+  Twins { rng, focus: (eye + ahead * 8) * unit, unit, camera, range, fast, plain }
 }
 
 fn any_lens(edit rng: Rng, unit: F32, range: DepthRange) -> Mat4<F32> {
@@ -135,6 +137,18 @@ pub fn Twins.add_blocker(edit self) {
   for [a, b, c] in triangles {
     @plain.add([vertices[a], vertices[b], vertices[c]], facing, placement)
   }
+}
+
+// Adds some blockers to a second pair of buffers, and merges those in. The second Buffer has this
+// one's blockers left over from an earlier frame.
+pub fn Twins.merge_blockers(edit self, count: Size) {
+  var others = copy self
+  others.fast.begin_frame(@camera)
+  others.plain = PlainBuffer(@fast.width(), @fast.height(), @camera, @range)
+  for _ in 0..count { others.add_blocker() }
+  @fast.merge(others.fast) catch e { panic("{e}") }
+  @plain.merge(others.plain)
+  @rng = others.rng
 }
 
 pub fn Twins.differing_pixel(self) -> (Int, Int)? {
