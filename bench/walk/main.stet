@@ -1,16 +1,17 @@
 // Times 1,000 frames of a walk through a furnished building and its streets, at two resolutions.
 // The answers go to standard output, so that two builds can be compared, and the times to the log.
+// With the argument `merges`, it deals the blockers out between two buffers.
 import occlusion { Buffer, Scene, Side }
-import ./town { Town }
-import ./view { View, camera_at }
+import ./town { Shape, Town }
+import ./view { Dealing, View, camera_at }
 
 const frame_count = 1000
 
 // The game chooses its blockers and objects again after this many frames.
 const frames_per_view = 10
 
-fn draw(edit buffer: Buffer, town: Town, view: View) {
-  for shape in view.shapes {
+fn draw(edit buffer: Buffer, town: Town, shapes: [Shape]) {
+  for shape in shapes {
     match shape {
       :lone(corners) => buffer.add_triangle(corners)
       :placed(at, placement) => {
@@ -56,7 +57,7 @@ fn time_walk(town: Town, width: Side, height: Side) {
     for frame in first..first + frames_per_view {
       start = Clock.monotonic()
       buffer.begin_frame(camera_at(F32(frame) / F32(frame_count)))
-      draw(edit buffer, town, view)
+      draw(edit buffer, town, view.shapes)
       drawn = Clock.monotonic()
       ask(buffer, view, edit visible)
       asked = Clock.monotonic()
@@ -80,7 +81,41 @@ fn time_walk(town: Town, width: Side, height: Side) {
   Log.line("{width}x{height}: the same boxes from a scene {listing / frame_count}")
 }
 
+// The same walk, with the blockers added to two buffers on separate threads, and then merged.
+fn time_merges(town: Town, width: Side, height: Side, dealing: Dealing) {
+  var buffers = List.filled(2, Buffer(width, height, :zero_to_one)), visible = List<Int>()
+  var drawing = 0s, merging = 0s, seen = 0
+  for first in 0..frame_count by frames_per_view {
+    view = View(town, F32(first) / F32(frame_count), 100_000)
+    for frame in first..first + frames_per_view {
+      time = F32(frame) / F32(frame_count)
+      hands = view.deal(dealing, time)
+      start = Clock.monotonic()
+      buffers.parallel_each((i, edit buffer) => {
+        buffer.begin_frame(camera_at(time))
+        draw(edit buffer, town, hands[i])
+      })
+
+      drawn = Clock.monotonic()
+      buffers[0].merge(buffers[1])
+      merging += Clock.monotonic() - drawn
+      drawing += drawn - start
+      ask(buffers[0], view, edit visible)
+      seen += visible.size
+    }
+  }
+
+  Console.print("{width}x{height}, {dealing.name}: {seen / frame_count} boxes visible")
+  Log.line("{width}x{height}: blockers {drawing / frame_count}, merge {merging / frame_count}")
+}
+
 fn main() {
   town = Town(200_000)
-  for (width, height) in [(1920, 1080), (640, 360)] { time_walk(town, width, height) }
+  for (width, height) in [(1920, 1080), (640, 360)] {
+    if Env.args() is [arg] and arg == "merges" {
+      for dealing in Dealing.all { time_merges(town, width, height, dealing) }
+    } else {
+      time_walk(town, width, height)
+    }
+  }
 }

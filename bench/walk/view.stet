@@ -6,7 +6,17 @@ import ./town { Model, Shape, Town, walker_at }
 
 const triangle_budget = 20_000
 
-pub data View { shapes: List<Shape>, triangles: Int, boxes: List<Bounds<F32>>, models: List<Model> }
+// `spans` has the box around each shape.
+pub data View {
+  shapes: List<Shape>,
+  spans: List<Bounds<F32>>,
+  triangles: Int,
+  boxes: List<Bounds<F32>>,
+  models: List<Model>,
+}
+
+// Two buffers may take shapes `in_turn`. Or each takes those that reach into its half of the view.
+pub type Dealing = in_turn | by_half
 
 pub fn camera_at(time: F32) -> Mat4<F32> {
   (eye, ahead) = walker_at(time)
@@ -37,7 +47,28 @@ pub fn View.new(town: Town, time: F32, object_count: Size) -> View {
     is_ahead(model.placement.transform_point(model.box.center()) - eye, ahead)
   })
 
-  View { shapes, triangles, boxes, models }
+  spans = blockers[..shapes.size].map(blocker => blocker.span)
+  View { shapes, spans, triangles, boxes, models }
+}
+
+// The shapes for each of two buffers, still with the nearest first.
+pub fn View.deal(self, dealing: Dealing, time: F32) -> [List<Shape>; 2] {
+  (eye, ahead) = walker_at(time)
+  right = vec3(-ahead.z, 0, ahead.x)
+  var hands = [List<Shape>(), List<Shape>()]
+  for i, span in @spans {
+    (offset, reach) = ((span.center() - eye).dot(right), span.size().dot(right.abs()) / 2.0)
+    takers = match dealing {
+      :in_turn => [i % 2 == 0, i % 2 == 1]
+      :by_half => [offset <= reach, offset >= -reach]
+    }
+
+    for hand, takes_it in takers {
+      if takes_it { hands[hand].push(@shapes[i]) }
+    }
+  }
+
+  hands
 }
 
 fn is_ahead(offset: Vec3<F32>, ahead: Vec3<F32>) -> Bool {
