@@ -42,6 +42,15 @@ pub spec fn Block.gains_only(self, before: Block, coverage: [u32; 8], depths: [D
   }
 }
 
+// Each guarantee is as near as in both blocks, and no pixel is blocked nearer than in one of them.
+pub spec fn Block.is_merge_of(self, a: Block, b: Block) -> Bool {
+  every lane in 0..8 {
+    @guaranteed[lane] <= min(a.guaranteed[lane], b.guaranteed[lane]) and every bit in 0..32 {
+      @tile(lane).depth_at(bit) >= min(a.tile(lane).depth_at(bit), b.tile(lane).depth_at(bit))
+    }
+  }
+}
+
 // Adds a blocker, given its coverage and its farthest depth in each tile.
 pub inline fn Block.add_blocker(edit self, coverage: [u32; 8], depths: [Depth; 8]) {
   claim every lane in 0..8 {

@@ -156,7 +156,22 @@ inline fn Grid.draw_strip(
 pub simd fn Grid.merge(edit self, other: Grid) {
   require other.width == @width, other.height == @height
 
-  for i in 0..@tiles.guaranteed.size { @tiles.merge_block(i, other.tiles) }
+  claim @is_no_farther_than(old self), @is_no_farther_than(other)
+  claim @gains_only_from(old self, other)
+
+  for i in 0..@tiles.guaranteed.size {
+    invariant @is_no_farther_than(old self)
+    invariant every done in 0..i {
+      @tiles.block(done).is_merge_of((old self).tiles.block(done), other.tiles.block(done))
+    }
+
+    invariant every left in i..@tiles.guaranteed.size {
+      @tiles.block(left) == (old self).tiles.block(left)
+    }
+
+    @tiles.merge_block(i, other.tiles)
+  }
+
   for band in 0..bands_down(@height) { @summarize(0, blocks_across(@width), band) }
   @settle()
 }
@@ -312,6 +327,19 @@ pub spec fn Grid.gains_only(self, before: Grid, scanner: Scanner) -> Bool {
       @depth_at(x, y) >= min(before.depth_at(x, y), scanner.depth_at(x, y))
     }
   }
+}
+
+// No pixel is blocked any nearer than it was, except as far as it is in the other grid.
+pub spec fn Grid.gains_only_from(self, before: Grid, other: Grid) -> Bool {
+  @width == before.width
+    and @height == before.height
+    and @width == other.width
+    and @height == other.height
+    and every y in 0..@height {
+      every x in 0..@width {
+        @depth_at(x, y) >= min(before.depth_at(x, y), other.depth_at(x, y))
+      }
+    }
 }
 
 pub spec fn Grid.has_same_depths(self, before: Grid) -> Bool {

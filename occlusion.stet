@@ -135,6 +135,19 @@ pub simd fn Buffer.add_mesh(
 // Adds another buffer's blockers to this one's. Both have to have the same size and depth range,
 // and to have begun their frames with the same camera. Otherwise nothing is added.
 pub fn Buffer.merge(edit self, other: Buffer) fails Mismatch {
+  spec is_same_size = other.width() == (old self).width() and other.height() == (old self).height()
+
+  claim succeeds
+    == (is_same_size and other.depth_range == @depth_range and other.camera.matches(@camera))
+
+  claim if fails { identical(self, old self) }
+  claim if succeeds {
+    @grid.is_no_farther_than(old @grid) and @grid.is_no_farther_than(other.grid)
+  }
+
+  claim if succeeds { @grid.gains_only_from(old @grid, other.grid) }
+  claim never allocates
+
   if other.width() != @width() or other.height() != @height() { fail :size }
   if other.depth_range != @depth_range { fail :depth_range }
 

@@ -60,6 +60,13 @@ pub inline fn Projection.placed(self, placement: Mat4<F32>) -> Projection {
 
 // Like `==`, except that a NaN matches a NaN, so that any camera matches itself.
 pub fn Projection.matches(self, other: Projection) -> Bool {
+  claim if identical(self, other) { result }
+  claim if result {
+    every k in 0..16 {
+      @entries[k] == other.entries[k] or @entries[k].is_nan() and other.entries[k].is_nan()
+    }
+  }
+
   are_alike(@entries, other.entries) and are_alike(@weights, other.weights)
 }
 

@@ -112,6 +112,9 @@ pub inline fn Tiles.cover(edit self, i: Size, depths: [Depth; 8]) {
 pub inline fn Tiles.merge_block(edit self, i: Size, other: Tiles) {
   require i < @guaranteed.size, i < other.guaranteed.size
 
+  claim @is_no_farther_than(old self), @differs_only_at(old self, i)
+  claim @block(i).is_merge_of((old self).block(i), other.block(i))
+
   block = other.block(i)
   @cover(i, block.guaranteed)
   if other.slots[i] != 0 { _ = @add_blocker(i, block.masks, block.partial) }
