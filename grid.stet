@@ -160,7 +160,6 @@ pub simd fn Grid.merge(edit self, other: Grid) {
   claim @gains_only_from(old self, other)
 
   for i in 0..@tiles.guaranteed.size {
-    invariant @is_no_farther_than(old self)
     invariant every done in 0..i {
       @tiles.block(done).is_merge_of((old self).tiles.block(done), other.tiles.block(done))
     }
