@@ -33,6 +33,7 @@ fn main() {
 | `begin_frame(view_projection)` | Forgets the blockers, and sets the camera. It may be perspective or orthographic, and its far plane may be at infinity. |
 | `add_triangle(corners, facing)` | Adds one blocker. Both its sides block, unless `facing` is `:counterclockwise` or `:clockwise`. |
 | `add_mesh(vertices, triangles, facing, placement)` | Adds many, moved by an optional matrix. It fails with `MissingVertex` if an index is out of range. |
+| `merge(other)` | Adds another buffer's blockers. It fails with a `Mismatch`, and changes nothing, if their `:size`, `:depth_range` or `:camera` differs. |
 | `is_visible(box)`, `is_visible_at(box, placement)` | Returns false if the box is behind blockers or out of view. |
 | `guaranteed_depth(x, y)`, `depth_at(x, y)` | Read a tile's depth or a pixel's, for a debug view. |
 
@@ -115,12 +116,66 @@ An object is still asked about alone if it's visible, or if its neighborhood rea
 blocker's edge or across the near plane. So a million that fill a wall's shadow to within two pixels
 of its edge are listed only 4 or 5 times as fast as asking about each.
 
+## Merging buffers
+A game can deal its blockers out among several buffers, fill those side by side, and merge them
+before it asks about anything. Begin each one's frame with the same matrix, even if it gets no
+blockers. A merge leaves the other buffer as it was, and more blockers or merges may follow.
+
+```stet
+import parallel
+import vectors { vec3 }
+import extra/space { Bounds, Mat4 }
+import game/occlusion { Buffer }
+
+fn fill(edit buffer: Buffer, camera: Mat4<F32>, from: F32, to: F32, z: F32) {
+  buffer.begin_frame(camera)
+  buffer.add_triangle([vec3(from, -2, z), vec3(to, -2, z), vec3(to, 2, z)])
+  buffer.add_triangle([vec3(from, -2, z), vec3(to, 2, z), vec3(from, 2, z)])
+}
+
+fn main() {
+  var left = Buffer(640, 360, :zero_to_one), right = Buffer(640, 360, :zero_to_one)
+  camera = Mat4<F32>.perspective(1, 16.0 / 9.0, 0.1, 1000)
+
+  // Each wall is drawn on a thread of its own.
+  _ = parallel.both_complete(
+    () => fill(edit left, camera, -3, 0.5, -5),
+    () => fill(edit right, camera, -0.5, 3, -6),
+  )
+
+  // The sofa is partly behind each wall.
+  sofa = Bounds<F32> { low: vec3(-2, -1, -9), high: vec3(2, 0, -8) }
+  Console.print("{left.is_visible(sofa)} {right.is_visible(sofa)}")  // true true
+  left.merge(right)
+  Console.print("{left.is_visible(sofa)}")  // false
+}
+```
+
+These are a frame's averages in the walk through the town, from bench/walk/main.stet with and without
+the argument `merges`. Two buffers either take the blockers in turn, or each takes those that reach
+into its half of the view. They're filled on two cores of a virtual Xeon.
+
+| Resolution | Buffers | Clearing and adding | The merge | Visible, of 100,000 boxes |
+|-|-|-|-|-|
+| 640 by 360 | One | 0.25 ms | | 4,626 |
+| | Two, by halves | 0.33 ms | 0.012 ms | 4,639 |
+| | Two, in turn | 0.55 ms | 0.015 ms | 4,805 |
+| 1920 by 1080 | One | 0.47 ms | | 4,485 |
+| | Two, by halves | 0.57 ms | 0.07 ms | 4,487 |
+| | Two, in turn | 0.75 ms | 0.07 ms | 4,613 |
+
+**In this walk, two threads are slower than one,** so time your own game. One buffer skips most of
+its blockers, since they're behind nearer ones, but it can't skip those that only another buffer's
+would hide. Dealing by parts of the screen wastes much less than dealing in turn, and hides more.
+A merge itself takes nearly twice as long when the other buffer was filled on another core.
+
 ## How it works
 A tile is 8 by 4 pixels. It has a guaranteed depth for all of them, and a nearer depth for those in
 its 32-bit mask. A new blocker is merged into the mask, and once that's full the guarantee moves up.
 If the blocker is far in front of what the mask holds, the old coverage is discarded instead. One
 word operation tests all four rows of a tile, and eight tiles go side by side in a vector. The idea
-is from "Masked Software Occlusion Culling", by Hasselgren, Andersson and Akenine-Möller.
+is from "Masked Software Occlusion Culling", by Hasselgren, Andersson and Akenine-Möller. When two
+buffers are merged, each tile takes the nearer guarantee, and then the other's mask as a blocker.
 
 Most of a frame's work never reaches a tile. A pyramid keeps the farthest guaranteed depth for
 squares of every size. Each box gets a quick, loose estimate of its rectangle and depth, and one
@@ -151,12 +206,13 @@ if its extent is hidden by a stricter form of the exact test.
   without a placement. near_plane.stet defines that from the game's own matrices, in F64, so the
   proof doesn't cover a crossing that's too slight for an F64 to show. That an infinite box is
   visible is only tested.
-- **A box is never hidden wrongly, as far as pixels and whole-number depths go.** That has three
+- **A box is never hidden wrongly, as far as pixels and whole-number depths go.** That has four
   parts:
   - A frame begins with nothing blocked.
   - Adding a triangle or a mesh brings a pixel nearer only if one of those triangles' spans has that
     pixel, and then no nearer than that triangle's depth in the pixel's tile. That covers merging,
     discarding and storing the tiles, and every shortcut in drawing.
+  - A merge leaves no pixel nearer than the nearer of its depths in the two buffers.
   - A box is called hidden only if it was found to be out of view, or if every pixel of its
     rectangle is blocked nearer than its depth. That covers the pyramid and the search, for both the
     estimate's rectangle and the exact test's.
@@ -164,15 +220,20 @@ if its extent is hidden by a stricter form of the exact test.
   The proof stops at the floating-point geometry. It takes as given a triangle's spans and depths, a
   box's rectangle and depth, and the finding that a box is out of view.
 - A mesh is refused exactly if it names a missing vertex, and then nothing changes.
+- **After a merge that's accepted, each tile's guaranteed depth is at least as near as it was in
+  either buffer.**
+- **A merge that's refused changes nothing.** It's refused if the sizes, the depth ranges or the
+  cameras differ, and accepted if they're all the same. That's about the cameras as the buffers
+  store them. That those follow the game's matrices, and which reason is given, are only tested.
 - **A scene holds just what was set and not removed.** A change leaves the other objects as they
   were, the count follows it, and `remove` says whether the object was there.
 - **A scene lists only objects that are on the chosen layers and that the buffer calls visible,**
   and none twice. It leaves such an object out only if it lies in an extent whose footprint on the
   screen is hidden. That holds after any series of changes. The proof takes as given each object's
   extent, and each extent's footprint.
-- No numbers and no changes to a scene cause a panic. Beginning a frame, adding blockers and testing
-  boxes allocate nothing in a native build. A screen's size and a pixel's position are checked as
-  they're passed in, and panic if they're out of range.
+- No numbers, no merges and no changes to a scene cause a panic. Beginning a frame, adding blockers,
+  merging and testing boxes allocate nothing in a native build. A screen's size and a pixel's
+  position are checked as they're passed in, and panic if they're out of range.
 
 The lemmas are in proofs/. Most of them follow the estimate's rounding for the near-plane rule, so
 changing the order of its sums means changing them too.
@@ -191,7 +252,11 @@ and each box is slid to where it's only just hidden. The geometry also has tests
   are proved to be enough for the near plane, and only tested for the rest.
 
 **That the shortcuts change nothing** is tested against tests/plain.stet, which has none. Every
-pixel's depth and every answer has to be the same.
+pixel's depth and every answer has to be the same, after merges too.
+
+**That a merge keeps partial coverage** is only tested: two buffers' parts of a tile fill it, and a
+wall that's dealt among several buffers has no cracks. So is that merging an empty buffer changes
+nothing, and that merging into one gives it the other's depths.
 
 **That a scene never leaves out a visible object** is only tested, since it needs every object in a
 hidden extent to be hidden itself. Random crowds are compared with asking about each object. They
@@ -201,8 +266,8 @@ the list is in rising order and allocates nothing, and that a scene is as fast a
 should be (test/costs.sh).
 
 For a longer run than the gate's, build test/rules.stet, test/answers.stet or test/crowds.stet, and
-give it a number of scenes. After changing the scene's claims, run slow/game.sh, which proves them
-in a game that imports the package.
+give it a number of scenes. After changing a scene's or a merge's claims, run slow/game.sh, which
+proves them in a game that imports the package.
 
 A buffer that hid nothing would meet the proved rules too. It's only tested that walls do hide
 things, that a wall has no cracks, even with narrow strips far from the origin, and that huge or NaN

@@ -1,7 +1,7 @@
 #!/bin/sh
-# Adds the package to a new game, and proves programs that each use just a part of a scene. A game's
-# build proves the package's types again, but only from the code that the game reaches. Run this
-# from the package's folder.
+# Adds the package to a new game, and proves programs that each use just a part of a scene, or a
+# merge. A game's build proves the package's types again, but only from the code that the game
+# reaches. Run this from the package's folder.
 set -e
 package=$PWD
 folder=$(mktemp -d)
@@ -11,6 +11,7 @@ cd "$folder/game"
 stet add "$package" game/occlusion
 
 for call in \
+  'var buffer = Buffer(8, 8, :zero_to_one); buffer.merge(Buffer(8, 8, :zero_to_one))' \
   'scene.clear()' \
   'scene.remove(1)' \
   'Console.print("{scene.get(1) is none}")' \
