@@ -151,9 +151,9 @@ fn main() {
 }
 ```
 
-These are a frame's averages in the walk through the town, from bench/walk/main.stet with and without
-the argument `merges`. Two buffers either take the blockers in turn, or each takes those that reach
-into its half of the view. They're filled on two cores of a virtual Xeon.
+These are a frame's averages in the walk through the town, from bench/walk/main.stet with and
+without the argument `merges`. Two buffers either take the blockers in turn, or each takes those
+that reach into its half of the view. They're filled on two cores of a virtual Xeon.
 
 | Resolution | Buffers | Clearing and adding | The merge | Visible, of 100,000 boxes |
 |-|-|-|-|-|
