@@ -201,39 +201,45 @@ extent: the box around its objects in the world, and a bound on their rounding. 
 if its extent is hidden by a stricter form of the exact test.
 
 ## What's proved
-- **Adding a blocker never moves a tile's guaranteed depth farther away.**
-- **A box that crosses or touches the near plane is visible,** for any finite numbers, and with or
-  without a placement. near_plane.stet defines that from the game's own matrices, in F64, so the
-  proof doesn't cover a crossing that's too slight for an F64 to show. That an infinite box is
-  visible is only tested.
-- **A box is never hidden wrongly, as far as pixels and whole-number depths go.** That has four
-  parts:
-  - A frame begins with nothing blocked.
-  - Adding a triangle or a mesh brings a pixel nearer only if one of those triangles' spans has that
-    pixel, and then no nearer than that triangle's depth in the pixel's tile. That covers merging,
-    discarding and storing the tiles, and every shortcut in drawing.
-  - A merge leaves no pixel nearer than the nearer of its depths in the two buffers.
-  - A box is called hidden only if it was found to be out of view, or if every pixel of its
-    rectangle is blocked nearer than its depth. That covers the pyramid and the search, for both the
-    estimate's rectangle and the exact test's.
+The main rule, that a box is never called hidden if a full depth buffer would show it, is only
+partly proved. **The proofs take the geometry as given:** which pixels a triangle covers and how
+deep it is, where a box or a scene's group lies on the screen, and whether it's out of view. That's
+only tested, apart from the rule about the near plane.
 
-  The proof stops at the floating-point geometry. It takes as given a triangle's spans and depths, a
-  box's rectangle and depth, and the finding that a box is out of view.
+Blockers and boxes:
+- **A pixel is blocked only by what was added.** A frame begins with nothing blocked. A triangle
+  blocks only the pixels that it covers, and no nearer than its own depth in each tile.
+- **A box is called hidden only if it's out of view, or is behind blockers at every pixel** of its
+  rectangle on the screen.
+- **A box that crosses or touches the near plane is visible,** with or without a placement. That's
+  proved for finite numbers, and for any crossing that shows when it's worked out in F64.
+- **Adding a blocker never moves a tile's guaranteed depth farther away.**
 - A mesh is refused exactly if it names a missing vertex, and then nothing changes.
+
+Merges:
 - **After a merge that's accepted, each tile's guaranteed depth is at least as near as it was in
-  either buffer.**
-- **A merge that's refused changes nothing.** It's refused if the sizes, the depth ranges or the
-  cameras differ, and accepted if they're all the same. That's about the cameras as the buffers
-  store them. That those follow the game's matrices, and which reason is given, are only tested.
+  either buffer.** No pixel is blocked nearer than the nearer of its two depths.
+- **A merge that's refused changes nothing.**
+- A merge is refused if the sizes, the depth ranges or the stored cameras differ, and accepted if
+  they're all the same. So a buffer from an earlier frame is accepted if the camera hasn't moved.
+  It's only tested that a buffer stores the game's whole camera, and that the reason given is right.
+
+Scenes:
 - **A scene holds just what was set and not removed.** A change leaves the other objects as they
   were, the count follows it, and `remove` says whether the object was there.
 - **A scene lists only objects that are on the chosen layers and that the buffer calls visible,**
-  and none twice. It leaves such an object out only if it lies in an extent whose footprint on the
-  screen is hidden. That holds after any series of changes. The proof takes as given each object's
-  extent, and each extent's footprint.
-- No numbers, no merges and no changes to a scene cause a panic. Beginning a frame, adding blockers,
-  merging and testing boxes allocate nothing in a native build. A screen's size and a pixel's
-  position are checked as they're passed in, and panic if they're out of range.
+  and none twice. That it lists all of them is only partly proved: one is left out only if a box
+  around it is hidden or out of view, by the test for groups.
+
+Panics and memory:
+- No numbers, no merges and no changes to a scene cause a panic, except a screen's size or a
+  pixel's position that's out of range.
+- Beginning a frame, adding blockers, merging and testing boxes allocate nothing in a native build.
+  But the game's own code copies a whole buffer if it says `buffers[0].merge(buffers[i])`. Write
+  `buffers.edit_two(0, i, (a, b) => a.merge(b))` instead.
+
+It isn't proved that anything gets hidden. Nor does a hidden box always stay so: a later blocker or
+merge can make it visible again, unless it's behind its tiles' guaranteed depths.
 
 The lemmas are in proofs/. Most of them follow the estimate's rounding for the near-plane rule, so
 changing the order of its sums means changing them too.
@@ -269,6 +275,5 @@ For a longer run than the gate's, build test/rules.stet, test/answers.stet or te
 give it a number of scenes. After changing a scene's or a merge's claims, run slow/game.sh, which
 proves them in a game that imports the package.
 
-A buffer that hid nothing would meet the proved rules too. It's only tested that walls do hide
-things, that a wall has no cracks, even with narrow strips far from the origin, and that huge or NaN
-coordinates hide nothing wrongly.
+It's also only tested that walls do hide things, that a wall has no cracks, even with narrow strips
+far from the origin, and that huge, infinite or NaN coordinates hide nothing wrongly.
