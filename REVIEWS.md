@@ -49,3 +49,57 @@ three can make a visible object vanish, with no warning. The rest only cost time
 7. **A merge can make a hidden box visible,** as NOTES.md says a later blocker can. A's wall ends at
    x = 0.06, and hides the box from (-1, -1, -9) to (0.02, 0, -8). B has a post from
    (0.12, -2, -9.5) to (0.18, 2, -9.5). Once B is merged into A, the box is visible.
+
+## 2027-01-07, at 4fc4b44
+**No bug found.** This second review looked where the first didn't, again from a separate game.
+
+### What was tried
+- Six builds of one game: plain, without AVX-512, `--dev`, `--min`, JavaScript and Wasm. On 600
+  random frames with meshes, facings, odd numbers and merges, all gave the same depths and lists.
+- 9,000 such frames in the plain build. Buffers that were reused and filled in parallel matched new
+  ones that were filled in turn. Listing in parallel matched asking about each, a copied scene kept
+  its list, and merging a buffer with itself changed nothing.
+- `facing`, on a closed cube from 3,000 places inside and outside it. From inside, only its back
+  faces blocked, and they blocked every pixel. From outside, they never hid its core.
+- Seven games that each use a part of the package. All pass `stet release`, but see 2 below.
+- 20 million objects streamed through a scene that holds a few thousand, in 13 MB and at a steady
+  speed. Ten million at once took 190 bytes each, and under a microsecond to add or remove.
+- A merge at 32,768 by 32,768, 20,000 long slivers, 20,000 walls from far to near, and the demo.
+
+### For the owner to decide
+Unless a case says otherwise, it has the README's first buffer and camera. Only 4 can make anything
+vanish.
+
+1. **A lone flat wall can have a crack, if it's seen at a glancing angle and added far end first.**
+   Rule 4 of NOTES.md says that it can't, and the README says that's tested. But NOTES.md also lets
+   a tile discard coverage "at very different depths", and it errs the safe way. Which rule wins?
+   - For d = 64, 56, and so on to 0, take the vertices (d / 32 - 0.5, -20, -d) and then
+     (d / 32 - 0.5, 20, -d). For a = 0, 2, and so on to 14, the mesh has the triangles
+     [a, a + 2, a + 3] and [a, a + 3, a + 1]. Pixels 323 to 327 of row 180 are then at depth 1, and
+     the box from (-10, -1, -501) to (8, 1, -500) is visible. With d rising, or with the wall in one
+     piece, those pixels are blocked and the box is hidden.
+   - Beside a wall that's 100 long, in ten panels, 114 of 800 views had such a crack. None did with
+     the nearest panel first, as the README advises, but a fixed mesh can be seen from either end.
+2. **A game that says `must not panic` can't be released with this package,** though the README
+   calls it proved not to panic. Put that line above the README's first example, and `stet release`
+   rejects it for unproved guards in the package, starting at pyramid.stet:82. A game that only
+   makes a buffer fails too, even with `--thorough` or after `stet prove deps`. That same program is
+   proved inside this project, so the fault may be the toolchain's, though a tiny package of mine
+   had no such trouble. `must only panic explicitly` works. No panic was seen.
+3. **Listing is slower than asking about each when much is visible.** The README only shows scenes
+   where it's faster. With no blockers, 100,000 cubes in view take 2.5 times as long to list (13 ms
+   against 5), and a million on the ground around the camera, with a quarter visible, take 1.3 to
+   1.6 times. With 99% of a million far behind a wall, and the rest in one cluster before it,
+   listing is 8 or 9 times as fast. NOTES.md promises 20 if "nearly all" are hidden. Is 99% that?
+4. **A light that clamps its depths loses shadows.** The README offers a scene for each light, and
+   shadow maps often clamp what's before the near plane instead of clipping it. With
+   `orthographic(-4, 4, -3, 3, 0, 100)`, the box from (-1, -1, 1) to (1, 1, 2) isn't visible, though
+   it would cast a shadow there. That follows NOTES.md, but the README gives no warning.
+5. **Reversed Z gains no precision,** as NOTES.md says. With the near plane at 0.01 and no far one,
+   a wall at 1,000 doesn't hide a box that's 10 behind it, nor one at 5,000 a box that's 300 behind.
+6. **Two of the lines in NOTES.md are a little too strong,** which does no harm.
+   - Cameras needn't match "number for number". Reversed-Z ones with the near plane at 0.1 merge if
+     one's far plane is at 1e15 and the other's is at infinity. A buffer that hasn't begun a frame
+     also merges with one that began with a matrix of zeros.
+   - A box that's off the screen can be visible. One that's a quarter of a pixel above it is, though
+     one that's as far to its left isn't.
