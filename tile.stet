@@ -38,6 +38,14 @@ pub inline fn Tile.with_blocker(self, coverage: u32, depth: Depth) -> Tile {
   claim if coverage == all_pixels { result.guaranteed <= depth }
   claim if (coverage | @mask) == all_pixels { result.guaranteed <= max(depth, @partial) }
 
+  // Until a tile has a guarantee, blockers that don't overlap lose no pixel. So a wall's triangles
+  // leave no crack, however their depths differ.
+  claim if @guaranteed == far_depth and coverage & @mask == 0 {
+    every bit in 0..32 {
+      if has_bit32(coverage | @mask, bit) { result.depth_at(bit) <= max(depth, @partial) }
+    }
+  }
+
   is_nearer = depth < @partial
   new_pixels = if is_nearer { coverage } else { coverage & ~@mask }
   helps = (new_pixels != 0) & (depth < @guaranteed)

@@ -1,8 +1,9 @@
 // A flat wall that's alone in a buffer has no cracks.
 import occlusion { Buffer, Side }
-import random
+import random { Rng }
 import vectors { Vec3, vec3 }
-import extra/space { Bounds, Mat4 }
+import extra/space { Bounds, Mat4, Quat }
+import ./scene { scatter }
 
 type Order = as_given | reversed | shuffled
 
@@ -64,4 +65,71 @@ test "a wall of 50 panels beside the camera hides what's behind it" {
 
   buffer = with_strip(pairs, each(Order.all), 320, 180)
   expect not buffer.is_visible(Bounds { low: vec3(12, -5, -905), high: vec3(16, 5, -900) })
+}
+
+// The size of the screen for random walls.
+const columns = 40
+const rows = 20
+
+// A wall runs away from the eye, past it at any distance and tilted any way. It may cross the near
+// plane or the far one.
+data Wall { vertices: List<Vec3<F32>>, triangles: List<[u32; 3]>, placement: Mat4<F32> }
+
+fn any_wall(edit rng: Rng, eye: Vec3<F32>) -> Wall {
+  length = [F32(10), 200, 999, 1500][rng.below(4)]
+  cuts = List.filled_by(3 + rng.below(8), _ => length * F32(rng.float()).powi(3) - 1.0).sorted()
+  half = [F32(1), 20, 300][rng.below(3)]
+  turn = scatter(edit rng, 1) * vec3(F32(0.3), 0.3, 3)
+  beside = vec3(F32(0.02 * F64(500).pow(rng.float())), 0, 0)
+  vertices = cuts.flat_map(d => [vec3(0, -half, -d) + beside, vec3(0, half, -d) + beside])
+  placement =
+    Mat4.from_scale_rotation_translation(vec3(F32(1), 1, 1), Quat.from_rotation_vector(turn), eye)
+  var wall = Wall { vertices, triangles: strip_of(vertices.size), placement }
+
+  // It may have a back, whose panels are cut along their other diagonals. Or its vertices may be
+  // rounded into the world, which leaves it only as flat as an F32 allows.
+  if rng.chance(0.5) {
+    for a in u32(0)..u32(vertices.size - 2) by 2 {
+      wall.triangles.extend([[a, a + 1, a + 2], [a + 1, a + 3, a + 2]])
+    }
+  } else if rng.chance(0.5) {
+    wall.vertices = vertices.map(vertex => placement.transform_point(vertex))
+    wall.placement = Mat4.identity()
+  }
+
+  wall
+}
+
+fn Wall.depths(self, empty: Buffer, triangles: [[u32; 3]]) -> List<F64> {
+  var buffer = copy empty
+  buffer.add_mesh(@vertices, triangles, placement: @placement) catch e { panic("{e}") }
+  List.filled_by(columns * rows, i => buffer.depth_at(i % columns, i / columns))
+}
+
+fn tile_of(pixel: Int) -> Int { pixel / columns / 4 * columns + pixel % columns / 8 }
+
+// A tile has too few depths to keep each triangle's, so a pixel may get the farthest in its tile.
+test "a flat wall blocks every pixel that one of its triangles would alone, in any order" (
+  seed: u64,
+) {
+  var rng = random.new(seed), empty = Buffer(columns, rows, :zero_to_one)
+  eye = scatter(edit rng, [F32(0), 100, 50_000][rng.below(3)])
+  view = Mat4.from_scale_rotation_translation(vec3(F32(1), 1, 1), Quat.identity(), -eye)
+  empty.begin_frame(Mat4<F32>.perspective([F32(0.1), 1][rng.below(2)], 2, 0.1, 1000).times(view))
+  var wall = any_wall(edit rng, eye)
+  var is_blocked = [false; columns * rows], farthest = [0.0; columns * rows]
+  for triangle in wall.triangles {
+    for i, depth in wall.depths(empty, [triangle]) {
+      if depth == 1.0 { continue }
+      is_blocked[i] = true
+      farthest[tile_of(i)] = max(farthest[tile_of(i)], depth)
+    }
+  }
+
+  for order in Order.all {
+    arrange(edit wall.triangles, order, seed)
+    for i, depth in wall.depths(empty, wall.triangles) {
+      expect if is_blocked[i] { depth <= farthest[tile_of(i)] } else { depth == 1.0 }
+    }
+  }
 }
