@@ -17,8 +17,10 @@
      never by 1/256 of a pixel.
 2. A box that crosses the camera's near plane counts as visible, even if it's off to one side.
 3. Adding a blocker never moves a tile's guaranteed depth farther away.
-4. A flat wall hides what is well behind it, with no cracks between its triangles or at the screen's
-   edges, so long as those triangles block at all (see below).
+4. A flat wall that's alone in a buffer hides what is well behind it, with no cracks between its
+   triangles or at the screen's edges. That holds at any angle and in any order, so long as those
+   triangles block at all (see below). Coverage may be discarded where the wall shares a tile with
+   other blockers, or where a glancing wall is dealt among merged buffers.
 5. Odd numbers, such as NaN or huge coordinates, never crash the game or make an object vanish.
 6. A scene's list has exactly the objects on the chosen layers that the buffer calls visible when
    it's asked about each, once each, however the scene came to hold them.
@@ -37,7 +39,8 @@
   edge differently from the ideal buffer. That doesn't help in a slit that's under a pixel wide.
 - Depths have 24 bits. A box has to be two or three steps behind a blocker to be hidden, so a wall
   never hides its own box. That holds for reversed Z too.
-- The part of a blocker that's before the near plane or beyond the far one blocks nothing.
+- The part of a blocker that's before the near plane or beyond the far one blocks nothing. Nor does
+  a triangle block in a tile where it runs past the far plane.
 - A triangle blocks nothing if it has a NaN or an infinity, or if its numbers overflow. Nor does it
   if rounding could move its edges by 1/256 of a pixel or its depth by 1/256 of the range, as for a
   speck or one that's seen edge-on. A box with a NaN or an infinity is visible.
@@ -45,9 +48,9 @@
   under about 1/6 of a pixel across at 1920 by 1080, half a pixel at 3840 by 2160, or 11 pixels on
   the widest screen, or a sliver of the same area.
 - Clip space's y points up, and there's no setting for it.
-- Where blockers at very different depths meet in a tile, it may discard some coverage, so what's
-  hidden can depend on their order. A later blocker can even make a hidden box visible again, though
-  never one that's behind its tiles' guaranteed depths.
+- Where separate blockers at very different depths meet in a tile, it may discard some coverage, so
+  what's hidden can depend on their order. A later blocker can even make a hidden box visible again,
+  though never one that's behind its tiles' guaranteed depths.
 - Until the first frame begins, every box is visible.
 - A merge is refused if the sizes, the depth ranges or the cameras differ, and names the first of
   those that does. Cameras have to match number for number, though 0 matches -0 and a NaN matches a

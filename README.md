@@ -41,6 +41,10 @@ Blockers have to be opaque, and no larger than what the game draws. Add the near
 faster and hides more. The answers are for a screen of the buffer's size, so a larger one may show
 an object through a gap that falls between the buffer's pixels.
 
+A flat wall that's alone in a buffer has no cracks, at any angle and in any order of its triangles.
+Coverage may still be discarded where it shares a tile of 8 by 4 pixels with other blockers, or
+where a glancing wall is dealt among merged buffers. That can only make a hidden box visible.
+
 If the game culls its blockers' back faces, pass `facing`. That's the order of the corners after all
 the matrices, with clip space's y pointing up. So swap it if your projection flips y, as is usual in
 Vulkan, and for a placement that mirrors a mesh if your engine makes up for that. Otherwise the
@@ -172,10 +176,11 @@ A merge itself takes nearly twice as long when the other buffer was filled on an
 ## How it works
 A tile is 8 by 4 pixels. It has a guaranteed depth for all of them, and a nearer depth for those in
 its 32-bit mask. A new blocker is merged into the mask, and once that's full the guarantee moves up.
-If the blocker is far in front of what the mask holds, the old coverage is discarded instead. One
-word operation tests all four rows of a tile, and eight tiles go side by side in a vector. The idea
-is from "Masked Software Occlusion Culling", by Hasselgren, Andersson and Akenine-Möller. When two
-buffers are merged, each tile takes the nearer guarantee, and then the other's mask as a blocker.
+If the blocker is far in front of what the mask holds, the old coverage is discarded instead, unless
+that could crack a flat wall. One word operation tests all four rows of a tile, and eight tiles go
+side by side in a vector. The idea is from "Masked Software Occlusion Culling", by Hasselgren,
+Andersson and Akenine-Möller. When two buffers are merged, each tile takes the nearer guarantee, and
+then the other's mask as a blocker.
 
 Most of a frame's work never reaches a tile. A pyramid keeps the farthest guaranteed depth for
 squares of every size. Each box gets a quick, loose estimate of its rectangle and depth, and one
@@ -214,6 +219,8 @@ Blockers and boxes:
 - **A box that crosses or touches the near plane is visible,** with or without a placement. That's
   proved for finite numbers, and for any crossing that shows when it's worked out in F64.
 - **Adding a blocker never moves a tile's guaranteed depth farther away.**
+- Until a tile has a guaranteed depth, it keeps every pixel of blockers that don't overlap. That's
+  one step toward a wall with no cracks, and the rest is only tested.
 - A mesh is refused exactly if it names a missing vertex, and then nothing changes.
 
 Merges:
@@ -275,5 +282,8 @@ For a longer run than the gate's, build test/rules.stet, test/answers.stet or te
 give it a number of scenes. After changing a scene's or a merge's claims, run slow/game.sh, which
 proves them in a game that imports the package.
 
-It's also only tested that walls do hide things, that a wall has no cracks, even with narrow strips
-far from the origin, and that huge, infinite or NaN coordinates hide nothing wrongly.
+**That a lone flat wall has no cracks** is tested on random walls at glancing angles, in any order,
+with two sides, and with narrow strips far from the origin.
+
+It's also only tested that walls do hide things, and that huge, infinite or NaN coordinates hide
+nothing wrongly.

@@ -51,10 +51,15 @@ pub spec fn Block.is_merge_of(self, a: Block, b: Block) -> Bool {
   }
 }
 
-// Adds a blocker, given its coverage and its farthest depth in each tile.
-pub inline fn Block.add_blocker(edit self, coverage: [u32; 8], depths: [Depth; 8]) {
+// Adds a blocker, given its coverage, its farthest depth and its plane's in each tile.
+pub inline fn Block.add_blocker(
+  edit self,
+  coverage: [u32; 8],
+  depths: [Depth; 8],
+  planes: [Depth; 8],
+) {
   claim every lane in 0..8 {
-    @tile(lane) == (old self).tile(lane).with_blocker(coverage[lane], depths[lane])
+    @tile(lane) == (old self).tile(lane).with_blocker(coverage[lane], depths[lane], planes[lane])
   }
 
   claim every lane in 0..8 { @guaranteed[lane] <= (old self).guaranteed[lane] }
@@ -62,7 +67,7 @@ pub inline fn Block.add_blocker(edit self, coverage: [u32; 8], depths: [Depth; 8
 
   var next = empty_block
   for lane in 0..8 {
-    tile = @tile(lane).with_blocker(coverage[lane], depths[lane])
+    tile = @tile(lane).with_blocker(coverage[lane], depths[lane], planes[lane])
     next.masks[lane] = tile.mask
     next.partial[lane] = tile.partial
     next.guaranteed[lane] = tile.guaranteed

@@ -142,7 +142,8 @@ inline fn Grid.draw_strip(
       }
 
       spec before = self
-      has_moved |= @tiles.add_blocker(row + column, tile_masks(rows), depths)
+      planes = scanner.plane_depths(left, top)
+      has_moved |= @tiles.add_blocker(row + column, tile_masks(rows), depths, planes)
       proof block_is_drawn(before, @tiles, scanner, column, strip, tile_masks(rows))
     }
 

@@ -1,6 +1,6 @@
 // A blocker as it lies on the screen. The center of the pixel in column x and row y is at (x, y).
 import ./block { block_height, block_width, lane_left, lane_of, lane_top }
-import ./tile { Depth, far_depth, tile_height, tile_width }
+import ./tile { Depth, far_depth, rough_mark, tile_height, tile_width }
 
 // The largest render target that graphics cards have.
 pub const max_side = 32_768
@@ -25,6 +25,7 @@ pub data Polygon {
   edges: [Linear; 4],
   depth: Linear,
   farthest: F64,
+  is_rough: Bool = false,
   top: Coordinate,
   bottom: Coordinate,
   // It may also be known to lie in columns `left..right`, and to give no tile a depth before
@@ -44,6 +45,7 @@ pub type Scanner {
   tile_offsets: [F64; 8],
   least_offset: F64,
   farthest: Depth,
+  mark: Depth,
   width: Coordinate,
   last_row: F64,
 }
@@ -85,6 +87,7 @@ pub inline fn Scanner.new(polygon: Polygon, width: Side, height: Side) -> Scanne
   }
 
   [a, b, c, d] = polygon.edges
+  mark: Depth = if polygon.is_rough { rough_mark } else { 0 }
   Scanner {
     edges: [Edge.of(a), Edge.of(b), Edge.of(c), Edge.of(d)],
     depth,
@@ -93,7 +96,8 @@ pub inline fn Scanner.new(polygon: Polygon, width: Side, height: Side) -> Scanne
       lesser(tile_offsets[0], tile_offsets[3]),
       lesser(tile_offsets[4], tile_offsets[7]),
     ),
-    farthest: to_depth(polygon.farthest + 1.0),
+    farthest: min(to_depth(polygon.farthest + 1.0) | mark, far_depth),
+    mark,
     width: i32(width),
     last_row: F64(height - 1),
   }
@@ -131,12 +135,16 @@ inline fn column_from(x: F64, width: Coordinate) -> Coordinate {
 
 // A depth for each tile of the block at (left, top), that the polygon is nowhere beyond.
 pub inline fn Scanner.tile_depths(self, left: Int, top: Int) -> [Depth; 8] {
+  var depths = @plane_depths(left, top)
+  for lane in 0..8 { depths[lane] = min(depths[lane] | @mark, @farthest) }
+  depths
+}
+
+// The same for the polygon's plane, which may go on past its farthest corner.
+pub inline fn Scanner.plane_depths(self, left: Int, top: Int) -> [Depth; 8] {
   at_block = @block_depth(left, top)
   var depths: [Depth; 8] = [0; 8]
-  for lane in 0..8 {
-    depths[lane] = min(to_depth(at_block + @tile_offsets[lane]), @farthest)
-  }
-
+  for lane in 0..8 { depths[lane] = to_depth(at_block + @tile_offsets[lane]) }
   depths
 }
 

@@ -5,7 +5,7 @@ const last_row: u32 = 0xff00_0000
 
 fn tile_after(blockers: [(u32, Depth)]) -> Tile {
   var tile = Tile { mask: 0, partial: far_depth, guaranteed: far_depth }
-  for (coverage, depth) in blockers { tile = tile.with_blocker(coverage, depth) }
+  for (coverage, depth) in blockers { tile = tile.with_blocker(coverage, depth, depth) }
   tile
 }
 
@@ -25,11 +25,29 @@ test "partial coverage is discarded for a blocker that's far in front of it" {
     == Tile { mask: last_row, partial: 20, guaranteed: 100 }
 }
 
+test "with no guarantee, it's discarded only for a blocker that overlaps it and is on another plane" {
+  far: Depth = far_depth - 10
+  before = tile_after([(top, far)])
+  overlapping = first_row | last_row
+  expect before.with_blocker(overlapping, 20, 20) == tile_after([(overlapping, 20)])
+  expect before.with_blocker(overlapping, 20, far) == tile_after([(top | last_row, far)])
+  expect before.with_blocker(last_row, 20, 20) == tile_after([(top | last_row, far)])
+
+  // This one leaves no pixel bare.
+  expect before.with_blocker(top, 20, far) == tile_after([(top, 20)])
+}
+
+test "nor is it discarded if rounding could account for the gap" {
+  (far, near) = each((i32(far_depth - 10), i32(far_depth - 1000)), (far_depth - 65, 20))
+  expect tile_after([(top, far), (first_row | last_row, near)])
+    == tile_after([(top | last_row, far)])
+}
+
 test "a blocker that's already hidden changes nothing" {
   before = tile_after([(all_pixels, 100), (top, 20)])
-  expect before.with_blocker(bottom, 100) == before
-  expect before.with_blocker(first_row, 50) == before
-  expect before.with_blocker(0, 1) == before
+  expect before.with_blocker(bottom, 100, 100) == before
+  expect before.with_blocker(first_row, 50, 50) == before
+  expect before.with_blocker(0, 1, 1) == before
 }
 
 test "something as deep as a blocker can be seen, and something deeper can't" {

@@ -70,13 +70,14 @@ pub inline fn Tiles.block(self, i: Size) -> Block {
   Block { masks: layer.masks, partial: layer.partial, guaranteed: @guaranteed[i] }
 }
 
-// Adds a blocker to a block, given its coverage and its farthest depth in each tile. Returns
-// whether any guarantee moved.
+// Adds a blocker to a block, given its coverage, its farthest depth and its plane's in each tile.
+// Returns whether any guarantee moved.
 pub inline fn Tiles.add_blocker(
   edit self,
   i: Size,
   coverage: [u32; 8],
   depths: [Depth; 8],
+  planes: [Depth; 8],
 ) -> Bool {
   require i < @guaranteed.size
 
@@ -84,7 +85,7 @@ pub inline fn Tiles.add_blocker(
   claim @block(i).gains_only((old self).block(i), coverage, depths)
 
   var block = @block(i)
-  block.add_blocker(coverage, depths)
+  block.add_blocker(coverage, depths, planes)
   is_new = u32(@slots[i] == 0)
   @used += is_new
   @slots[i] += is_new * @used
@@ -108,7 +109,8 @@ pub inline fn Tiles.cover(edit self, i: Size, depths: [Depth; 8]) {
 }
 
 // Adds what another screen's block `i` holds to this one's. The guarantees go first, so that a mask
-// which they hide can't hold back one that's in front of them.
+// which they hide can't hold back one that's in front of them. A mask has no plane, so it's taken
+// to face the camera.
 pub inline fn Tiles.merge_block(edit self, i: Size, other: Tiles) {
   require i < @guaranteed.size, i < other.guaranteed.size
 
@@ -117,5 +119,7 @@ pub inline fn Tiles.merge_block(edit self, i: Size, other: Tiles) {
 
   block = other.block(i)
   @cover(i, block.guaranteed)
-  if other.slots[i] != 0 { _ = @add_blocker(i, block.masks, block.partial) }
+  if other.slots[i] != 0 {
+    _ = @add_blocker(i, block.masks, block.partial, block.partial)
+  }
 }

@@ -21,13 +21,13 @@ test "the stored blocks act as whole ones do" (steps: List<Step>) {
         }
 
         before = blocks[at].guaranteed
-        blocks[at].add_blocker(coverage, depths)
-        expect tiles.add_blocker(at, coverage, depths) == (blocks[at].guaranteed != before)
+        blocks[at].add_blocker(coverage, depths, depths)
+        expect tiles.add_blocker(at, coverage, depths, depths) == (blocks[at].guaranteed != before)
       }
       :cover(at, levels) => {
         for lane in 0..8 { depths[lane] = levels[lane] }
         tiles.cover(at, depths)
-        blocks[at].add_blocker(coverage, depths)
+        blocks[at].add_blocker(coverage, depths, depths)
       }
       :clear => {
         tiles.clear()

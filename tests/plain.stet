@@ -152,8 +152,11 @@ pub fn PlainBuffer.add(edit self, points: [Vec3<F32>; 3], facing: Facing, placem
         for x in max(start, column)..min(end, column + 8) { coverage |= u32(1) << (8 * k + x % 8) }
       }
 
-      deepest = min(tile_depth(plane, column, row), (farthest + doubt) * F64(far) + 1.0)
-      @tiles[@tile_of(column, row)].add(coverage, deepest.to_int_clamped(0, far))
+      of_plane = tile_depth(plane, column, row).to_int_clamped(0, far)
+      of_corner = ((farthest + doubt) * F64(far) + 1.0).to_int_clamped(0, far)
+      var deepest = min(of_plane, of_corner)
+      if doubt * F64(far) > 256.0 and deepest < far { deepest = deepest / 64 * 64 + 63 }
+      @tiles[@tile_of(column, row)].add(coverage, deepest, of_plane)
     }
   }
 }
@@ -161,12 +164,12 @@ pub fn PlainBuffer.add(edit self, points: [Vec3<F32>; 3], facing: Facing, placem
 // Each of the other's tiles is two blockers: one that covers it, and then its mask.
 pub fn PlainBuffer.merge(edit self, other: PlainBuffer) {
   for i, tile in other.tiles {
-    @tiles[i].add(all_pixels, tile.guaranteed)
-    @tiles[i].add(tile.mask, tile.partial)
+    @tiles[i].add(all_pixels, tile.guaranteed, tile.guaranteed)
+    @tiles[i].add(tile.mask, tile.partial, tile.partial)
   }
 }
 
-fn Tile.add(edit self, coverage: u32, depth: Int) {
+fn Tile.add(edit self, coverage: u32, depth: Int, of_plane: Int) {
   before = self
   is_full = (coverage | @mask) == all_pixels
   is_nearer = depth < @partial
@@ -179,7 +182,13 @@ fn Tile.add(edit self, coverage: u32, depth: Int) {
     return
   }
 
-  if is_nearer and (is_full or @partial - depth > before.guaranteed - @partial) {
+  var discards = @partial - depth > before.guaranteed - @partial
+  if before.guaranteed == far and @mask & ~coverage != 0 {
+    may_be_one_wall = coverage & @mask == 0 or @partial - of_plane <= 1024 or @partial % 64 == 63
+    discards = not may_be_one_wall and @partial - of_plane > far - @partial
+  }
+
+  if is_nearer and (is_full or discards) {
     (@mask, @partial) = (coverage, depth)
   } else if not is_full {
     (@mask, @partial) = (coverage | @mask, max(depth, @partial))

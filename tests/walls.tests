@@ -108,10 +108,19 @@ fn Wall.depths(self, empty: Buffer, triangles: [[u32; 3]]) -> List<F64> {
 
 fn tile_of(pixel: Int) -> Int { pixel / columns / 4 * columns + pixel % columns / 8 }
 
-// A tile has too few depths to keep each triangle's, so a pixel may get the farthest in its tile.
 test "a flat wall blocks every pixel that one of its triangles would alone, in any order" (
   seed: u64,
 ) {
+  expect_no_cracks(seed)
+}
+
+// These walls have backs, and slivers that rounding puts at over twice their distance.
+test "a two-sided wall has no crack, far from the origin" {
+  expect_no_cracks(each(37_963, 107_545, 112_936, 136_223, 160_243, 277_008))
+}
+
+// A tile has too few depths to keep each triangle's, so a pixel may get the farthest in its tile.
+fn expect_no_cracks(seed: u64) {
   var rng = random.new(seed), empty = Buffer(columns, rows, :zero_to_one)
   eye = scatter(edit rng, [F32(0), 100, 50_000][rng.below(3)])
   view = Mat4.from_scale_rotation_translation(vec3(F32(1), 1, 1), Quat.identity(), -eye)
