@@ -29,6 +29,7 @@
 8. After a merge that's accepted, each tile's guaranteed depth is at least as near as it was in
    either buffer. Rule 1 then holds for the blockers of both.
 9. A merge that's refused changes nothing, and no merge crashes the game.
+10. A game that says `must not panic` can be released, whichever of the package's calls it makes.
 
 ## Other rules
 - A screen's sides are from 1 to 32,768 pixels, and needn't be whole numbers of tiles.

@@ -240,7 +240,8 @@ Scenes:
 
 Panics and memory:
 - No numbers, no merges and no changes to a scene cause a panic, except a screen's size or a
-  pixel's position that's out of range.
+  pixel's position that's out of range. So a game can say `must not panic`, and test/release.sh
+  releases some that do.
 - Beginning a frame, adding blockers, merging and testing boxes allocate nothing in a native build.
   But the game's own code copies a whole buffer if it says `buffers[0].merge(buffers[i])`. Write
   `buffers.edit_two(0, i, (a, b) => a.merge(b))` instead.
@@ -279,8 +280,8 @@ the list is in rising order and allocates nothing, and that a scene is as fast a
 should be (test/costs.sh).
 
 For a longer run than the gate's, build test/rules.stet, test/answers.stet or test/crowds.stet, and
-give it a number of scenes. After changing a scene's or a merge's claims, run slow/game.sh, which
-proves them in a game that imports the package.
+give it a number of scenes. After changing a claim or a `require`, run slow/game.sh, which proves
+each part of the package in a game that imports it.
 
 **That a lone flat wall has no cracks** is tested on random walls at glancing angles, in any order,
 with two sides, and with narrow strips far from the origin.

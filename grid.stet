@@ -108,7 +108,7 @@ inline fn Grid.draw_strip(
   from: Size,
   to: Size,
 ) -> (Size, Size) {
-  proved require strip < blocks_down(@height), from < to, to <= blocks_across(@width)
+  proved require strip * block_height < @height, from < to, (to - 1) * block_width < @width
 
   claim @is_no_farther_than(old self), @gains_only(old self, scanner), result.1 <= to
 
@@ -178,7 +178,7 @@ pub simd fn Grid.merge(edit self, other: Grid) {
 
 // Sets the pyramid's cells for a range of a band's blocks. Each block has two.
 inline fn Grid.summarize(edit self, from: Size, to: Size, band: Size) {
-  proved require from < to, to <= blocks_across(@width), band < bands_down(@height)
+  proved require from < to, (to - 1) * block_width < @width, band * cell_side < @height
 
   claim @tiles == old @tiles, @width == old @width, @height == old @height
 
@@ -260,9 +260,9 @@ simd fn Grid.is_open_in_cells(
   cells: u64,
   depth: Depth,
 ) -> Bool {
-  proved require area.right <= @width, area.bottom <= @height, band < bands_down(@height)
+  proved require area.right <= @width, area.bottom <= @height, band * cell_side < @height
   proved require every k in 0..64 {
-    if has_bit(cells, k) { x + k < 2 * blocks_across(@width) }
+    if has_bit(cells, k) { (x + k) / 2 * block_width < @width }
   }
 
   claim result or every k in 0..64 {
@@ -302,7 +302,7 @@ inline fn Grid.is_open_in_block(
   depth: Depth,
 ) -> Bool {
   proved require area.right <= @width, area.bottom <= @height
-  proved require column < blocks_across(@width), strip < blocks_down(@height)
+  proved require column * block_width < @width, strip * block_height < @height
 
   claim result or every y in Int(area.top)..Int(area.bottom) {
     every x in Int(area.left)..Int(area.right) {

@@ -48,6 +48,9 @@ pub inline fn windows_along(cells: Count, level: Level) -> Count {
   ((cells - 1) >> max(level - cell_bits, 0)) + 1
 }
 
+// The last of a level's windows that starts at or before a cell.
+pub spec fn window_of(cell: Int, level: Level) -> Int { cell >> max(level - cell_bits, 0) }
+
 // A row has room for `Pyramid.join` to read past its end.
 fn stride_of(across: Count, level: Level) -> Stride {
   (windows_along(across, level) + 15) / 16 * 16 + 2
@@ -84,7 +87,7 @@ pub fn Layout.new(across: Count, down: Count) -> Layout {
 
 // Where a row of a level starts.
 pub inline fn Layout.row(self, level: Level, y: Size) -> Size {
-  proved require level >= cell_level, y < windows_along(@down, level) + 2
+  proved require level >= cell_level, y <= window_of(@down - 1, level) + 2
 
   claim result + @strides[level] <= @size
 

@@ -3,6 +3,9 @@
 
 pub module
 
+// A game that says this too can't use a guard's proof if that rests on a `proved require` which
+// calls ordinary code. So those call only spec functions, or else the guard gets a plain `require`.
+// test/release.sh checks that.
 must not panic
 
 import vectors { Vec3 }

@@ -3,7 +3,7 @@
 part proofs/pyramid
 
 import ./layout {
-  Count, Layout, Level, cell_bits, cell_level, cell_side, rows_are_apart, windows_along,
+  Count, Layout, Level, cell_bits, cell_level, cell_side, rows_are_apart, window_of, windows_along,
 }
 import ./polygon { max_side }
 import ./tile { Depth, far_depth }
@@ -94,9 +94,6 @@ pub inline fn Pyramid.set_band(
   cells_of: fn(Size) -> (Depth, Depth),
 ) {
   proved require from < to, 2 * to <= @layout.across, y < @layout.down
-  proved require every column in from..to {
-    cells_of(column).0 <= @cell(2 * column, y) and cells_of(column).1 <= @cell(2 * column + 1, y)
-  }
 
   claim @layout == old @layout
   claim every band in 0..@layout.down {
@@ -105,9 +102,9 @@ pub inline fn Pyramid.set_band(
         == if band != y or x < 2 * from or x >= 2 * to {
           (old self).cell(x, band)
         } else if x % 2 == 0 {
-          cells_of(x / 2).0
+          min(cells_of(x / 2).0, (old self).cell(x, band))
         } else {
-          cells_of(x / 2).1
+          min(cells_of(x / 2).1, (old self).cell(x, band))
         }
     }
   }
@@ -122,7 +119,8 @@ pub inline fn Pyramid.set_band(
     }
 
     invariant every x in 2 * from..2 * column {
-      @depths[row + x] == if x % 2 == 0 { cells_of(x / 2).0 } else { cells_of(x / 2).1 }
+      @depths[row + x]
+        == min(before[row + x], if x % 2 == 0 { cells_of(x / 2).0 } else { cells_of(x / 2).1 })
     }
 
     changes |= store_pair(edit @depths, row + 2 * column, cells_of(column))
@@ -144,8 +142,9 @@ pub inline fn Pyramid.set_band(
 inline fn store_pair(edit depths: List<Depth>, at: Size, pair: (Depth, Depth)) -> i32 {
   proved require at + 1 < depths.size
 
-  changes = (depths[at] ^ pair.0) | (depths[at + 1] ^ pair.1)
-  (depths[at], depths[at + 1]) = pair
+  nearer = (min(depths[at], pair.0), min(depths[at + 1], pair.1))
+  changes = (depths[at] ^ nearer.0) | (depths[at + 1] ^ nearer.1)
+  (depths[at], depths[at + 1]) = nearer
   changes
 }
 
@@ -182,8 +181,8 @@ inline fn windows_before(cell: Position, level: Level) -> Size {
 inline fn Pyramid.join<n>(edit self, level: Level, x: Size, y: Size) {
   proved require level >= cell_bits, n == if level == cell_bits { 8 } else { 16 }
   proved require x % 8 == 0,
-    x < windows_along(@layout.across, level),
-    y < windows_along(@layout.down, level)
+    x <= window_of(@layout.across - 1, level),
+    y <= window_of(@layout.down - 1, level)
   proved require level <= @layout.top
 
   claim @has_same_cells(old self), @stale == old @stale

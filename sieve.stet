@@ -121,7 +121,7 @@ pub inline fn Limits.of(
 pub inline fn Limits.has_pixels(self) -> Bool { (@left < @right) & (@top < @bottom) }
 
 pub spec fn Limits.is_on_screen(self, width: Side, height: Side) -> Bool {
-  @has_pixels() and @right <= width and @bottom <= height
+  @left < @right <= width and @top < @bottom <= height
 }
 
 inline fn Limits.at(edges: [F64; 5], width: Side, height: Side) -> Limits {

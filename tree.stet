@@ -293,7 +293,8 @@ Group<T: Member> is Member {
 
 // The group that a new key belongs in. If it falls between two, that's the nearer.
 fn home_of<T: Member>(groups: [Group<T>], key: Key) -> Size {
-  proved require groups.size > 0, are_in_order(groups)
+  require groups.size > 0
+  proved require are_in_order(groups)
 
   claim result < groups.size
   claim every at in 0..result { groups[at].last < key }
@@ -309,9 +310,10 @@ fn home_of<T: Member>(groups: [Group<T>], key: Key) -> Size {
   at
 }
 
-// Joins a group and the next one.
-fn join<T: Member>(edit groups: List<Group<T>>, at: Size) {
-  proved require at + 1 < groups.size, are_in_order(groups)
+// Joins a group and the next one. It's inline so that its caller's guards can see the new size.
+inline fn join<T: Member>(edit groups: List<Group<T>>, at: Size) {
+  require at + 1 < groups.size
+  proved require are_in_order(groups)
 
   claim are_in_order(groups), keep_within(groups, old groups), groups.size == old groups.size - 1
   claim every entry: Entry { is_among(groups, entry) == is_among(old groups, entry) }
@@ -321,7 +323,8 @@ fn join<T: Member>(edit groups: List<Group<T>>, at: Size) {
 }
 
 fn split_if_full<T: Member>(edit groups: List<Group<T>>, at: Size) {
-  proved require at < groups.size, are_in_order(groups)
+  require at < groups.size
+  proved require are_in_order(groups)
 
   claim are_in_order(groups), keep_within(groups, old groups)
   claim every entry: Entry { is_among(groups, entry) == is_among(old groups, entry) }

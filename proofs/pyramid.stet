@@ -6,9 +6,6 @@ spec fn stored(layout: Layout, depths: [Depth], level: Level, x: Int, y: Int) ->
   depths.get(layout.starts[level] + y * layout.strides[level] + x) else 0
 }
 
-// The last of a level's windows that starts at or before a cell.
-spec fn window_of(cell: Int, level: Level) -> Int { cell >> max(level - cell_bits, 0) }
-
 spec fn takes_in(level: Level, window: Int, cell: Int) -> Bool {
   window <= window_of(cell, level) <= window + 1
 }

@@ -1,7 +1,7 @@
 #!/bin/sh
 # Releases and runs new games that say `must not panic`: the README's first example, and one that
-# makes every call. A game proves the package again, and can fail
-# where the package's own proof passes.
+# makes every call. A game proves the package again, and can fail where the package's own proof
+# passes.
 set -e
 package=$PWD
 folder=$(mktemp -d)
@@ -13,7 +13,7 @@ stet add "$package" game/occlusion
 awk '/^```/ { if (seen++) exit; next } /^fn main/ { print "must not panic\n" } seen' \
   "$package/README.md" > src/main.stet
 stet release
-test "$(out/game)" = "false true"
+test "$(out/main)" = "false true"
 
 cat > src/main.stet <<'END'
 import vectors { vec3 }
@@ -49,6 +49,6 @@ fn main() {
 }
 END
 stet release
-test "$(out/game)" = "false true
+test "$(out/main)" = "false true
 true 1
 [3] 2 true"
