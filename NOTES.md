@@ -45,6 +45,8 @@
 - A triangle blocks nothing if it has a NaN or an infinity, or if its numbers overflow. Nor does it
   if rounding could move its edges by 1/256 of a pixel or its depth by 1/256 of the range, as for a
   speck or one that's seen edge-on. A box with a NaN or an infinity is visible.
+- A wall counts as flat even if its vertices were rounded, unless that folds it, so that one of its
+  triangles is seen in front of another.
 - Specks may block nothing, so a wall that's made of them hides nothing. A speck is a triangle of
   under about 1/6 of a pixel across at 1920 by 1080, half a pixel at 3840 by 2160, or 11 pixels on
   the widest screen, or a sliver of the same area.

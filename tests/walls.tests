@@ -73,7 +73,12 @@ const rows = 20
 
 // A wall runs away from the eye, past it at any distance and tilted any way. It may cross the near
 // plane or the far one.
-data Wall { vertices: List<Vec3<F32>>, triangles: List<[u32; 3]>, placement: Mat4<F32> }
+data Wall {
+  vertices: List<Vec3<F32>>,
+  triangles: List<[u32; 3]>,
+  placement: Mat4<F32>,
+  is_rounded: Bool = false,
+}
 
 fn any_wall(edit rng: Rng, eye: Vec3<F32>) -> Wall {
   length = [F32(10), 200, 999, 1500][rng.below(4)]
@@ -94,7 +99,7 @@ fn any_wall(edit rng: Rng, eye: Vec3<F32>) -> Wall {
     }
   } else if rng.chance(0.5) {
     wall.vertices = vertices.map(vertex => placement.transform_point(vertex))
-    wall.placement = Mat4.identity()
+    (wall.placement, wall.is_rounded) = (Mat4.identity(), true)
   }
 
   wall
@@ -130,6 +135,9 @@ fn expect_no_cracks(seed: u64) {
   for triangle in wall.triangles {
     for i, depth in wall.depths(empty, [triangle]) {
       if depth == 1.0 { continue }
+
+      // Rounding may fold a wall, so that one triangle is in front of another. Then it isn't flat.
+      if is_blocked[i] and wall.is_rounded { return }
       is_blocked[i] = true
       farthest[tile_of(i)] = max(farthest[tile_of(i)], depth)
     }
