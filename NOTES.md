@@ -34,7 +34,7 @@
 ## Other rules
 - A screen's sides are from 1 to 32,768 pixels, and needn't be whole numbers of tiles.
 - A box that only touches the near plane is visible. One that's wholly before the near plane, beyond
-  the far one or off the screen isn't.
+  the far one or off the screen isn't, even for a light that clamps its depths.
 - A box is judged by the rectangle around it on the screen, at the depth of its nearest corner.
 - A box is also tested one pixel beyond its outline, since a graphics card may round a blocker's
   edge differently from the ideal buffer. That doesn't help in a slit that's under a pixel wide.

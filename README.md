@@ -58,6 +58,10 @@ A scene keeps the game's objects from frame to frame, and lists those to draw. T
 what asking about each would give, but neighborhoods that are hidden or out of view cost next to
 nothing. A scene belongs to no buffer, so one can serve the camera and each light.
 
+**For a light, put the buffer's near plane before every caster.** What's wholly before that plane
+isn't visible, and so isn't listed. Many shadow maps clamp such a caster to the near plane instead
+of clipping it, and the buffer can't know that, so its shadow would vanish.
+
 ```stet
 import vectors { vec3 }
 import extra/space { Bounds, Mat4 }
