@@ -56,7 +56,7 @@ pub fn Scene.set_aside(edit self) -> Buffer {
   replace(edit @masked, empty)
 }
 
-fn in_range(lens: Mat4<F32>, range: DepthRange) -> Mat4<F32> {
+pub fn in_range(lens: Mat4<F32>, range: DepthRange) -> Mat4<F32> {
   var changed = lens
   for edit column in changed.columns {
     column[2] = match range {
