@@ -1,6 +1,8 @@
 // What's at or before the near plane of an orthographic camera, as for a light or a 2D game.
+import big { Integer }
 import occlusion { Buffer, DepthRange, Scene }
-import vectors { vec3 }
+import random { Rng }
+import vectors { Vec3, vec3 }
 import extra/space { Bounds, Mat4 }
 import ./scene { in_range }
 
@@ -30,4 +32,76 @@ test "a wall that's exactly on the near plane blocks, and one that's before it d
   expect buffer.is_visible(Bounds { low: vec3(-1, -1, -9), high: vec3(1, 0, -8) }) == (z > 0.0)
   expect buffer.is_visible(Bounds { low: vec3(3.2, -1, -9), high: vec3(3.8, 1, -8) })
   expect buffer.is_visible(Bounds { low: vec3(-1, -1, -1), high: vec3(1, 0, 0) })
+}
+
+// An F32 is a whole number of steps of 2^-149.
+fn whole(number: F32) -> Integer {
+  Integer.from_float(F64(number) * F64(2).powi(149)) else panic("it's finite")
+}
+
+fn exact_product(matrix: Mat4<F32>, point: [Integer]) -> List<Integer> {
+  List.filled_by(4, row => {
+    var sum = Integer.from_int(0)
+    for i, column in matrix.columns { sum = sum.add(whole(column[row]).mul(point[i])) }
+    sum
+  })
+}
+
+// It's negative before the near plane, 0 on it and positive past it, in exact arithmetic.
+fn side_of(point: Vec3<F32>, placement: Mat4<F32>, camera: Mat4<F32>, range: DepthRange) -> Int {
+  start = [point.x, point.y, point.z, 1].map(number => whole(number))
+  clip = exact_product(camera, exact_product(placement, start))
+  match range {
+    :zero_to_one => clip[2].compare(whole(0))
+    :minus_one_to_one => clip[2].add(clip[3]).compare(whole(0))
+    :one_to_zero => clip[3].compare(clip[2])
+  }
+}
+
+// The game puts a wall on the near plane, as nearly as its F32s allow. A hair is too small for an
+// F64 to keep beside the other numbers, so it leaves the wall's side in doubt.
+test "along any axis, a wall blocks if it's on the near plane or past it, and never if it's before" (
+  seed: u64,
+) {
+  var rng = random.new(seed)
+  for _ in 0..20 {
+    (range, axis, way) = (DepthRange.all[rng.below(3)], rng.below(3), [F32(-1), 1][rng.below(2)])
+    (near, eye) = (any_distance(edit rng), any_distance(edit rng))
+    far = near + [F32(100), 128, 0.3][rng.below(3)]
+    (across, up) = ((axis + 1) % 3, (axis + 2) % 3)
+    var view = Mat4<F32> { columns: [[0; 4], [0; 4], [0; 4], [0, 0, way * eye, 1]] }
+    (view.columns[across][0], view.columns[up][1], view.columns[axis][2]) = (1, 1, -way)
+    var camera = in_range(Mat4<F32>.orthographic(-4, 4, -3, 3, near, far), range).times(view)
+
+    (size, inset) = ([F32(1), 3, 0.25][rng.below(3)], [F32(0), 0, 0.5, -2][rng.below(4)])
+    var placement = Mat4<F32> { columns: [[0; 4], [0; 4], [0; 4], [0, 0, 0, 1]] }
+    (placement.columns[0][across], placement.columns[1][up]) = (size, size)
+    placement.columns[2][axis] = size
+    placement.columns[3][axis] = eye + way * near - size * inset
+
+    hair = [F32(0), 0, 1e-20, -1e-20][rng.below(4)]
+    var z = inset
+    match rng.below(3) {
+      0 => z += hair
+      1 => placement.columns[3][axis] += hair
+      else => camera.columns[3][2] += hair
+    }
+
+    var wall = [vec3(-9, -9, z), vec3(9, -9, z), vec3(0, 9, z)], buffer = Buffer(9, 5, range)
+    buffer.begin_frame(camera)
+    if rng.chance(0.5) {
+      buffer.add_mesh(wall, [[0, 1, 2]], placement: placement)
+    } else {
+      for edit corner in wall { corner = placement.transform_point(corner) }
+      placement = Mat4.identity()
+      buffer.add_triangle(wall)
+    }
+
+    side = side_of(wall[0], placement, camera, range)
+    if side < 0 or hair == 0.0 { expect (buffer.depth_at(4, 2) < 1.0) == (side >= 0) }
+  }
+}
+
+fn any_distance(edit rng: Rng) -> F32 {
+  [F32(0), 0, 1, -10, 0.5, 0.1, F32(rng.below(2000) - 1000) / 7.0][rng.below(7)]
 }
