@@ -42,6 +42,9 @@
   never hides its own box. That holds for reversed Z too.
 - The part of a blocker that's before the near plane or beyond the far one blocks nothing. Nor does
   a triangle block in a tile where it runs past the far plane.
+- A wall that's exactly on the near plane blocks, with an orthographic camera that looks along an
+  axis. Wherever rounding leaves in doubt which side of that plane a wall is on, it may block
+  nothing.
 - A triangle blocks nothing if it has a NaN or an infinity, or if its numbers overflow. Nor does it
   if rounding could move its edges by 1/256 of a pixel or its depth by 1/256 of the range, as for a
   speck or one that's seen edge-on. A box with a NaN or an infinity is visible.

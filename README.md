@@ -45,6 +45,11 @@ A flat wall that's alone in a buffer has no cracks, at any angle and in any orde
 Coverage may still be discarded where it shares a tile of 8 by 4 pixels with other blockers, or
 where a glancing wall is dealt among merged buffers. That can only make a hidden box visible.
 
+A wall that's exactly on the near plane blocks, as a 2D game's foreground should, with an
+orthographic camera that looks along an axis. But wherever rounding leaves in doubt which side of
+that plane a wall is on, it may block nothing. Rounding in the game's own matrix can also put the
+plane a hair past the wall. A camera and a near plane that are both at 0 have neither trouble.
+
 If the game culls its blockers' back faces, pass `facing`. That's the order of the corners after all
 the matrices, with clip space's y pointing up. So swap it if your projection flips y, as is usual in
 Vulkan, and for a placement that mirrors a mesh if your engine makes up for that. Otherwise the
@@ -265,7 +270,8 @@ and each box is slid to where it's only just hidden. The geometry also has tests
   32,768 wide or high, and with corners whose numbers get rounded.
 - A triangle's margins for rounding are checked on cameras that are built to lose digits, and walls
   are drawn at every scale from underflow to overflow.
-- The projection's bound on its rounding is checked in exact arithmetic.
+- The projection's bound on its rounding is checked in exact arithmetic, and so is whether a wall at
+  the near plane blocks.
 - The estimate's rectangle and depth have to take in the exact test's. Its allowances for rounding
   are proved to be enough for the near plane, and only tested for the rest.
 

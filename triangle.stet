@@ -11,8 +11,9 @@ import ./tile { far_depth, rough_steps }
 // the game's own back-face culling, since a face that isn't drawn hides nothing.
 pub type Facing = both | counterclockwise | clockwise
 
-// A corner in clip space, and how far rounding may have moved each of its coordinates.
-pub data Vertex { at: Vec4<F64>, error: F64 }
+// A corner in clip space, and how far rounding may have moved each of its coordinates. It
+// `is_past` if it's certainly on the near plane or past it.
+pub data Vertex { at: Vec4<F64>, error: F64, is_past: Bool }
 
 // A triangle is left out if rounding could move its edges by more of a pixel than this, which is
 // what graphics cards round to. Only a speck, or one that's seen edge-on or is absurdly large,
@@ -32,7 +33,9 @@ const upright_nudge = 1.0 / F64(1 << 48)
 
 pub inline fn Vertex.of(point: Vec3<F32>, projection: Projection) -> Vertex {
   exact = point.to_f64()
-  Vertex { at: projection.apply(exact.x, exact.y, exact.z), error: projection.error_at(exact) }
+  (at, error) = (projection.apply(exact.x, exact.y, exact.z), projection.error_at(exact))
+  is_past = if at.z.abs() > error { at.z > 0.0 } else { projection.exact_depth_at(point) >= 0.0 }
+  Vertex { at, error, is_past }
 }
 
 // Returns none if the triangle can't be relied on to block anything.
@@ -76,12 +79,16 @@ pub inline fn to_polygon(
   pixels = Pixels.of(width, height)
   margin = vec3(0.0, 0.0, doubt + nudge_size(pixels.linear(depth), height))
   inward = F64(1.0).copysign(volume)
+
+  // The margin would cut off all of a triangle that lies on the near plane, so one that's certainly
+  // nowhere before it isn't cut at all.
+  is_whole = corners[0].is_past & corners[1].is_past & corners[2].is_past
   Polygon {
     edges: [
       pixels.edge(facing_a * inward, line_error(b, c), height),
       pixels.edge(facing_b * inward, line_error(c, a), height),
       pixels.edge(facing_c * inward, line_error(a, b), height),
-      pixels.linear(depth - margin),
+      pixels.linear(if is_whole { vec3(0.0, 0.0, 1.0) } else { depth - margin }),
     ],
     depth: pixels.linear((depth + margin) * F64(far_depth)),
     farthest: (extent.farthest + doubt) * F64(far_depth),

@@ -10,7 +10,9 @@ const all_pixels: u32 = 0xffff_ffff
 const relative_error = 1.0 / F64(1 << 49)
 
 data Tile { mask: u32 = 0, partial: Int = far, guaranteed: Int = far }
-data Camera { columns: [Vec4<F64>; 4], weights: [F64; 4] }
+
+// Each of `exact_z` is none if its column's z was rounded.
+data Camera { columns: [Vec4<F64>; 4], weights: [F64; 4], exact_z: [F64?; 4] = [none; 4] }
 
 pub type PlainBuffer { width: Size, height: Size, camera: Camera, tiles: List<Tile> }
 
@@ -30,6 +32,12 @@ pub fn PlainBuffer.new(
     }
 
     camera.columns[i] = Vec4 { ..column, z: depth }
+    camera.exact_z[i] = match range {
+      :zero_to_one => column.z
+      :minus_one_to_one => exact_sum(column.z / 2.0, column.w / 2.0)
+      :one_to_zero => exact_sum(column.w, -column.z)
+    }
+
     camera.weights[i] = column.x.abs() + column.y.abs() + column.z.abs() + column.w.abs()
   }
 
@@ -41,6 +49,7 @@ fn Camera.placed(self, placement: Mat4<F32>?) -> Camera {
   matrix = placement else return self
   var placed = Camera { columns: [Vec4.zero(); 4], weights: [0.0; 4] }
   for i, column in matrix.columns {
+    placed.exact_z[i] = @exact_z_at(column)
     for j, factor in column {
       placed.columns[i] += @columns[j] * F64(factor)
       placed.weights[i] += @weights[j] * F64(factor).abs()
@@ -57,6 +66,31 @@ fn Camera.apply(self, point: Vec3<F32>) -> Vec4<F64> {
 fn Camera.error_at(self, reach: Vec3<F64>) -> F64 {
   total = @weights[0] * reach.x + @weights[1] * reach.y + @weights[2] * reach.z + @weights[3]
   total * relative_error
+}
+
+// It's none if any step would be rounded.
+fn Camera.exact_z_at(self, point: [F32; 4]) -> F64? {
+  var total = 0.0
+  for i, number in point {
+    if number == 0.0 { continue }
+    factor = try @exact_z[i]
+    term = factor * F64(number)
+    if factor.mul_add(F64(number), -term) != 0.0 { return none }
+    total = try exact_sum(total, term)
+  }
+
+  total
+}
+
+fn exact_sum(a: F64, b: F64) -> F64? {
+  (large, small) = if a.abs() >= b.abs() { (a, b) } else { (b, a) }
+  if (large + small) - large == small { a + b } else { none }
+}
+
+// Whether rounding leaves no doubt that a point is on the near plane or past it.
+fn Camera.is_past(self, point: Vec3<F32>) -> Bool {
+  @apply(point).z > @error_at(point.to_f64().abs())
+    or @exact_z_at([point.x, point.y, point.z, 1]) is some(z) and z >= 0.0
 }
 
 fn PlainBuffer.tile_of(self, x: Int, y: Int) -> Int { y / 4 * @width.ceil_div(8) + x / 8 }
@@ -140,7 +174,7 @@ pub fn PlainBuffer.add(edit self, points: [Vec3<F32>; 3], facing: Facing, placem
   })
 
   margin = vec3(0.0, 0.0, doubt + @nudge_size(@in_pixels(depth)))
-  edges.push(@in_pixels(depth - margin))
+  if not points.all(point => camera.is_past(point)) { edges.push(@in_pixels(depth - margin)) }
   plane = @in_pixels((depth + margin) * F64(far))
   top = ((1.0 - highest) * 0.5 * F64(@height)).to_int_clamped(0, @height)
   bottom = ((1.0 - lowest) * 0.5 * F64(@height) + 1.0).to_int_clamped(0, @height)
