@@ -59,8 +59,10 @@ trait Member: Owned + Copy {
       @first_key() <= entry.key <= @last_key() and @summarize().covers(Summary.of(entry.object))
     }
 
+  // `next` is the member that will be collected after this one, or else this one again.
   collect(
     self,
+    next: Self,
     is_open: pure fn(Summary) -> Bool,
     is_wanted: pure fn(Object) -> Bool,
     edit ids: List<u32>,
@@ -81,6 +83,8 @@ trait Member: Owned + Copy {
     claim if has_distinct_ids(self) {
       every id: u32 { ids.count_of(id) <= (old ids).count_of(id) + 1 }
     }
+
+  prefetch_among(members: [Self], at: Size)
 
   find_among(members: [Self], key: Key) -> Object?
     proved require are_in_order(members)
@@ -176,23 +180,28 @@ pub fn Tree.list(
   }
 
   ids.clear()
-  collect_among(@groups, is_open, is_wanted, edit ids)
+  collect_among(@groups, [], is_open, is_wanted, edit ids)
   proof entries_have_keys(self)
   prove every id in ids { ids.count_of(id) > 0 }
 }
 
+// Each group's entries are somewhere else in memory, and waiting for them would take as long as
+// testing them. So those that are `upcoming` are fetched meanwhile, one at a time.
 fn collect_among<T: Member>(
   members: [T],
+  upcoming: [T],
   is_open: pure fn(Summary) -> Bool,
   is_wanted: pure fn(Object) -> Bool,
   edit ids: List<u32>,
 ) {
   claim are_collected(members, members.size, is_open, is_wanted, old ids, ids)
 
+  for at in members.size..upcoming.size { T.prefetch_among(upcoming, at) }
   for at, member in members {
     invariant are_collected(members, at, is_open, is_wanted, old ids, ids)
 
-    member.collect(is_open, is_wanted, edit ids)
+    T.prefetch_among(upcoming, at)
+    member.collect(members[min(at + 1, members.size - 1)], is_open, is_wanted, edit ids)
     prove if are_in_order(members) and have_distinct_ids(members) {
       every id: u32 { ids.count_of(id) <= (old ids).count_of(id) + 1 }
     } by {
@@ -219,12 +228,15 @@ Entry is Member {
 
   fn collect(
     self,
+    _next: Entry,
     _is_open: pure fn(Summary) -> Bool,
     is_wanted: pure fn(Object) -> Bool,
     edit ids: List<u32>,
   ) {
     if is_wanted(@object) { ids.push(@key.id) }
   }
+
+  fn prefetch_among(members: [Entry], at: Size) { members.prefetch(at) }
 
   fn find_among(members: [Entry], key: Key) -> Object? {
     entry = try members.get(position_of(members, key))
@@ -255,12 +267,18 @@ Group<T: Member> is Member {
 
   fn collect(
     self,
+    next: Group<T>,
     is_open: pure fn(Summary) -> Bool,
     is_wanted: pure fn(Object) -> Bool,
     edit ids: List<u32>,
   ) {
-    if is_open(@summary) { collect_among(@members, is_open, is_wanted, edit ids) }
+    if is_open(@summary) {
+      collect_among(@members, next.members, is_open, is_wanted, edit ids)
+    }
   }
+
+  // Groups are few, and fetching them ahead would slow a search that passes over most.
+  fn prefetch_among(_members: [Group<T>], _at: Size) {}
 
   fn find_among(members: [Group<T>], key: Key) -> Object? {
     group = try members.get(position_of(members, key))
