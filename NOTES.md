@@ -67,9 +67,10 @@
   more blocker. So what's hidden can depend on which buffer is merged into which.
 - A scene's list is in rising order of id. Listing changes neither the scene nor the buffer, and
   allocates nothing if the game's list has room.
-- Among a million objects that are nearly all in hidden neighborhoods, listing is at least 20 times
-  as fast as asking about each. It needn't be if they crowd right up to a blocker's edge. Setting or
-  removing one takes microseconds on average, in any order.
+- Among a million objects, listing is at least 20 times as fast as asking about each, if at most one
+  in a thousand is visible and the rest are well clear of the blockers' edges and surfaces. Setting
+  or removing one takes microseconds on average, in any order.
+- With 100,000 objects in the open, listing takes under twice as long as asking about each.
 - An object with a NaN or an infinity, or whose placement doesn't give each corner a positive w, is
   asked about alone in every list.
 - A scene's memory follows the most objects that it has held at once.

@@ -109,25 +109,31 @@ fn main() {
 | `get(id)`, `count()`, `clear()` | Read an `Object` back, count the objects, or empty the scene. |
 | `list_visible(buffer, edit ids, mask)` | Replaces the contents of `ids` with the visible objects that share a layer with the mask, in rising order. The mask has all layers by default. If `ids` has room, this allocates nothing. |
 
-These times are from bench/walk/main.stet and bench/million.stet, on one core of a busy virtual
-Xeon. The ranges cover objects with and without placements. For a million, they also cover the
-scene as it was first set, and after every object has moved and some enormous, remote and NaN ones
-have been added.
+These times are from bench/walk/main.stet, bench/open.stet and bench/million.stet, on one core of a
+busy virtual Xeon. The ranges cover objects with and without placements. For a million, they also
+cover the scene as it was first set, and after every object has moved and some enormous, remote and
+NaN ones have been added.
 
 | Objects | Listing | Asking about each |
 |-|-|-|
 | 100,000 in the walk through the town, with 4,500 visible | 1.2 ms | 3.1 ms |
+| 100,000 in the open, all visible | 7.5 to 10.5 ms | 4.5 to 7.5 ms |
 | A million in a field or a line behind a wall, or in one spot | under 0.02 ms | 20 to 45 ms |
 | A million around the camera, out of view | 0.1 to 0.3 ms | 20 to 35 ms |
 | A million that fill nine tenths of a wall's shadow, across and up | 0.4 to 0.8 ms | 30 to 50 ms |
+
+**A game does better to ask about each if more than about a third of its objects are visible,** as
+they may be outdoors. A list has to test each of those too, and then sort their ids.
 
 Among a million, adding an object takes 0.5 to 3 microseconds, removing one 1 to 4, and moving one
 2 to 8. Each takes about 200 bytes, with or without a placement, or 220 after a long series of
 changes (bench/memory.stet).
 
-An object is still asked about alone if it's visible, or if its neighborhood reaches past a
-blocker's edge or across the near plane. So a million that fill a wall's shadow to within two pixels
-of its edge are listed only 4 or 5 times as fast as asking about each.
+Listing a million is at least 20 times as fast as asking about each, if at most one in a thousand is
+visible and the rest are well clear of the blockers' edges and surfaces. An object is still asked
+about alone if its neighborhood reaches past a blocker's edge, through its surface or across the
+near plane. So a million that fill a wall's shadow to within two pixels of its edge are listed only
+4 or 5 times as fast, and close behind a slanted wall it may be 7 times.
 
 ## Merging buffers
 A game can deal its blockers out among several buffers, fill those side by side, and merge them
@@ -170,12 +176,12 @@ that reach into its half of the view. They're filled on two cores of a virtual X
 
 | Resolution | Buffers | Clearing and adding | The merge | Visible, of 100,000 boxes |
 |-|-|-|-|-|
-| 640 by 360 | One | 0.25 ms | | 4,626 |
-| | Two, by halves | 0.33 ms | 0.012 ms | 4,639 |
-| | Two, in turn | 0.55 ms | 0.015 ms | 4,805 |
-| 1920 by 1080 | One | 0.47 ms | | 4,485 |
-| | Two, by halves | 0.57 ms | 0.07 ms | 4,487 |
-| | Two, in turn | 0.75 ms | 0.07 ms | 4,613 |
+| 640 by 360 | One | 0.25 ms | | 4,646 |
+| | Two, by halves | 0.33 ms | 0.012 ms | 4,658 |
+| | Two, in turn | 0.55 ms | 0.015 ms | 4,818 |
+| 1920 by 1080 | One | 0.47 ms | | 4,506 |
+| | Two, by halves | 0.57 ms | 0.07 ms | 4,508 |
+| | Two, in turn | 0.75 ms | 0.07 ms | 4,627 |
 
 **In this walk, two threads are slower than one,** so time your own game. One buffer skips most of
 its blockers, since they're behind nearer ones, but it can't skip those that only another buffer's

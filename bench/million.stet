@@ -82,6 +82,17 @@ fn outliers(edit rng: Rng) -> List<Object> {
   objects
 }
 
+// It's somewhere in the open, or is a pole that stands among the hidden objects.
+fn in_view(layout: Layout, edit rng: Rng) -> Object {
+  if layout is not :ring and rng.chance(0.5) {
+    foot = corner_of(rng.below(count), layout, edit rng)
+    return object_of(Bounds { low: foot, high: Vec3 { ..foot, y: -0.5 * foot.z } })
+  }
+
+  direction = vec3(between(edit rng, 0.65, 0.9), between(edit rng, -0.5, 0.5), -1)
+  cube_at(direction * between(edit rng, 1, 100), :bare, edit rng)
+}
+
 fn ask_about_each(objects: [Object], buffer: Buffer, edit ids: List<u32>) {
   ids.clear()
   for id, object in objects {
@@ -146,6 +157,10 @@ fn check(layout: Layout, placing: Placing) {
     fail Failure { message: "only the lamp and the box with a NaN should be listed" }
   }
 
+  // One object in a thousand is then visible, which is the most that the speedup is promised for.
+  for id in 0..count / 1000 - second.size { objects[id] = in_view(layout, edit rng) }
+
+  _ = set_and_list("{name}, with more in view", edit scene, objects)
   removing = time_changes(name, objects.size, id => scene.remove(id))
   Console.print("{name}: {removing}ns to remove one")
   if scene.count() != 0 { fail Failure { message: "{name} should be empty" } }
