@@ -1,10 +1,7 @@
 # Notes
 
 ## Open questions
-- **Should a merge be refused when the cameras differ, even if one buffer has no blockers?** We
-  refuse it. Another camera's depths would hide objects that can be seen, against rule 1, and a game
-  should learn of that mistake in every frame. A buffer that hasn't begun a frame has no camera, so
-  it can't be merged with one that has, either way round.
+None.
 
 ## Rules that must always hold
 1. An object is never called hidden if a full depth buffer of the same size would show any of its
@@ -60,7 +57,8 @@
 - Until the first frame begins, every box is visible.
 - A merge is refused if the sizes, the depth ranges or the cameras differ, and names the first of
   those that does. Cameras have to match number for number, though 0 matches -0 and a NaN matches a
-  NaN. Two buffers that haven't begun a frame match.
+  NaN. Another camera is refused even if one buffer has no blockers. A buffer that hasn't begun a
+  frame has no camera, so it matches only another that hasn't.
 - A merge leaves the other buffer as it was, and allocates nothing. Merging a buffer with no
   blockers changes nothing, and merging into one gives it the other's depths and answers.
 - In a merge, each tile takes the nearer guarantee, and then the other's partial coverage as one
