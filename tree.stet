@@ -59,10 +59,13 @@ trait Member: Owned + Copy {
       @first_key() <= entry.key <= @last_key() and @summarize().covers(Summary.of(entry.object))
     }
 
-  // `next` is the member that will be collected after this one, or else this one again.
+  // The entries that are directly inside, if any are.
+  entries(self) -> [Entry]
+
+  // `upcoming` has the entries that may be collected next.
   collect(
     self,
-    next: Self,
+    upcoming: [Entry],
     is_open: pure fn(Summary) -> Bool,
     is_wanted: pure fn(Object) -> Bool,
     edit ids: List<u32>,
@@ -84,7 +87,7 @@ trait Member: Owned + Copy {
       every id: u32 { ids.count_of(id) <= (old ids).count_of(id) + 1 }
     }
 
-  prefetch_among(members: [Self], at: Size)
+  entries_among(members: [Self]) -> [Entry]
 
   find_among(members: [Self], key: Key) -> Object?
     proved require are_in_order(members)
@@ -189,19 +192,20 @@ pub fn Tree.list(
 // testing them. So those that are `upcoming` are fetched meanwhile, one at a time.
 fn collect_among<T: Member>(
   members: [T],
-  upcoming: [T],
+  upcoming: [Entry],
   is_open: pure fn(Summary) -> Bool,
   is_wanted: pure fn(Object) -> Bool,
   edit ids: List<u32>,
 ) {
   claim are_collected(members, members.size, is_open, is_wanted, old ids, ids)
 
-  for at in members.size..upcoming.size { T.prefetch_among(upcoming, at) }
+  for at in members.size..upcoming.size { upcoming.prefetch(at) }
   for at, member in members {
     invariant are_collected(members, at, is_open, is_wanted, old ids, ids)
 
-    T.prefetch_among(upcoming, at)
-    member.collect(members[min(at + 1, members.size - 1)], is_open, is_wanted, edit ids)
+    upcoming.prefetch(at)
+    next = members[min(at + 1, members.size - 1)]
+    member.collect(next.entries(), is_open, is_wanted, edit ids)
     prove if are_in_order(members) and have_distinct_ids(members) {
       every id: u32 { ids.count_of(id) <= (old ids).count_of(id) + 1 }
     } by {
@@ -224,11 +228,12 @@ Entry is Member {
   fn first_key(self) -> Key { @key }
   fn last_key(self) -> Key { @key }
   fn summarize(self) -> Summary { Summary.of(@object) }
+  fn entries(self) -> [Entry] { [] }
   spec fn has(self, entry: Entry) -> Bool { identical(self, entry) }
 
   fn collect(
     self,
-    _next: Entry,
+    _upcoming: [Entry],
     _is_open: pure fn(Summary) -> Bool,
     is_wanted: pure fn(Object) -> Bool,
     edit ids: List<u32>,
@@ -236,7 +241,7 @@ Entry is Member {
     if is_wanted(@object) { ids.push(@key.id) }
   }
 
-  fn prefetch_among(members: [Entry], at: Size) { members.prefetch(at) }
+  fn entries_among(members: [Entry]) -> [Entry] { members }
 
   fn find_among(members: [Entry], key: Key) -> Object? {
     entry = try members.get(position_of(members, key))
@@ -263,22 +268,22 @@ Group<T: Member> is Member {
   fn first_key(self) -> Key { @first }
   fn last_key(self) -> Key { @last }
   fn summarize(self) -> Summary { @summary }
+  fn entries(self) -> [Entry] { T.entries_among(@members) }
   spec fn has(self, entry: Entry) -> Bool { is_among(@members, entry) }
 
   fn collect(
     self,
-    next: Group<T>,
+    upcoming: [Entry],
     is_open: pure fn(Summary) -> Bool,
     is_wanted: pure fn(Object) -> Bool,
     edit ids: List<u32>,
   ) {
     if is_open(@summary) {
-      collect_among(@members, next.members, is_open, is_wanted, edit ids)
+      collect_among(@members, upcoming, is_open, is_wanted, edit ids)
     }
   }
 
-  // Groups are few, and fetching them ahead would slow a search that passes over most.
-  fn prefetch_among(_members: [Group<T>], _at: Size) {}
+  fn entries_among(_members: [Group<T>]) -> [Entry] { [] }
 
   fn find_among(members: [Group<T>], key: Key) -> Object? {
     group = try members.get(position_of(members, key))
