@@ -48,7 +48,8 @@ where a glancing wall is dealt among merged buffers. That can only make a hidden
 A wall that's exactly on the near plane blocks, as a 2D game's foreground should, with an
 orthographic camera that looks along an axis. But wherever rounding leaves in doubt which side of
 that plane a wall is on, it may block nothing. Rounding in the game's own matrix can also put the
-plane a hair past the wall. A camera and a near plane that are both at 0 have neither trouble.
+plane a hair past the wall. Neither happens if the camera, its near plane and the wall are all at 0
+on that axis.
 
 If the game culls its blockers' back faces, pass `facing`. That's the order of the corners after all
 the matrices, with clip space's y pointing up. So swap it if your projection flips y, as is usual in
@@ -234,8 +235,8 @@ Blockers and boxes:
 - **A box that crosses or touches the near plane is visible,** with or without a placement. That's
   proved for finite numbers, and for any crossing that shows when it's worked out in F64.
 - **Adding a blocker never moves a tile's guaranteed depth farther away.**
-- Until a tile has a guaranteed depth, it keeps every pixel of blockers that don't overlap. That's
-  one step toward a wall with no cracks, and the rest is only tested.
+- Until a tile has a guaranteed depth, its rule for discarding coverage keeps every pixel of
+  blockers that don't overlap. The rest of why a flat wall has no cracks is only tested.
 - A mesh is refused exactly if it names a missing vertex, and then nothing changes.
 
 Merges:

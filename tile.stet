@@ -52,6 +52,9 @@ pub inline fn Tile.with_blocker(self, coverage: u32, depth: Depth, plane: Depth)
     }
   }
 
+  // Nor does one that's behind the guarantee, which counts for nothing.
+  claim if depth >= @guaranteed { result == self }
+
   is_nearer = depth < @partial
   new_pixels = if is_nearer { coverage } else { coverage & ~@mask }
   helps = (new_pixels != 0) & (depth < @guaranteed)

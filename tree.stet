@@ -62,7 +62,8 @@ trait Member: Owned + Copy {
   // The entries that are directly inside, if any are.
   entries(self) -> [Entry]
 
-  // `upcoming` has the entries that may be collected next.
+  // `upcoming` has the entries that may be collected next. Passing the next member itself would
+  // keep a game that says `must not panic` from being released.
   collect(
     self,
     upcoming: [Entry],
