@@ -29,7 +29,7 @@ fn main() {
 
 | Call | What it does |
 |-|-|
-| `Buffer(width, height, depth_range)` | Makes a buffer. It reserves about 3.5 bits a pixel, and a large one typically uses 2. `depth_range` has to match your projection: `:zero_to_one`, `:minus_one_to_one` for OpenGL, or `:one_to_zero` for reversed Z. |
+| `Buffer(width, height, depth_range)` | Makes a buffer, whose sides may be anything from 1 to 32,768 pixels. It reserves about 3.5 bits a pixel, and a large one typically uses 2. `depth_range` has to match your projection: `:zero_to_one`, `:minus_one_to_one` for OpenGL, or `:one_to_zero` for reversed Z. |
 | `begin_frame(view_projection)` | Forgets the blockers, and sets the camera. It may be perspective or orthographic, and its far plane may be at infinity. |
 | `add_triangle(corners, facing)` | Adds one blocker. Both its sides block, unless `facing` is `:counterclockwise` or `:clockwise`. |
 | `add_mesh(vertices, triangles, facing, placement)` | Adds many, moved by an optional matrix. It fails with `MissingVertex` if an index is out of range. |
