@@ -1,5 +1,5 @@
-// Compares the built package with the plain version, on random scenes at many sizes. An argument
-// sets how many scenes to try.
+// Compares the built package with the plain version, on random worlds at many sizes. An argument
+// sets how many worlds to try.
 import random
 import ../tests/twins { Twins }
 
@@ -17,14 +17,14 @@ fn main() -> u8 {
 
     var twins = Twins(u64(seed), width, height)
     for _ in 0..rng.below(40) { twins.add_blocker() }
-    if not agree(edit twins, "scene {seed}") { return 1 }
+    if not agree(edit twins, "world {seed}") { return 1 }
 
     for _ in 0..1 + rng.below(2) {
       twins.merge_blockers(rng.below(15))
       for _ in 0..rng.below(3) { twins.add_blocker() }
     }
 
-    if not agree(edit twins, "merged scene {seed}") { return 1 }
+    if not agree(edit twins, "merged world {seed}") { return 1 }
   }
 
   0

@@ -1,7 +1,7 @@
-// Checks the built package against a full depth buffer, on random scenes at real sizes. An argument
-// sets how many scenes to try.
+// Checks the built package against a full depth buffer, in random trials at real sizes. An argument
+// sets how many to run.
 import random
-import ../tests/scene { Scene }
+import ../tests/trial { Trial }
 
 const real_sizes = [(1920, 1080), (640, 360), (32_768, 9), (5, 32_768), (1025, 513)]
 
@@ -16,23 +16,23 @@ fn main() -> u8 {
       (1 + rng.below(500), 1 + rng.below(300))
     }
 
-    var scene = Scene(rng, width, height)
-    if seed % 7 == 6 { scene.tilt_near_plane() }
+    var trial = Trial(rng, width, height)
+    if seed % 7 == 6 { trial.tilt_near_plane() }
     for _ in 0..1 + seed % 4 {
-      scene.add_random_sheet()
-      scene.add_random_triangle()
+      trial.add_random_sheet()
+      trial.add_random_triangle()
     }
 
-    if scene.rash_pixels().first() is some((x, y)) {
-      Log.line("scene {seed} has pixel ({x}, {y}) nearer than the full buffer does")
+    if trial.rash_pixels().first() is some((x, y)) {
+      Log.line("trial {seed} has pixel ({x}, {y}) nearer than the full buffer does")
       return 1
     }
 
     for _ in 0..60 {
-      (box, placement) = scene.barely_hidden_box() else continue
+      (box, placement) = trial.barely_hidden_box() else continue
       hidden += 1
-      if scene.has_to_show(box, placement) {
-        Log.line("scene {seed} hides the box at {box.low.x}, {box.low.y}, {box.low.z}")
+      if trial.has_to_show(box, placement) {
+        Log.line("trial {seed} hides the box at {box.low.x}, {box.low.y}, {box.low.z}")
         return 1
       }
     }

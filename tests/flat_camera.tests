@@ -4,7 +4,7 @@ import occlusion { Buffer, DepthRange, Scene }
 import random { Rng }
 import vectors { Vec3, vec3 }
 import extra/space { Bounds, Mat4 }
-import ./scene { in_range }
+import ./trial { in_range }
 
 // A shadow map that clamps its depths would draw this caster in both cases.
 test "a caster is listed only if the near plane is before it" {

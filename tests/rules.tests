@@ -1,36 +1,36 @@
-// Tries the rules in NOTES.md on random scenes, beside a full depth buffer.
+// Tries the rules in NOTES.md in random trials, beside a full depth buffer.
 import occlusion { Buffer, DepthRange }
 import random
 import vectors { Vec3, vec3 }
 import extra/space { Bounds, Mat4, Quat }
-import ./scene { Scene, scatter }
+import ./trial { Trial, scatter }
 
 const in_place = Mat4<F32>.identity()
 
 // test/rules.stet tries screens of real sizes.
-fn small_scene(seed: u64) -> Scene {
+fn small_trial(seed: u64) -> Trial {
   var rng = random.new(seed)
   (width, height) = (1 + rng.below(90), 1 + rng.below(50))
-  Scene(rng, width, height)
+  Trial(rng, width, height)
 }
 
 test "a box that the full buffer shows, or that crosses the near plane, is visible" (seed: u64) {
-  var scene = small_scene(seed)
-  var boxes = List.filled_by(1 + scene.rng.below(8), _ => scene.add_random_wall())
-  for _ in 0..30 { boxes.push(scene.random_box()) }
+  var trial = small_trial(seed)
+  var boxes = List.filled_by(1 + trial.rng.below(8), _ => trial.add_random_wall())
+  for _ in 0..30 { boxes.push(trial.random_box()) }
   for (box, placement) in boxes {
-    if scene.has_to_show(box, placement) { expect scene.masked.is_visible_at(box, placement) }
+    if trial.has_to_show(box, placement) { expect trial.masked.is_visible_at(box, placement) }
   }
 }
 
 test "a box that's only just hidden by meshes with holes is hidden in the full buffer" (seed: u64) {
-  var scene = small_scene(seed)
-  scene.add_random_triangle()
-  for _ in 0..2 { scene.add_random_sheet() }
-  expect scene.rash_pixels() == []
+  var trial = small_trial(seed)
+  trial.add_random_triangle()
+  for _ in 0..2 { trial.add_random_sheet() }
+  expect trial.rash_pixels() == []
   for _ in 0..8 {
-    if scene.barely_hidden_box() is some((box, placement)) {
-      expect not scene.has_to_show(box, placement)
+    if trial.barely_hidden_box() is some((box, placement)) {
+      expect not trial.has_to_show(box, placement)
     }
   }
 }
@@ -96,41 +96,41 @@ test "depth is sampled at a pixel's center, and not at its nudged one" {
 }
 
 fn expect_cautious_depths(seed: u64) {
-  var scene = small_scene(seed)
+  var trial = small_trial(seed)
   for _ in 0..6 {
-    before = scene.guaranteed_depths()
-    _ = scene.add_random_wall()
-    after = scene.guaranteed_depths()
-    expect scene.rash_pixels() == []
+    before = trial.guaranteed_depths()
+    _ = trial.add_random_wall()
+    after = trial.guaranteed_depths()
+    expect trial.rash_pixels() == []
     expect every i, depth in after { depth <= before[i] }
   }
 }
 
 test "a merge is as near as either guarantee, and hides nothing that could be seen" (seed: u64) {
-  var scene = small_scene(seed)
-  scene.add_random_sheet()
+  var trial = small_trial(seed)
+  trial.add_random_sheet()
   for _ in 0..2 {
-    theirs = scene.guaranteed_depths()
-    other = scene.set_aside()
-    for _ in 0..2 { _ = scene.add_random_wall() }
-    ours = scene.guaranteed_depths()
-    scene.masked.merge(other)
-    expect every i, depth in scene.guaranteed_depths() { depth <= min(ours[i], theirs[i]) }
-    expect scene.rash_pixels() == []
+    theirs = trial.guaranteed_depths()
+    other = trial.set_aside()
+    for _ in 0..2 { _ = trial.add_random_wall() }
+    ours = trial.guaranteed_depths()
+    trial.masked.merge(other)
+    expect every i, depth in trial.guaranteed_depths() { depth <= min(ours[i], theirs[i]) }
+    expect trial.rash_pixels() == []
   }
 
   for _ in 0..6 {
-    if scene.barely_hidden_box() is some((box, placement)) {
-      expect not scene.has_to_show(box, placement)
+    if trial.barely_hidden_box() is some((box, placement)) {
+      expect not trial.has_to_show(box, placement)
     }
   }
 }
 
 test "merging with an empty buffer, either way, or with a copy gives the same depths" (seed: u64) {
-  var scene = small_scene(seed)
-  empty = scene.set_aside()
-  for _ in 0..3 { _ = scene.add_random_wall() }
-  filled = copy scene.masked
+  var trial = small_trial(seed)
+  empty = trial.set_aside()
+  for _ in 0..3 { _ = trial.add_random_wall() }
+  filled = copy trial.masked
   for (ours, theirs) in [(filled, empty), (empty, filled), (filled, filled)] {
     var both = copy ours
     both.merge(theirs)
@@ -148,13 +148,13 @@ type Step = Int where -4 <= it <= 52
 
 test "a triangle covers the same pixels in both buffers, ties included" (steps: [(Step, Step); 3]) {
   camera = Mat4<F32> { columns: [[1, 0, 0, 0], [0, 1, 0, 0], [0, 0, 1, 0], [-24, -24, 0, 24]] }
-  var scene = Scene.seen_by(random.new(0), Vec3.zero(), 24, 24, camera, :zero_to_one)
+  var trial = Trial.seen_by(random.new(0), Vec3.zero(), 24, 24, camera, :zero_to_one)
   var corners = [Vec3<F32>.zero(); 3]
   for i, (x, y) in steps { corners[i] = vec3(F32(x), F32(y), 12) }
-  scene.masked.add_triangle(corners)
-  scene.full.draw(corners, :both, in_place)
-  for i, depth in scene.full.depths {
-    expect (scene.masked.depth_at(i % 24, i / 24) < 1.0) == (depth < 1.0)
+  trial.masked.add_triangle(corners)
+  trial.full.draw(corners, :both, in_place)
+  for i, depth in trial.full.depths {
+    expect (trial.masked.depth_at(i % 24, i / 24) < 1.0) == (depth < 1.0)
   }
 }
 
@@ -287,11 +287,11 @@ test "a wall of any size leaves every pixel cautious" (seed: u64) {
 
   camera = Mat4<F32>.perspective(1, 1.3, 2, 20).times(view)
   for power in 3..=18 {
-    var scene = Scene.seen_by(rng, Vec3.zero(), 16, 12, camera, :zero_to_one)
+    var trial = Trial.seen_by(rng, Vec3.zero(), 16, 12, camera, :zero_to_one)
     size = scatter(edit rng, F32(10).powi(power)).abs()
-    scene.masked.add_triangle([vec3(0, -size.x, -5), vec3(0, size.y, -5), vec3(size.z, 0, -5)])
-    scene.full.draw([vec3(0, -99, -5), vec3(0, 99, -5), vec3(99, 0, -5)], :both, in_place)
-    expect scene.rash_pixels() == []
+    trial.masked.add_triangle([vec3(0, -size.x, -5), vec3(0, size.y, -5), vec3(size.z, 0, -5)])
+    trial.full.draw([vec3(0, -99, -5), vec3(0, 99, -5), vec3(99, 0, -5)], :both, in_place)
+    expect trial.rash_pixels() == []
   }
 }
 
@@ -331,16 +331,16 @@ test "a wall leaves every pixel cautious, at any scale of its camera, placement 
     [of_camera, of_placement, of_corners] =
       [0, 1, 2].map(i => F32(F64(2).powi((total + i).floor_div(3)))) else panic("there are three")
 
-    var scene = Scene.seen_by(rng, Vec3.zero(), 8, 4, lens * of_camera, :zero_to_one)
+    var trial = Trial.seen_by(rng, Vec3.zero(), 8, 4, lens * of_camera, :zero_to_one)
     var placement = in_place * of_placement
     placement.columns[3][3] = min(of_placement * of_corners, F32.max_value())
     wall = [vec3(F32(-4), -4, -5), vec3(F32(4), -4, -5), vec3(F32(0), 4, -5)].map(
       corner => (corner + scatter(edit rng, 3)) * of_corners
     )
 
-    scene.masked.add_mesh(wall, [[0, 1, 2]], placement: placement)
-    scene.full.draw([wall[0], wall[1], wall[2]], :both, placement)
-    expect scene.rash_pixels() == []
+    trial.masked.add_mesh(wall, [[0, 1, 2]], placement: placement)
+    trial.full.draw([wall[0], wall[1], wall[2]], :both, placement)
+    expect trial.rash_pixels() == []
   }
 }
 
@@ -356,17 +356,17 @@ test "an enormous wall that's far away doesn't hide a box in front of it" {
 }
 
 test "a tilted near plane leaves every pixel cautious" (seed: u64) {
-  var scene = small_scene(seed)
-  scene.tilt_near_plane()
-  for _ in 0..6 { scene.add_random_triangle() }
-  expect scene.rash_pixels() == []
+  var trial = small_trial(seed)
+  trial.tilt_near_plane()
+  for _ in 0..6 { trial.add_random_triangle() }
+  expect trial.rash_pixels() == []
 }
 
 test "a box of any size is visible if it reaches into the open view" (seed: u64) {
-  var scene = small_scene(seed)
+  var trial = small_trial(seed)
   for power in 0..=38 {
-    corner = scene.focus + scatter(edit scene.rng, F32(10).powi(power))
-    expect scene.masked.is_visible(Bounds.from_points([scene.focus, corner]))
+    corner = trial.focus + scatter(edit trial.rng, F32(10).powi(power))
+    expect trial.masked.is_visible(Bounds.from_points([trial.focus, corner]))
   }
 }
 
@@ -374,15 +374,15 @@ test "a box of any size is visible if it reaches into the open view" (seed: u64)
 test "most boxes that a full buffer hides are hidden, even on these tiny screens" {
   var could_hide = 0, hidden = 0
   for seed in u64(0)..60 {
-    var scene = small_scene(seed)
-    boxes = List.filled_by(30, _ => scene.random_box()).filter(((box, placement)) => {
-      scene.full.shows(box, placement) and not scene.full.crosses_near_plane(box, placement)
+    var trial = small_trial(seed)
+    boxes = List.filled_by(30, _ => trial.random_box()).filter(((box, placement)) => {
+      trial.full.shows(box, placement) and not trial.full.crosses_near_plane(box, placement)
     })
 
-    for _ in 0..8 { _ = scene.add_random_wall() }
+    for _ in 0..8 { _ = trial.add_random_wall() }
     for (box, placement) in boxes {
-      could_hide += Int(not scene.full.shows(box, placement))
-      hidden += Int(not scene.masked.is_visible_at(box, placement))
+      could_hide += Int(not trial.full.shows(box, placement))
+      hidden += Int(not trial.masked.is_visible_at(box, placement))
     }
   }
 

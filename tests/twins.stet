@@ -1,11 +1,11 @@
-// Gives the same random scene to a Buffer and a PlainBuffer, and finds where they differ.
+// Gives the same random world to a Buffer and a PlainBuffer, and finds where they differ.
 import occlusion { Buffer, DepthRange, Facing, Side }
 import random { Rng }
 import vectors { Vec3, vec3 }
 import extra/space { Bounds, Mat4, Quat }
 import ./plain { PlainBuffer }
 
-// The scene is built around `focus`, which the camera faces from about 8 `unit`s away.
+// The world is built around `focus`, which the camera faces from about 8 `unit`s away.
 pub type Twins {
   rng: Rng,
   focus: Vec3<F32>,

@@ -3,7 +3,7 @@ import occlusion { Buffer, Side }
 import random { Rng }
 import vectors { Vec3, vec3 }
 import extra/space { Bounds, Mat4, Quat }
-import ./scene { scatter }
+import ./trial { scatter }
 
 type Order = as_given | reversed | shuffled
 

@@ -1,4 +1,5 @@
-// Builds a random scene in both a Buffer and a full depth buffer.
+// Gives the same random blockers to a Buffer and a full depth buffer, which then judges its
+// answers.
 import occlusion { Buffer, DepthRange, Facing, Side }
 import random { Rng }
 import vectors { Vec3, vec3 }
@@ -8,9 +9,9 @@ import ./full_buffer { FullBuffer }
 type Lens = perspective | endless | orthographic
 
 // The same blockers go into both buffers. They're placed around `focus`, which the camera faces.
-pub data Scene { rng: Rng, focus: Vec3<F32>, masked: Buffer, full: FullBuffer }
+pub data Trial { rng: Rng, focus: Vec3<F32>, masked: Buffer, full: FullBuffer }
 
-pub fn Scene.new(seeded: Rng, width: Side, height: Side) -> Scene {
+pub fn Trial.new(seeded: Rng, width: Side, height: Side) -> Trial {
   var rng = copy seeded
   eye = scatter(edit rng, [F32(0), 10, 50_000][rng.below(3)])
   turn = F32(rng.float() * 6.3)
@@ -24,33 +25,33 @@ pub fn Scene.new(seeded: Rng, width: Side, height: Side) -> Scene {
   range = DepthRange.all[rng.below(3)]
   view =
     Mat4.look_at(eye, focus, vec3(F32(0), 1, 0)) else panic("the camera never looks straight up")
-  Scene.seen_by(rng, focus, width, height, in_range(lens, range).times(view), range)
+  Trial.seen_by(rng, focus, width, height, in_range(lens, range).times(view), range)
 }
 
-pub fn Scene.seen_by(
+pub fn Trial.seen_by(
   rng: Rng,
   focus: Vec3<F32>,
   width: Size,
   height: Size,
   camera: Mat4<F32>,
   range: DepthRange,
-) -> Scene {
+) -> Trial {
   var masked = Buffer(width, height, range)
   masked.begin_frame(camera)
-  Scene { rng, focus, masked, full: FullBuffer(width, height, camera, range) }
+  Trial { rng, focus, masked, full: FullBuffer(width, height, camera, range) }
 }
 
 // Begins again with a tilted near plane, as for a mirror. A point can then be past it and yet
 // behind the camera.
-pub fn Scene.tilt_near_plane(edit self) {
+pub fn Trial.tilt_near_plane(edit self) {
   tilt = scatter(edit @rng, 2)
   var tilted = copy @full.camera
   for edit column in tilted.columns { column[2] += tilt.x * column[0] + tilt.y * column[1] }
-  self = Scene.seen_by(@rng, @focus, @full.width, @full.height, tilted, @full.range)
+  self = Trial.seen_by(@rng, @focus, @full.width, @full.height, tilted, @full.range)
 }
 
 // Hands over the masked buffer, and goes on with an empty one. The full buffer keeps its blockers.
-pub fn Scene.set_aside(edit self) -> Buffer {
+pub fn Trial.set_aside(edit self) -> Buffer {
   var empty = Buffer(@full.width, @full.height, @full.range)
   empty.begin_frame(@full.camera)
   replace(edit @masked, empty)
@@ -73,13 +74,13 @@ pub fn scatter(edit rng: Rng, reach: F32) -> Vec3<F32> {
   vec3(F32(rng.float() - 0.5), F32(rng.float() - 0.5), F32(rng.float() - 0.5)) * (2.0 * reach)
 }
 
-fn Scene.random_placement(edit self) -> Mat4<F32> {
+fn Trial.random_placement(edit self) -> Mat4<F32> {
   turn = Quat.from_rotation_vector(scatter(edit @rng, 3))
   Mat4.from_scale_rotation_translation(vec3(1, 1, 1), turn, @focus + scatter(edit @rng, 9))
 }
 
 // Adds two triangles that share an edge, and returns their corners' box and their placement.
-pub fn Scene.add_random_wall(edit self) -> (Bounds<F32>, Mat4<F32>) {
+pub fn Trial.add_random_wall(edit self) -> (Bounds<F32>, Mat4<F32>) {
   reach = [F32(1), 5, 12, 300][@rng.below(4)]
   (across, up) = (scatter(edit @rng, reach), scatter(edit @rng, reach))
   vertices = [across, up, -across, -up]
@@ -90,7 +91,7 @@ pub fn Scene.add_random_wall(edit self) -> (Bounds<F32>, Mat4<F32>) {
 
 // Adds a bumpy sheet of up to 288 triangles, with a few left out. Its columns and rows are uneven,
 // so some of those holes are slits.
-pub fn Scene.add_random_sheet(edit self) {
+pub fn Trial.add_random_sheet(edit self) {
   (side, reach) = (2 + @rng.below(12), [F32(2), 9, 30][@rng.below(3)])
   bump = [F32(0), 0.1, 2][@rng.below(3)]
   lines = List.filled_by(side, _ => scatter(edit @rng, reach))
@@ -112,7 +113,7 @@ pub fn Scene.add_random_sheet(edit self) {
   @add_mesh(vertices, triangles, placement)
 }
 
-pub fn Scene.add_random_triangle(edit self) {
+pub fn Trial.add_random_triangle(edit self) {
   (reach, facing) = ([F32(3), 12, 300][@rng.below(3)], @random_facing())
   var corners = [@focus; 3]
   for edit corner in corners { corner += scatter(edit @rng, reach) }
@@ -120,7 +121,7 @@ pub fn Scene.add_random_triangle(edit self) {
   @full.draw(corners, facing, Mat4.identity())
 }
 
-fn Scene.add_mesh(edit self, vertices: [Vec3<F32>], triangles: [[u32; 3]], placement: Mat4<F32>) {
+fn Trial.add_mesh(edit self, vertices: [Vec3<F32>], triangles: [[u32; 3]], placement: Mat4<F32>) {
   facing = @random_facing()
   @masked.add_mesh(vertices, triangles, facing, placement) catch e { panic("{e}") }
   for [a, b, c] in triangles {
@@ -128,21 +129,21 @@ fn Scene.add_mesh(edit self, vertices: [Vec3<F32>], triangles: [[u32; 3]], place
   }
 }
 
-fn Scene.random_facing(edit self) -> Facing {
+fn Trial.random_facing(edit self) -> Facing {
   [Facing.both, :both, :clockwise, :counterclockwise][@rng.below(4)]
 }
 
-pub fn Scene.random_box(edit self) -> (Bounds<F32>, Mat4<F32>) {
+pub fn Trial.random_box(edit self) -> (Bounds<F32>, Mat4<F32>) {
   corner = scatter(edit @rng, [F32(0.2), 1, 4][@rng.below(3)])
   (Bounds.from_points([corner, -corner]), @random_placement())
 }
 
-pub fn Scene.guaranteed_depths(self) -> List<F64> {
+pub fn Trial.guaranteed_depths(self) -> List<F64> {
   List.filled_by(@full.depths.size, i => @masked.guaranteed_depth(i % @full.width, i / @full.width))
 }
 
 // The pixels that the masked buffer has nearer than the full one does.
-pub fn Scene.rash_pixels(self) -> List<(Int, Int)> {
+pub fn Trial.rash_pixels(self) -> List<(Int, Int)> {
   var pixels = List<(Int, Int)>()
   for i, depth in @full.depths {
     (x, y) = (i % @full.width, i / @full.width)
@@ -154,7 +155,7 @@ pub fn Scene.rash_pixels(self) -> List<(Int, Int)> {
 
 // Slides a box along a line, closing in on where it becomes hidden. Returns the last place where it
 // was called hidden, as that's the likeliest to be wrong. Half of the boxes have no placement.
-pub fn Scene.barely_hidden_box(edit self) -> (Bounds<F32>, Mat4<F32>)? {
+pub fn Trial.barely_hidden_box(edit self) -> (Bounds<F32>, Mat4<F32>)? {
   half = scatter(edit @rng, [F32(0.05), 0.3, 1, 4][@rng.below(4)]).abs()
   placement = if @rng.chance(0.5) { some(@random_placement()) } else { none }
   middle = if placement is none { @focus } else { Vec3.zero() }
@@ -173,7 +174,7 @@ fn box_at(center: Vec3<F32>, half: Vec3<F32>) -> Bounds<F32> {
   Bounds { low: center - half, high: center + half }
 }
 
-fn Scene.is_visible(self, box: Bounds<F32>, placement: Mat4<F32>?) -> Bool {
+fn Trial.is_visible(self, box: Bounds<F32>, placement: Mat4<F32>?) -> Bool {
   match placement {
     some(matrix) => @masked.is_visible_at(box, matrix)
     none => @masked.is_visible(box)
@@ -181,6 +182,6 @@ fn Scene.is_visible(self, box: Bounds<F32>, placement: Mat4<F32>?) -> Bool {
 }
 
 // The spec's first two rules.
-pub fn Scene.has_to_show(self, box: Bounds<F32>, placement: Mat4<F32>) -> Bool {
+pub fn Trial.has_to_show(self, box: Bounds<F32>, placement: Mat4<F32>) -> Bool {
   @full.crosses_near_plane(box, placement) or @full.shows(box, placement)
 }
