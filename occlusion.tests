@@ -1,5 +1,6 @@
 import math { pi }
 import vectors { vec3 }
+import ./tests/geometry { moved_to }
 
 // The camera is at the origin and looks down -z, with its planes at 0.5 and 100.
 fn new_frame(width: Side = 96, height: Side = 64) -> Buffer {
@@ -90,14 +91,10 @@ test "a pixel's depth is the wall's, and its tile's is too once the wall fills i
 const square: [Vec3<F32>; 4] = [vec3(-1, -1, 0), vec3(1, -1, 0), vec3(1, 1, 0), vec3(-1, 1, 0)]
 const square_triangles: [[u32; 3]; 2] = [[0, 1, 2], [0, 2, 3]]
 
-fn scaled_and_moved(scale: F32, x: F32, z: F32) -> Mat4<F32> {
-  Mat4 { columns: [[scale, 0, 0, 0], [0, scale, 0, 0], [0, 0, scale, 0], [x, 0, z, 1]] }
-}
-
 test "a mesh blocks where it's placed, if it faces the right way" {
   var buffer = new_frame()
   facing = each(Facing.all)
-  buffer.add_mesh(square, square_triangles, facing, scaled_and_moved(3, 2, -5))
+  buffer.add_mesh(square, square_triangles, facing, moved_to(vec3(2, 0, -5), scale: 3))
   expect buffer.is_visible(crate_at(4, 8)) == (facing is :clockwise)
   expect buffer.is_visible(crate_at(-4, 8))
 }
@@ -105,7 +102,7 @@ test "a mesh blocks where it's placed, if it faces the right way" {
 test "a camera that flips y, or a placement that mirrors, turns a mesh's facing around" {
   (is_flipped, is_mirrored) = (each(false, true), each(false, true))
   var buffer = new_frame(), camera = Mat4<F32>.perspective(1, 1.5, 0.5, 100)
-  var placement = scaled_and_moved(3, 0, -5)
+  var placement = moved_to(vec3(0, 0, -5), scale: 3)
   if is_flipped { camera.columns[1][1] *= -1.0 }
   if is_mirrored { placement.columns[0][0] *= -1.0 }
   buffer.begin_frame(camera)
@@ -116,8 +113,8 @@ test "a camera that flips y, or a placement that mirrors, turns a mesh's facing 
 test "a box is tested where it's placed" {
   var buffer = new_frame()
   buffer.add_wall(-3, 3, 5)
-  expect not buffer.is_visible_at(crate_at(0, 0), scaled_and_moved(2, 0, -8))
-  expect buffer.is_visible_at(crate_at(0, 0), scaled_and_moved(7, 0, -8))
+  expect not buffer.is_visible_at(crate_at(0, 0), moved_to(vec3(0, 0, -8), scale: 2))
+  expect buffer.is_visible_at(crate_at(0, 0), moved_to(vec3(0, 0, -8), scale: 7))
 }
 
 test "a mesh with a missing vertex is refused whole" {
@@ -125,7 +122,7 @@ test "a mesh with a missing vertex is refused whole" {
   expect buffer.add_mesh(
     square,
     [[0, 1, 2], [0, 4, 3]],
-    placement: scaled_and_moved(3, 0, -5),
+    placement: moved_to(vec3(0, 0, -5), scale: 3),
   ) fails MissingVertex { triangle: 1, vertex: 4 }
 
   expect buffer.grid == new_frame().grid

@@ -1,29 +1,17 @@
 import big { Integer }
 import random { Rng }
 import vectors { vec3 }
+import ./tests/whole_numbers { exact_product, whole }
 
 // Every number here is a whole multiple of 2^-64.
 fn any_number(edit rng: Rng) -> F32 {
   F32(rng.below(1 << 24) - (1 << 23)) * F32(2).powi([-23, rng.below(60) - 50][rng.below(2)])
 }
 
-// The number, counted in steps of 2^-bits.
-fn whole(number: F64, bits: Int) -> Integer {
-  Integer.from_float((number * F64(2).powi(bits)).trunc()) else panic("it's finite")
-}
-
-fn exact_product(matrix: Mat4<F32>, point: [Integer]) -> List<Integer> {
-  List.filled_by(4, row => {
-    var sum = Integer.from_int(0)
-    for i, column in matrix.columns { sum = sum.add(whole(F64(column[row]), 64).mul(point[i])) }
-    sum
-  })
-}
-
 // Where a camera and a placement take a point, with z from 0 to w, in steps of 2^-192.
 fn exact_clip(point: Vec3<F64>, matrices: [Mat4<F32>; 2], range: DepthRange) -> List<Integer> {
   start = [point.x, point.y, point.z, 1.0].map(number => whole(number, 64))
-  var clip = exact_product(matrices[0], exact_product(matrices[1], start))
+  var clip = exact_product(matrices[0], exact_product(matrices[1], start, 64), 64)
   clip[2] = match range {
     :zero_to_one => clip[2]
     :minus_one_to_one => clip[2].add(clip[3]).shr(1)

@@ -3,7 +3,7 @@ import occlusion { Buffer, Object, Scene, Side }
 import random { Rng }
 import vectors { Vec3 }
 import extra/space { Bounds, Mat4 }
-import ./trial { scatter }
+import ./geometry { scatter }
 import ./twins { Track, Twins }
 
 // Changes name up to `id_count` different ids.

@@ -1,10 +1,10 @@
 // What's at or before the near plane of an orthographic camera, as for a light or a 2D game.
-import big { Integer }
 import occlusion { Buffer, DepthRange, Scene }
 import random { Rng }
 import vectors { Vec3, vec3 }
 import extra/space { Bounds, Mat4 }
-import ./trial { in_range }
+import ./geometry { in_range }
+import ./whole_numbers { exact_product, whole }
 
 // A shadow map that clamps its depths would draw this caster in both cases.
 test "a caster is listed only if the near plane is before it" {
@@ -35,25 +35,15 @@ test "a wall that's exactly on the near plane blocks, and one that's before it d
 }
 
 // An F32 is a whole number of steps of 2^-149.
-fn whole(number: F32) -> Integer {
-  Integer.from_float(F64(number) * F64(2).powi(149)) else panic("it's finite")
-}
-
-fn exact_product(matrix: Mat4<F32>, point: [Integer]) -> List<Integer> {
-  List.filled_by(4, row => {
-    var sum = Integer.from_int(0)
-    for i, column in matrix.columns { sum = sum.add(whole(column[row]).mul(point[i])) }
-    sum
-  })
-}
+const bits = 149
 
 // It's negative before the near plane, 0 on it and positive past it, in exact arithmetic.
 fn side_of(point: Vec3<F32>, placement: Mat4<F32>, camera: Mat4<F32>, range: DepthRange) -> Int {
-  start = [point.x, point.y, point.z, 1].map(number => whole(number))
-  clip = exact_product(camera, exact_product(placement, start))
+  start = [point.x, point.y, point.z, 1].map(number => whole(number, bits))
+  clip = exact_product(camera, exact_product(placement, start, bits), bits)
   match range {
-    :zero_to_one => clip[2].compare(whole(0))
-    :minus_one_to_one => clip[2].add(clip[3]).compare(whole(0))
+    :zero_to_one => clip[2].compare(whole(0, bits))
+    :minus_one_to_one => clip[2].add(clip[3]).compare(whole(0, bits))
     :one_to_zero => clip[3].compare(clip[2])
   }
 }

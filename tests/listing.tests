@@ -4,6 +4,7 @@ import sim
 import vectors { vec3 }
 import extra/space { Bounds, Mat4 }
 import ./crowd { Crowd }
+import ./geometry { in_range, moved_to }
 
 const sofa = Bounds<F32> { low: vec3(-1, -1, -9), high: vec3(1, 0, -8) }
 const chair = Bounds<F32> { low: vec3(0, 0, -3), high: vec3(1, 1, -2) }
@@ -32,10 +33,6 @@ fn walled() -> Buffer {
   buffer
 }
 
-fn moved_by(x: F32, y: F32, z: F32) -> Mat4<F32> {
-  Mat4 { columns: [[1, 0, 0, 0], [0, 1, 0, 0], [0, 0, 1, 0], [x, y, z, 1]] }
-}
-
 // The list begins with ids in it, which have to go.
 fn listed(scene: Scene, buffer: Buffer, mask: u32? = none) -> List<u32> {
   var ids: List<u32> = [99, 3]
@@ -58,8 +55,8 @@ test "the list follows the buffer, from before its first frame" {
 
 test "every change shows in the next list" {
   var scene = furnished()
-  scene.set(7, sofa, moved_by(0, 0, 5))
-  expect scene.get(7) == Object { box: sofa, placement: moved_by(0, 0, 5), mask: 0xffff_ffff }
+  scene.set(7, sofa, moved_to(vec3(0, 0, 5)))
+  expect scene.get(7) == Object { box: sofa, placement: moved_to(vec3(0, 0, 5)), mask: 0xffff_ffff }
   expect scene.remove(3)
   expect not scene.remove(3)
   expect scene.get(3) is none and scene.count() == 4
@@ -89,10 +86,9 @@ test "an object is listed only if it shares a layer with the mask" {
 
 test "one scene serves several buffers" {
   (scene, first) = (furnished(), walled())
-  var reversed = camera(), second = Buffer(320, 180, :one_to_zero)
-  for edit column in reversed.columns { column[2] = column[3] - column[2] }
+  var second = Buffer(320, 180, :one_to_zero)
   turn = Mat4<F32> { columns: [[-1, 0, 0, 0], [0, 1, 0, 0], [0, 0, -1, 0], [0, 0, 0, 1]] }
-  second.begin_frame(reversed.times(turn))
+  second.begin_frame(in_range(camera(), :one_to_zero).times(turn))
   expect listed(scene, second) == [5, 9]
   expect listed(scene, first) == [3, 5, chair_id]
 }
@@ -101,7 +97,7 @@ test "an object with odd numbers is listed, and the others are as they were" {
   var scene = furnished()
   scene.set(1, Bounds { ..sofa, low: vec3(F32.nan(), -1, -9) })
   scene.set(2, Bounds { ..sofa, low: vec3(-1, -1, -F32.infinity()) })
-  scene.set(6, sofa, moved_by(0, 0, F32.nan()))
+  scene.set(6, sofa, moved_to(vec3(0, 0, F32.nan())))
   expect listed(scene, walled()) == [1, 2, 3, 5, 6, chair_id]
   scene.set(1, sofa)
   expect listed(scene, walled()) == [2, 3, 5, 6, chair_id]
@@ -113,7 +109,7 @@ test "one of a thousand sofas is listed as soon as it slides into view" {
   for id in 0..1000 { scene.set(u32(id), sofa) }
   expect listed(scene, buffer) == []
   for step in 0..=6000 {
-    placement = moved_by(F32(step) / 1000.0, 0, 0)
+    placement = moved_to(vec3(F32(step) / 1000.0, 0, 0))
     scene.set(500, sofa, placement)
     scene.list_visible(buffer, edit ids)
     expect ids == if buffer.is_visible_at(sofa, placement) { [500] } else { List<u32>() }
@@ -132,7 +128,7 @@ test "listing allocates nothing if the list has just enough room" {
   (buffer, count) = (walled(), each(1, 20, 3000))
   var scene = Scene(), ids = List<u32>()
   for i in 0..count {
-    scene.set(u32(2 * i), chair, moved_by(F32(i * 37 % 101) / 100.0, 0, 0))
+    scene.set(u32(2 * i), chair, moved_to(vec3(F32(i * 37 % 101) / 100.0, 0, 0)))
     scene.set(u32(2 * i + 1), sofa)
   }
 

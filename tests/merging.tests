@@ -3,6 +3,7 @@ import occlusion { Buffer, DepthRange, Mismatch, Scene, Side }
 import sim
 import vectors { vec3 }
 import extra/space { Bounds, Mat4 }
+import ./geometry { in_range }
 
 // Their ids count from 1. They're two chairs, a sofa that's as wide as both, a lamp and two
 // shelves.
@@ -22,12 +23,7 @@ const wall_b = Wall { left: -0.5, right: 3, z: -6 }
 const before_lamp = Wall { left: 2, right: 4, z: -4 }
 
 fn camera(range: DepthRange = :zero_to_one) -> Mat4<F32> {
-  var lens = Mat4<F32>.perspective(1, 16.0 / 9.0, 0.1, 1000)
-  if range is :one_to_zero {
-    for edit column in lens.columns { column[2] = column[3] - column[2] }
-  }
-
-  lens
+  in_range(Mat4<F32>.perspective(1, 16.0 / 9.0, 0.1, 1000), range)
 }
 
 fn add_wall(edit buffer: Buffer, wall: Wall) {

@@ -2,8 +2,9 @@
 import occlusion { Buffer, DepthRange }
 import random
 import vectors { Vec3, vec3 }
-import extra/space { Bounds, Mat4, Quat }
-import ./trial { Trial, scatter }
+import extra/space { Bounds, Mat4 }
+import ./geometry { moved_to, scatter }
+import ./trial { Trial }
 
 const in_place = Mat4<F32>.identity()
 
@@ -163,8 +164,7 @@ test "each pixel of a closed room around the camera belongs to exactly one face"
   var rng = random.new(seed), buffer = Buffer(1 + rng.below(200), 1 + rng.below(100), :zero_to_one)
   axes: [Vec3<F32>; 3] = [vec3(4, 0, 0), vec3(0, 4, 0), vec3(0, 0, 4)]
   corners = axes.flat_map(axis => [axis, -axis])
-  turn = Quat.from_rotation_vector(scatter(edit rng, [F32(0), 3][rng.below(2)]))
-  placement = Mat4.from_scale_rotation_translation(vec3(F32(1), 1, 1), turn, Vec3.zero())
+  placement = moved_to(Vec3.zero(), turn: scatter(edit rng, [F32(0), 3][rng.below(2)]))
   var faces_at = List.filled(buffer.width() * buffer.height(), 0)
   for face in u32(0)..8 {
     buffer.begin_frame(Mat4<F32>.perspective(1.5, 1.5, 0.1, 100))
@@ -207,14 +207,6 @@ fn add_strips(edit buffer: Buffer, cuts: [F32], placement: Mat4<F32>) {
   buffer.add_mesh(vertices, triangles, placement: placement) catch e { panic("{e}") }
 }
 
-fn moved_to(spot: Vec3<F32>, turn: F32 = 0) -> Mat4<F32> {
-  Mat4.from_scale_rotation_translation(
-    vec3(1, 1, 1),
-    Quat.from_rotation_vector(vec3(0, turn, 0)),
-    spot,
-  )
-}
-
 // The strips are from 1 mm wide up, and the wall may run behind the camera.
 test "a wall blocks the same pixels however it's cut up, anywhere in the world" (seed: u64) {
   var rng = random.new(seed), whole = Buffer([640, 1920, 3840][rng.below(3)], 8, :zero_to_one)
@@ -226,7 +218,7 @@ test "a wall blocks the same pixels however it's cut up, anywhere in the world" 
     cuts.extend([at, at + F32(0.001 * F64(400).pow(rng.float()))])
   }
 
-  placement = moved_to(eye + vec3(F32(0), 0, -2), F32(2.0 * rng.float() - 1.0))
+  placement = moved_to(eye + vec3(F32(0), 0, -2), turn: vec3(0, F32(2.0 * rng.float() - 1.0), 0))
   add_strips(edit whole, [-4, 4], placement)
   add_strips(edit cut, cuts.sorted(), placement)
   expect whole.depth_at(whole.width() / 2, 4) < 1.0
@@ -348,8 +340,7 @@ test "a wall leaves every pixel cautious, at any scale of its camera, placement 
 test "an enormous wall that's far away doesn't hide a box in front of it" {
   var buffer = Buffer(64, 48, :zero_to_one)
   buffer.begin_frame(Mat4<F32>.perspective(1, 1.3, 0.1, F32.infinity()) * 1e33)
-  placement =
-    Mat4.from_scale_rotation_translation(vec3(F32(1), 1, 1) * 1e33, Quat.identity(), Vec3.zero())
+  placement = moved_to(Vec3.zero(), scale: 1e33)
   wall: [Vec3<F32>; 3] = [vec3(-1e37, -1e37, -1e37), vec3(1e37, -1e37, -1e37), vec3(0, 1e37, -1e37)]
   buffer.add_mesh(wall, [[0, 1, 2]], placement: placement)
   expect buffer.is_visible(Bounds { low: vec3(-1, -1, -9), high: vec3(1, 1, -8) })

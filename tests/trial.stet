@@ -3,8 +3,9 @@
 import occlusion { Buffer, DepthRange, Facing, Side }
 import random { Rng }
 import vectors { Vec3, vec3 }
-import extra/space { Bounds, Mat4, Quat }
+import extra/space { Bounds, Mat4 }
 import ./full_buffer { FullBuffer }
+import ./geometry { in_range, moved_to, scatter }
 
 type Lens = perspective | endless | orthographic
 
@@ -57,26 +58,9 @@ pub fn Trial.set_aside(edit self) -> Buffer {
   replace(edit @masked, empty)
 }
 
-pub fn in_range(lens: Mat4<F32>, range: DepthRange) -> Mat4<F32> {
-  var changed = lens
-  for edit column in changed.columns {
-    column[2] = match range {
-      :zero_to_one => column[2]
-      :minus_one_to_one => 2.0 * column[2] - column[3]
-      :one_to_zero => column[3] - column[2]
-    }
-  }
-
-  changed
-}
-
-pub fn scatter(edit rng: Rng, reach: F32) -> Vec3<F32> {
-  vec3(F32(rng.float() - 0.5), F32(rng.float() - 0.5), F32(rng.float() - 0.5)) * (2.0 * reach)
-}
-
 fn Trial.random_placement(edit self) -> Mat4<F32> {
-  turn = Quat.from_rotation_vector(scatter(edit @rng, 3))
-  Mat4.from_scale_rotation_translation(vec3(1, 1, 1), turn, @focus + scatter(edit @rng, 9))
+  turn = scatter(edit @rng, 3)
+  moved_to(@focus + scatter(edit @rng, 9), turn: turn)
 }
 
 // Adds two triangles that share an edge, and returns their corners' box and their placement.

@@ -3,6 +3,7 @@ import occlusion { Buffer, DepthRange, Facing, Side }
 import random { Rng }
 import vectors { Vec3, vec3 }
 import extra/space { Bounds, Mat4, Quat }
+import ./geometry { in_range, scatter }
 import ./plain { PlainBuffer }
 
 // The world is built around `focus`, which the camera faces from about 8 `unit`s away.
@@ -60,19 +61,7 @@ fn any_lens(edit rng: Rng, unit: F32, range: DepthRange) -> Mat4<F32> {
   // Some near planes are tilted, as for a mirror.
   if rng.chance(0.15) { lens.columns[0][2] = F32(rng.float() - 0.5) }
   for k in 0..4 { lens.columns[3][k] *= unit }
-  for edit column in lens.columns {
-    column[2] = match range {
-      :zero_to_one => column[2]
-      :minus_one_to_one => 2.0 * column[2] - column[3]
-      :one_to_zero => column[3] - column[2]
-    }
-  }
-
-  lens
-}
-
-fn scatter(edit rng: Rng, reach: F32) -> Vec3<F32> {
-  vec3(F32(rng.float() - 0.5), F32(rng.float() - 0.5), F32(rng.float() - 0.5)) * (2.0 * reach)
+  in_range(lens, range)
 }
 
 // Now and then, this puts an odd number in a matrix, or gives it some perspective.

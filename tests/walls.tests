@@ -2,8 +2,8 @@
 import occlusion { Buffer, Side }
 import random { Rng }
 import vectors { Vec3, vec3 }
-import extra/space { Bounds, Mat4, Quat }
-import ./trial { scatter }
+import extra/space { Bounds, Mat4 }
+import ./geometry { moved_to, scatter }
 
 type Order = as_given | reversed | shuffled
 
@@ -87,8 +87,7 @@ fn any_wall(edit rng: Rng, eye: Vec3<F32>) -> Wall {
   turn = scatter(edit rng, 1) * vec3(F32(0.3), 0.3, 3)
   beside = vec3(F32(0.02 * F64(500).pow(rng.float())), 0, 0)
   vertices = cuts.flat_map(d => [vec3(0, -half, -d) + beside, vec3(0, half, -d) + beside])
-  placement =
-    Mat4.from_scale_rotation_translation(vec3(F32(1), 1, 1), Quat.from_rotation_vector(turn), eye)
+  placement = moved_to(eye, turn: turn)
   var wall = Wall { vertices, triangles: strip_of(vertices.size), placement }
 
   // It may have a back, whose panels are cut along their other diagonals. Or its vertices may be
@@ -128,7 +127,7 @@ test "a two-sided wall has no crack, far from the origin" {
 fn expect_no_cracks(seed: u64) {
   var rng = random.new(seed), empty = Buffer(columns, rows, :zero_to_one)
   eye = scatter(edit rng, [F32(0), 100, 50_000][rng.below(3)])
-  view = Mat4.from_scale_rotation_translation(vec3(F32(1), 1, 1), Quat.identity(), -eye)
+  view = moved_to(-eye)
   empty.begin_frame(Mat4<F32>.perspective([F32(0.1), 1][rng.below(2)], 2, 0.1, 1000).times(view))
   var wall = any_wall(edit rng, eye)
   var is_blocked = [false; columns * rows], farthest = [0.0; columns * rows]
