@@ -1,10 +1,10 @@
 // Makes the same random changes to a Scene and to a plain Map, and finds where they differ.
 import occlusion { Buffer, Object, Scene, Side }
 import random { Rng }
-import vectors { Vec3 }
-import extra/space { Bounds, Mat4 }
+import extra/space { Mat4 }
 import ./geometry { scatter }
-import ./twins { Track, Twins }
+import ./track { is_visible }
+import ./twins { Twins }
 
 // Changes name up to `id_count` different ids.
 pub type Crowd { rng: Rng, id_count: Size, world: Twins, scene: Scene, plain: Map<u32, Object> }
@@ -51,13 +51,16 @@ fn Crowd.set_together(edit self, ids: [u32]) {
     distort(edit placement, edit @rng)
   }
 
-  if @rng.chance(0.7) { track = at_edge(track, @world.fast) }
+  if @rng.chance(0.7) {
+    track = track.narrowed(22, box => is_visible(@world.fast, box, track.placement))
+  }
+
   spread = (track.to - track.from) * [F32(0), 1, 1, 100][@rng.below(4)]
   (shared_mask, has_odd_ones) = (masks[@rng.below(6)], @rng.chance(0.3))
   for id in ids {
     is_odd_one = has_odd_ones and @rng.chance(0.03)
     own = if is_odd_one { @world.any_track() } else { track }
-    box = box_at(own.from + spread * scatter(edit @rng, 1), own)
+    box = own.box_at(own.from + spread * scatter(edit @rng, 1))
     mask = if has_odd_ones and @rng.chance(0.03) { masks[@rng.below(6)] } else { shared_mask }
     @scene.set(id, box, own.placement, mask)
     @plain[id] = Object { box, placement: own.placement, mask }
@@ -70,35 +73,11 @@ fn distort(edit placement: Mat4<F32>, edit rng: Rng) {
   placement = placement * [F32(1), 0.3, 5, -1][rng.below(4)]
 }
 
-// Narrows a track down to where the buffer's answer changes, if it does.
-fn at_edge(whole: Track, buffer: Buffer) -> Track {
-  var track = whole
-  at_start = is_visible(box_at(track.from, track), track.placement, buffer)
-  for _ in 0..22 {
-    spot = track.from.mix(track.to, 0.5)
-    if is_visible(box_at(spot, track), track.placement, buffer) == at_start {
-      track.from = spot
-    } else {
-      track.to = spot
-    }
-  }
-
-  track
-}
-
-fn box_at(center: Vec3<F32>, track: Track) -> Bounds<F32> {
-  Bounds { low: center - track.half, high: center + track.half }
-}
-
-fn is_visible(box: Bounds<F32>, placement: Mat4<F32>?, buffer: Buffer) -> Bool {
-  if placement is some(matrix) { buffer.is_visible_at(box, matrix) } else { buffer.is_visible(box) }
-}
-
 // Whether the scene lists just what asking about each object would, for a random mask.
 pub fn Crowd.lists_agree(edit self) -> Bool {
   mask = masks[@rng.below(6)]
   wanted = @plain.filter((_, object) => {
-    object.mask & mask != 0 and is_visible(object.box, object.placement, @world.fast)
+    object.mask & mask != 0 and is_visible(@world.fast, object.box, object.placement)
   })
 
   var ids: List<u32> = [1]

@@ -6,6 +6,7 @@ import vectors { Vec3, vec3 }
 import extra/space { Bounds, Mat4 }
 import ./full_buffer { FullBuffer }
 import ./geometry { in_range, moved_to, scatter }
+import ./track { Track, is_visible }
 
 type Lens = perspective | endless | orthographic
 
@@ -137,32 +138,20 @@ pub fn Trial.rash_pixels(self) -> List<(Int, Int)> {
   pixels
 }
 
-// Slides a box along a line, closing in on where it becomes hidden. Returns the last place where it
-// was called hidden, as that's the likeliest to be wrong. Half of the boxes have no placement.
+// A box that's called hidden, but only just. Half of the boxes have no placement.
 pub fn Trial.barely_hidden_box(edit self) -> (Bounds<F32>, Mat4<F32>)? {
   half = scatter(edit @rng, [F32(0.05), 0.3, 1, 4][@rng.below(4)]).abs()
   placement = if @rng.chance(0.5) { some(@random_placement()) } else { none }
   middle = if placement is none { @focus } else { Vec3.zero() }
-  var hidden = middle + scatter(edit @rng, 9), seen = middle + scatter(edit @rng, 9)
-  if @is_visible(box_at(hidden, half), placement) { swap(edit hidden, edit seen) }
-  if @is_visible(box_at(hidden, half), placement) { return none }
-  for _ in 0..20 {
-    spot = hidden.mix(seen, 0.5)
-    if @is_visible(box_at(spot, half), placement) { seen = spot } else { hidden = spot }
+  (from, to) = (middle + scatter(edit @rng, 9), middle + scatter(edit @rng, 9))
+  var track = Track { from, to, half, placement }
+  if is_visible(@masked, track.box_at(track.from), placement) {
+    swap(edit track.from, edit track.to)
   }
 
-  (box_at(hidden, half), placement else Mat4.identity())
-}
-
-fn box_at(center: Vec3<F32>, half: Vec3<F32>) -> Bounds<F32> {
-  Bounds { low: center - half, high: center + half }
-}
-
-fn Trial.is_visible(self, box: Bounds<F32>, placement: Mat4<F32>?) -> Bool {
-  match placement {
-    some(matrix) => @masked.is_visible_at(box, matrix)
-    none => @masked.is_visible(box)
-  }
+  if is_visible(@masked, track.box_at(track.from), placement) { return none }
+  track = track.narrowed(20, box => is_visible(@masked, box, placement))
+  (track.box_at(track.from), placement else Mat4.identity())
 }
 
 // The spec's first two rules.

@@ -5,6 +5,7 @@ import vectors { Vec3, vec3 }
 import extra/space { Bounds, Mat4, Quat }
 import ./geometry { in_range, scatter }
 import ./plain { PlainBuffer }
+import ./track { Track, is_visible }
 
 // The world is built around `focus`, which the camera faces from about 8 `unit`s away.
 pub type Twins {
@@ -16,9 +17,6 @@ pub type Twins {
   pub readonly fast: Buffer,
   plain: PlainBuffer,
 }
-
-// A line for a box's center to slide along, before any placement. `half` is half of the box's size.
-pub data Track { from: Vec3<F32>, to: Vec3<F32>, half: Vec3<F32>, placement: Mat4<F32>? }
 
 const odd_numbers = [F32.nan(), F32.infinity(), -F32.infinity(), 3e38, -1e20, 1e-30, 1e-44, 0]
 
@@ -168,26 +166,28 @@ pub fn Twins.any_track(edit self) -> Track {
   Track { from, to, half, placement }
 }
 
-// Slides a box along a line, closing in on a place where its answer changes. That's where a
-// shortcut's rounding would show.
+// Compares the answers at each step of a box's slide, as a shortcut's rounding would show near the
+// place where they change.
 pub fn Twins.differing_box(edit self) -> (Bounds<F32>, Mat4<F32>?)? {
   track = @any_track()
-  (half, placement) = (track.half, track.placement)
-  var from = track.from, to = track.to
-  at_start = @plain.is_visible(Bounds { low: from - half, high: from + half }, placement)
-  var spot = to
-  for step in 0..26 {
-    box = Bounds { low: spot - half, high: spot + half }
-    is_visible = match placement {
-      some(matrix) => @fast.is_visible_at(box, matrix)
-      none => @fast.is_visible(box)
-    }
-
-    if is_visible != @plain.is_visible(box, placement) { return (box, placement) }
-    if step == 0 and is_visible == at_start { break }
-    if is_visible == at_start { from = spot } else { to = spot }
-    spot = from.mix(to, 0.5)
+  var differing: Bounds<F32>? = none
+  at_start = @ask_both(track.box_at(track.from), track.placement, edit differing)
+  if @ask_both(track.box_at(track.to), track.placement, edit differing) != at_start {
+    _ = track.narrowed(25, box => @ask_both(box, track.placement, edit differing))
   }
 
-  none
+  (try differing, track.placement)
+}
+
+// Returns the plain buffer's answer, and keeps the box in `differing` if the other's isn't the
+// same.
+fn Twins.ask_both(
+  self,
+  box: Bounds<F32>,
+  placement: Mat4<F32>?,
+  edit differing: Bounds<F32>?,
+) -> Bool {
+  answer = @plain.is_visible(box, placement)
+  if is_visible(@fast, box, placement) != answer { differing = box }
+  answer
 }
