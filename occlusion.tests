@@ -1,6 +1,7 @@
 import math { pi }
 import vectors { vec3 }
 import ./tests/geometry { moved_to }
+import ./tests/room { Wall, add_wall }
 
 // The camera is at the origin and looks down -z, with its planes at 0.5 and 100.
 fn new_frame(width: Side = 96, height: Side = 64) -> Buffer {
@@ -9,11 +10,7 @@ fn new_frame(width: Side = 96, height: Side = 64) -> Buffer {
   buffer
 }
 
-fn Buffer.add_wall(edit self, left: F32, right: F32, distance: F32, half_height: F32 = 3) {
-  (low, high, z) = (-half_height, half_height, -distance)
-  @add_triangle([vec3(left, low, z), vec3(right, low, z), vec3(right, high, z)])
-  @add_triangle([vec3(left, low, z), vec3(right, high, z), vec3(left, high, z)])
-}
+const tall_wall = Wall { left: -3, right: 3, z: -5, half_height: 3 }
 
 // A box of side 1.
 fn crate_at(x: F32, distance: F32) -> Bounds<F32> {
@@ -23,7 +20,7 @@ fn crate_at(x: F32, distance: F32) -> Bounds<F32> {
 test "a wall hides only what's wholly behind it" {
   var buffer = new_frame()
   expect buffer.is_visible(crate_at(0, 8))
-  buffer.add_wall(-3, 3, 5)
+  add_wall(edit buffer, tall_wall)
   expect not buffer.is_visible(crate_at(0, 8))
   expect not buffer.is_visible(crate_at(0, 5.51))
   expect buffer.is_visible(crate_at(0, 5.49))
@@ -33,54 +30,54 @@ test "a wall hides only what's wholly behind it" {
 
 test "two walls together hide what neither does alone" {
   var buffer = new_frame()
-  buffer.add_wall(-3, 0.1, 5)
+  add_wall(edit buffer, Wall { ..tall_wall, right: 0.1 })
   expect buffer.is_visible(crate_at(0, 9))
-  buffer.add_wall(0, 4, 7)
+  add_wall(edit buffer, Wall { ..tall_wall, left: 0, right: 4, z: -7 })
   expect not buffer.is_visible(crate_at(0, 9))
 }
 
 test "a slit of one pixel shows what's behind it" {
   var buffer = new_frame()
-  buffer.add_wall(-3, 0.07, 5)
-  buffer.add_wall(0.09, 3, 5)
+  add_wall(edit buffer, Wall { ..tall_wall, right: 0.07 })
+  add_wall(edit buffer, Wall { ..tall_wall, left: 0.09 })
   expect buffer.is_visible(crate_at(0, 9))
 }
 
 test "a wall doesn't hide its own box" (steps: u8) {
   var buffer = new_frame()
   distance = 0.6 + F32(steps) * 0.37
-  buffer.add_wall(-900, 900, distance, 900)
+  add_wall(edit buffer, Wall { left: -900, right: 900, z: -distance, half_height: 900 })
   expect buffer.is_visible(Bounds { low: vec3(-1, -1, -distance), high: vec3(1, 1, -distance) })
 }
 
 test "a wall across the view hides all that's behind it, on a screen of any size" {
   var buffer = new_frame(each(1, 7, 32, 33, 100), each(1, 4, 9, 100))
   half: F32 = each(8.0, 1e6)
-  buffer.add_wall(-half, half, 5, half)
+  add_wall(edit buffer, Wall { left: -half, right: half, z: -5, half_height: half })
   expect not buffer.is_visible(Bounds { low: vec3(-99, -99, -99), high: vec3(99, 99, -5.1) })
 }
 
 test "a box that crosses the near plane is visible, whatever is in front of the camera" {
   var buffer = new_frame()
-  buffer.add_wall(-9, 9, 0.500_01)
+  add_wall(edit buffer, Wall { ..tall_wall, left: -9, right: 9, z: -0.500_01 })
   expect not buffer.is_visible(crate_at(0, 1.1))
   expect buffer.is_visible(crate_at(each(0.0, 50.0), each(0.9, 0.5, 0.1)))
 }
 
 test "a new frame forgets the blockers, and before the first one all is visible" {
   var buffer = new_frame()
-  buffer.add_wall(-3, 3, 5)
+  add_wall(edit buffer, tall_wall)
   buffer.begin_frame(Mat4<F32>.perspective(1, 1.5, 0.5, 100))
   expect buffer.is_visible(crate_at(0, 8))
 
   var unused = Buffer(8, 8, each(DepthRange.all))
-  unused.add_wall(-3, 3, 5)
+  add_wall(edit unused, tall_wall)
   expect unused.is_visible(crate_at(0, 8))
 }
 
 test "a pixel's depth is the wall's, and its tile's is too once the wall fills it" {
   var buffer = new_frame()
-  buffer.add_wall(-3, 3, 5)
+  add_wall(edit buffer, tall_wall)
   wall = (1.0 - 0.5 / 5.0) * 100.0 / 99.5
   expect buffer.guaranteed_depth(48, 32).is_near(wall, 1e-6)
   expect buffer.depth_at(66, 32).is_near(wall, 1e-6) and buffer.guaranteed_depth(66, 32) == 1.0
@@ -112,7 +109,7 @@ test "a camera that flips y, or a placement that mirrors, turns a mesh's facing 
 
 test "a box is tested where it's placed" {
   var buffer = new_frame()
-  buffer.add_wall(-3, 3, 5)
+  add_wall(edit buffer, tall_wall)
   expect not buffer.is_visible_at(crate_at(0, 0), moved_to(vec3(0, 0, -8), scale: 2))
   expect buffer.is_visible_at(crate_at(0, 0), moved_to(vec3(0, 0, -8), scale: 7))
 }

@@ -4,9 +4,9 @@ import sim
 import vectors { vec3 }
 import extra/space { Bounds, Mat4 }
 import ./crowd { Crowd }
-import ./geometry { in_range, moved_to }
+import ./geometry { moved_to }
+import ./room { buffer_of, camera, sofa, usual_wall }
 
-const sofa = Bounds<F32> { low: vec3(-1, -1, -9), high: vec3(1, 0, -8) }
 const chair = Bounds<F32> { low: vec3(0, 0, -3), high: vec3(1, 1, -2) }
 const lamp = Bounds<F32> { low: vec3(5, -1, -9), high: vec3(6, 1, -8) }
 const door = Bounds<F32> { low: vec3(-1, -1, 2), high: vec3(1, 1, 3) }
@@ -23,15 +23,7 @@ fn furnished() -> Scene {
   scene
 }
 
-fn camera() -> Mat4<F32> { Mat4<F32>.perspective(1, 16.0 / 9.0, 0.1, 1000) }
-
-fn walled() -> Buffer {
-  var buffer = Buffer(640, 360, :zero_to_one)
-  buffer.begin_frame(camera())
-  buffer.add_triangle([vec3(-3, -2, -5), vec3(3, -2, -5), vec3(3, 2, -5)])
-  buffer.add_triangle([vec3(-3, -2, -5), vec3(3, 2, -5), vec3(-3, 2, -5)])
-  buffer
-}
+fn walled() -> Buffer { buffer_of([usual_wall]) }
 
 // The list begins with ids in it, which have to go.
 fn listed(scene: Scene, buffer: Buffer, mask: u32? = none) -> List<u32> {
@@ -88,7 +80,7 @@ test "one scene serves several buffers" {
   (scene, first) = (furnished(), walled())
   var second = Buffer(320, 180, :one_to_zero)
   turn = Mat4<F32> { columns: [[-1, 0, 0, 0], [0, 1, 0, 0], [0, 0, -1, 0], [0, 0, 0, 1]] }
-  second.begin_frame(in_range(camera(), :one_to_zero).times(turn))
+  second.begin_frame(camera(:one_to_zero).times(turn))
   expect listed(scene, second) == [5, 9]
   expect listed(scene, first) == [3, 5, chair_id]
 }

@@ -1,9 +1,9 @@
 // Merging buffers, as a game sees it.
-import occlusion { Buffer, DepthRange, Mismatch, Scene, Side }
+import occlusion { Buffer, DepthRange, Mismatch, Scene }
 import sim
 import vectors { vec3 }
-import extra/space { Bounds, Mat4 }
-import ./geometry { in_range }
+import extra/space { Bounds }
+import ./room { Wall, add_wall, buffer_of, camera }
 
 // Their ids count from 1. They're two chairs, a sofa that's as wide as both, a lamp and two
 // shelves.
@@ -16,33 +16,9 @@ const boxes: [Bounds<F32>; 6] = [
   Bounds { low: vec3(1, 0, -5.6), high: vec3(1.5, 0.2, -5.4) },
 ]
 
-data Wall { left: F32, right: F32, z: F32 }
-
 const wall_a = Wall { left: -3, right: 0.5, z: -5 }
 const wall_b = Wall { left: -0.5, right: 3, z: -6 }
 const before_lamp = Wall { left: 2, right: 4, z: -4 }
-
-fn camera(range: DepthRange = :zero_to_one) -> Mat4<F32> {
-  in_range(Mat4<F32>.perspective(1, 16.0 / 9.0, 0.1, 1000), range)
-}
-
-fn add_wall(edit buffer: Buffer, wall: Wall) {
-  Wall { left, right, z } = wall
-  buffer.add_triangle([vec3(left, -2, z), vec3(right, -2, z), vec3(right, 2, z)])
-  buffer.add_triangle([vec3(left, -2, z), vec3(right, 2, z), vec3(left, 2, z)])
-}
-
-fn buffer_of(
-  walls: [Wall],
-  width: Side = 640,
-  height: Side = 360,
-  range: DepthRange = :zero_to_one,
-) -> Buffer {
-  var buffer = Buffer(width, height, range)
-  buffer.begin_frame(camera(range))
-  for wall in walls { add_wall(edit buffer, wall) }
-  buffer
-}
 
 // The ids of the visible boxes, on which a scene has to agree.
 fn visible(buffer: Buffer) -> List<u32> {
