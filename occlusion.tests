@@ -1,7 +1,7 @@
 import math { pi }
 import vectors { vec3 }
 import ./tests/geometry { moved_to }
-import ./tests/room { Wall, add_wall }
+import ./tests/room { Wall, add_wall, buffer_of, sofa, usual_wall }
 
 // The camera is at the origin and looks down -z, with its planes at 0.5 and 100.
 fn new_frame(width: Side = 96, height: Side = 64) -> Buffer {
@@ -123,4 +123,25 @@ test "a mesh with a missing vertex is refused whole" {
   ) fails MissingVertex { triangle: 1, vertex: 4 }
 
   expect buffer.grid == new_frame().grid
+}
+
+test "the refusal names the first bad triangle's greatest vertex, and an empty mesh is accepted" {
+  var buffer = buffer_of([]), refusal = ""
+  triangles: [[u32; 3]; 4] = [[0, 1, 2], [0, 2, 3], [4, 9, 7], [99, 0, 1]]
+  buffer.add_mesh(usual_wall.corners(), triangles) catch e { refusal = "{e}" }
+  expect refusal == "triangle 2 names vertex 9, which isn't in the mesh"
+  expect buffer.is_visible(sofa)
+  buffer.add_mesh([], [])
+  expect buffer.is_visible(sofa)
+}
+
+// The post shares the tiles at the wall's right edge, and gives their masks its own depth.
+test "a later blocker can make a box visible again, but not one that's behind guaranteed depths" {
+  at_edge = Bounds { ..sofa, high: vec3(0.02, 0, -8) }
+  further_in = Bounds { ..sofa, high: vec3(-0.1, 0, -8) }
+  var buffer = buffer_of([])
+  buffer.add_mesh(Wall { ..usual_wall, right: 0.06 }.corners(), square_triangles)
+  expect not buffer.is_visible(at_edge) and not buffer.is_visible(further_in)
+  buffer.add_mesh(Wall { left: 0.12, right: 0.18, z: -9.5 }.corners(), square_triangles)
+  expect buffer.is_visible(at_edge) and not buffer.is_visible(further_in)
 }

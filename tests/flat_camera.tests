@@ -1,9 +1,10 @@
-// What's at or before the near plane of an orthographic camera, as for a light or a 2D game.
+// An orthographic camera, as for a light or a 2D game, and what's at the limits of its view.
 import occlusion { Buffer, DepthRange, Scene }
 import random { Rng }
 import vectors { Vec3, vec3 }
 import extra/space { Bounds, Mat4 }
 import ./geometry { in_range }
+import ./room { flat_camera }
 import ./whole_numbers { exact_product, whole }
 
 // A shadow map that clamps its depths would draw this caster in both cases.
@@ -20,7 +21,7 @@ test "a caster is listed only if the near plane is before it" {
 test "a wall that's exactly on the near plane blocks, and one that's before it doesn't" {
   (range, z) = (each(DepthRange.all), each(F32(0), 0.001))
   var buffer = Buffer(640, 360, range)
-  buffer.begin_frame(in_range(Mat4<F32>.orthographic(-4, 4, -3, 3, 0, 100), range))
+  buffer.begin_frame(flat_camera(range))
   wall = [vec3(-3, -2, z), vec3(3, -2, z), vec3(3, 2, z), vec3(-3, 2, z)]
   if each(false, true) {
     buffer.add_mesh(wall, [[0, 1, 2], [0, 2, 3]])
@@ -32,6 +33,15 @@ test "a wall that's exactly on the near plane blocks, and one that's before it d
   expect buffer.is_visible(Bounds { low: vec3(-1, -1, -9), high: vec3(1, 0, -8) }) == (z > 0.0)
   expect buffer.is_visible(Bounds { low: vec3(3.2, -1, -9), high: vec3(3.8, 1, -8) })
   expect buffer.is_visible(Bounds { low: vec3(-1, -1, -1), high: vec3(1, 0, 0) })
+}
+
+// A pixel is 1/80 wide and 1/60 high.
+test "a box a quarter of a pixel above the screen is visible, but not one that's higher or beside it" {
+  var buffer = Buffer(640, 360, :zero_to_one)
+  buffer.begin_frame(flat_camera())
+  expect buffer.is_visible(Bounds { low: vec3(0, 3.004, -9), high: vec3(1, 4, -8) })
+  expect not buffer.is_visible(Bounds { low: vec3(0, 3.02, -9), high: vec3(1, 4, -8) })
+  expect not buffer.is_visible(Bounds { low: vec3(-5, 0, -9), high: vec3(-4.003, 1, -8) })
 }
 
 // An F32 is a whole number of steps of 2^-149.

@@ -2,8 +2,8 @@
 import occlusion { Buffer, DepthRange, Mismatch, Scene }
 import sim
 import vectors { vec3 }
-import extra/space { Bounds }
-import ./room { Wall, add_wall, buffer_of, camera }
+import extra/space { Bounds, Mat4 }
+import ./room { Wall, add_wall, buffer_of, camera, flat_camera, sofa, usual_wall }
 
 // Their ids count from 1. They're two chairs, a sofa that's as wide as both, a lamp and two
 // shelves.
@@ -110,7 +110,59 @@ test "a buffer is refused if any number of its camera differs" {
   expect_refusal(b, :camera)
 }
 
-test "a buffer that hasn't begun a frame merges only with another that hasn't" {
+test "a refusal's text names the first thing that differs" {
+  (width, range, expected) = each(
+    (320, DepthRange.one_to_zero, "the buffers' sizes differ"),
+    (640, :one_to_zero, "the buffers' depth ranges differ"),
+    (640, :zero_to_one, "the buffers' frames weren't begun with the same camera"),
+  )
+
+  var a = buffer_of([usual_wall]), b = Buffer(width, 360, range), refusal = ""
+  b.begin_frame(flat_camera())
+  a.merge(b) catch e { refusal = "{e}" }
+  expect refusal == expected
+}
+
+// Its camera takes (x, y, z) to (x, y, slope * z + 0.1, -z).
+fn reversed_with(slope: F32) -> Buffer {
+  var buffer = Buffer(640, 360, :one_to_zero)
+  buffer.begin_frame(Mat4 {
+    columns: [[1, 0, 0, 0], [0, 1, 0, 0], [0, 0, slope, -1], [0, 0, 0.1, 0]],
+  })
+
+  buffer
+}
+
+test "a camera whose depths are rounded in F64 doesn't match the exact one that they round to" {
+  var exact = reversed_with(0), rounded = reversed_with(1e-20)
+  expect exact.merge(rounded) fails :camera
+  expect rounded.merge(exact) fails :camera
+  exact.merge(copy exact)
+
+  // But two that are both rounded to the same numbers do match.
+  rounded.merge(reversed_with(2e-20))
+}
+
+test "a buffer from an earlier frame is merged if the camera hasn't moved" {
+  var a = buffer_of([])
+  b = buffer_of([usual_wall])
+  a.merge(b)
+  expect not a.is_visible(sofa)
+  a.begin_frame(camera())
+  expect a.is_visible(sofa)
+  a.merge(b)
+  expect not a.is_visible(sofa)
+}
+
+test "a buffer that hasn't begun a frame matches one that began with a matrix of zeros" {
+  var unused = Buffer(640, 360, :zero_to_one), zeroed = Buffer(640, 360, :zero_to_one)
+  zeroed.begin_frame(Mat4 { columns: [[0; 4]; 4] })
+  add_wall(edit zeroed, usual_wall)
+  unused.merge(zeroed)
+  expect unused.is_visible(sofa)
+}
+
+test "a buffer that hasn't begun a frame merges with another that hasn't, and no ordinary one" {
   var unused = Buffer(640, 360, :zero_to_one)
   expect_refusal(unused, :camera)
   expect unused.merge(buffer_of([wall_a])) fails :camera

@@ -27,6 +27,11 @@ pub fn camera(range: DepthRange = :zero_to_one) -> Mat4<F32> {
   in_range(Mat4<F32>.perspective(1, 16.0 / 9.0, 0.1, 1000), range)
 }
 
+// An orthographic one in the same place, whose planes are at 0 and 100.
+pub fn flat_camera(range: DepthRange = :zero_to_one) -> Mat4<F32> {
+  in_range(Mat4<F32>.orthographic(-4, 4, -3, 3, 0, 100), range)
+}
+
 pub fn buffer_of(
   walls: [Wall],
   width: Side = 640,
