@@ -56,10 +56,11 @@ pub inline fn Block.add_blocker(
   edit self,
   coverage: [u32; 8],
   depths: [Depth; 8],
-  planes: [Depth; 8],
+  plane_depths: [Depth; 8],
 ) {
   claim every lane in 0..8 {
-    @tile(lane) == (old self).tile(lane).with_blocker(coverage[lane], depths[lane], planes[lane])
+    @tile(lane)
+      == (old self).tile(lane).with_blocker(coverage[lane], depths[lane], plane_depths[lane])
   }
 
   claim every lane in 0..8 { @guaranteed[lane] <= (old self).guaranteed[lane] }
@@ -67,7 +68,7 @@ pub inline fn Block.add_blocker(
 
   var next = empty_block
   for lane in 0..8 {
-    tile = @tile(lane).with_blocker(coverage[lane], depths[lane], planes[lane])
+    tile = @tile(lane).with_blocker(coverage[lane], depths[lane], plane_depths[lane])
     next.masks[lane] = tile.mask
     next.partial[lane] = tile.partial
     next.guaranteed[lane] = tile.guaranteed

@@ -142,8 +142,8 @@ inline fn Grid.draw_strip(
       }
 
       spec before = self
-      planes = scanner.plane_depths(left, top)
-      has_moved |= @tiles.add_blocker(row + column, tile_masks(rows), depths, planes)
+      plane_depths = scanner.plane_depths(left, top)
+      has_moved |= @tiles.add_blocker(row + column, tile_masks(rows), depths, plane_depths)
       proof block_is_drawn(before, @tiles, scanner, column, strip, tile_masks(rows))
     }
 

@@ -1,6 +1,7 @@
 // A blocker as it lies on the screen. The center of the pixel in column x and row y is at (x, y).
 import ./block { block_height, block_width, lane_left, lane_of, lane_top }
-import ./tile { Depth, far_depth, rough_mark, tile_height, tile_width }
+import ./discard { Mark, no_mark }
+import ./tile { Depth, far_depth, tile_height, tile_width }
 
 // The largest render target that graphics cards have.
 pub const max_side = 32_768
@@ -25,7 +26,7 @@ pub data Polygon {
   edges: [Linear; 4],
   depth: Linear,
   farthest: F64,
-  is_rough: Bool = false,
+  mark: Mark = no_mark,
   top: Coordinate,
   bottom: Coordinate,
   // It may also be known to lie in columns `left..right`, and to give no tile a depth before
@@ -45,7 +46,7 @@ pub type Scanner {
   tile_offsets: [F64; 8],
   least_offset: F64,
   farthest: Depth,
-  mark: Depth,
+  mark: Mark,
   width: Coordinate,
   last_row: F64,
 }
@@ -87,7 +88,6 @@ pub inline fn Scanner.new(polygon: Polygon, width: Side, height: Side) -> Scanne
   }
 
   [a, b, c, d] = polygon.edges
-  mark: Depth = if polygon.is_rough { rough_mark } else { 0 }
   Scanner {
     edges: [Edge.of(a), Edge.of(b), Edge.of(c), Edge.of(d)],
     depth,
@@ -96,8 +96,8 @@ pub inline fn Scanner.new(polygon: Polygon, width: Side, height: Side) -> Scanne
       lesser(tile_offsets[0], tile_offsets[3]),
       lesser(tile_offsets[4], tile_offsets[7]),
     ),
-    farthest: min(to_depth(polygon.farthest + 1.0) | mark, far_depth),
-    mark,
+    farthest: polygon.mark.apply(to_depth(polygon.farthest + 1.0), far_depth),
+    mark: polygon.mark,
     width: i32(width),
     last_row: F64(height - 1),
   }
@@ -136,7 +136,7 @@ inline fn column_from(x: F64, width: Coordinate) -> Coordinate {
 // A depth for each tile of the block at (left, top), that the polygon is nowhere beyond.
 pub inline fn Scanner.tile_depths(self, left: Int, top: Int) -> [Depth; 8] {
   var depths = @plane_depths(left, top)
-  for lane in 0..8 { depths[lane] = min(depths[lane] | @mark, @farthest) }
+  for lane in 0..8 { depths[lane] = @mark.apply(depths[lane], @farthest) }
   depths
 }
 

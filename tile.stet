@@ -1,4 +1,5 @@
-// A tile of 8 by 4 pixels, and the rule for when its partial coverage is merged or discarded.
+// A tile of 8 by 4 pixels, and how a blocker changes it.
+import ./discard { should_discard }
 
 pub const tile_width = 8
 pub const tile_height = 4
@@ -10,11 +11,6 @@ pub type Depth = i32 where 0 <= it <= far_depth
 
 // A mask has a byte for each row, from the top, and a bit for each pixel, from the left.
 pub const all_pixels: u32 = 0xffff_ffff
-
-// A depth is rough if rounding leaves it in doubt by more than this, as for a sliver that's far
-// from the origin. It's then rounded up to end in `rough_mark`, so that a tile can tell.
-pub const rough_steps = 256
-pub const rough_mark = 0b11_1111
 
 // Every pixel has a blocker at `guaranteed` or nearer, and those in `mask` have one at `partial` or
 // nearer. Unless `partial` is the nearer of the two, the mask adds nothing.
@@ -28,10 +24,10 @@ pub fn Tile.depth_at(self, bit: Int) -> Depth {
 }
 
 // Adds a blocker that covers the pixels in `coverage`, and is nowhere farther than `depth`. Its
-// plane, carried on over the whole tile, goes back as far as `plane`.
+// plane, carried on over the whole tile, goes back as far as `plane_depth`.
 //
 // This runs on eight tiles at once, so it chooses between values and never returns early.
-pub inline fn Tile.with_blocker(self, coverage: u32, depth: Depth, plane: Depth) -> Tile {
+pub inline fn Tile.with_blocker(self, coverage: u32, depth: Depth, plane_depth: Depth) -> Tile {
   claim result.guaranteed <= @guaranteed
 
   // No pixel is said to be blocked any nearer than it was, except by this blocker.
@@ -64,20 +60,8 @@ pub inline fn Tile.with_blocker(self, coverage: u32, depth: Depth, plane: Depth)
   is_full = union == all_pixels
   farther = if coverage == all_pixels { depth } else { max(depth, @partial) }
 
-  // Merging would waste a blocker that's far in front of the partial layer. So that layer is
-  // discarded if it's closer to the guarantee than to the blocker.
-  is_far_behind = @partial - depth > @guaranteed - @partial
-
-  // But that would crack a wall that's seen at a glancing angle, whose triangles differ as much. So
-  // a pixel is left bare only for a blocker that's plainly no part of the same wall: it overlaps
-  // the layer, and its whole plane is far in front. One wall's planes differ only by their doubt.
-  leaves_bare = (@guaranteed == far_depth) & (union != coverage)
-  is_other_wall = (coverage & @mask != 0)
-    & (@partial - plane > max(far_depth - @partial, 4 * rough_steps))
-    & (@partial & rough_mark != rough_mark)
-
-  discards = if leaves_bare { is_other_wall } else { is_far_behind }
-
+  // Until then, the blocker is either merged into the mask or replaces it.
+  discards = should_discard(self, coverage, depth, plane_depth)
   takes_over = is_nearer & (is_full | discards)
   mask = if takes_over { coverage } else if is_full { @mask } else { union }
   partial = if takes_over { depth } else if is_full { @partial } else { max(depth, @partial) }

@@ -77,7 +77,7 @@ pub inline fn Tiles.add_blocker(
   i: Size,
   coverage: [u32; 8],
   depths: [Depth; 8],
-  planes: [Depth; 8],
+  plane_depths: [Depth; 8],
 ) -> Bool {
   require i < @guaranteed.size
 
@@ -85,7 +85,7 @@ pub inline fn Tiles.add_blocker(
   claim @block(i).gains_only((old self).block(i), coverage, depths)
 
   var block = @block(i)
-  block.add_blocker(coverage, depths, planes)
+  block.add_blocker(coverage, depths, plane_depths)
   is_new = u32(@slots[i] == 0)
   @used += is_new
   @slots[i] += is_new * @used

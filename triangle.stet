@@ -3,9 +3,10 @@
 // Its edges come straight from clip space, as in Olano and Greer's homogeneous rasterization. So
 // nothing is cut up, a corner may be behind the camera, and the near plane is just a fourth edge.
 import vectors { Vec3, Vec4, vec3 }
+import ./discard { Mark }
 import ./polygon { Coordinate, Linear, Polygon, Side, greater, lesser }
 import ./projection { Projection, relative_error }
-import ./tile { far_depth, rough_steps }
+import ./tile { far_depth }
 
 // Which triangles block, by the order of their corners in clip space, with y up. This has to match
 // the game's own back-face culling, since a face that isn't drawn hides nothing.
@@ -92,7 +93,7 @@ pub inline fn to_polygon(
     ],
     depth: pixels.linear((depth + margin) * F64(far_depth)),
     farthest: (extent.farthest + doubt) * F64(far_depth),
-    is_rough: doubt > F64(rough_steps) / F64(far_depth),
+    mark: Mark.for_doubt(doubt),
     top: row_at(extent.highest, height, 0.0),
     bottom: row_at(extent.lowest, height, 1.0),
   }
