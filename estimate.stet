@@ -9,8 +9,8 @@ part proofs/estimate
 
 import extra/space { Bounds, Mat4 }
 import ./grid { Grid, pixels_are_within_cells }
-import ./polygon { Side }
 import ./projection { Projection }
+import ./screen { Side }
 import ./tile { far_depth }
 
 // The lanes are eight linear functions of a point in clip space: -x, y, x, -y, q, -q, w and -w,

@@ -1,8 +1,8 @@
 // Finds the part of the world that some objects take up, so that one test can rule them all out.
 import vectors { Vec3, Vec4, vec3, vec4 }
 import extra/space { Bounds, Mat4 }
+import ./compare { greater, lesser }
 import ./object { Object }
-import ./polygon { greater, lesser }
 
 // The objects' corners lie from `low` to `high`. That isn't enough to say that they're hidden,
 // since a box is visible if rounding leaves it in doubt, and a placement may cancel huge numbers to

@@ -1,8 +1,8 @@
 import random { Rng }
 import ./footprint { Footprint }
 import ./object { all_layers }
-import ./polygon { Side }
 import ./projection { Projection }
+import ./screen { Side }
 
 const crate = Bounds<F32> { low: vec3(1, 2, 3), high: vec3(2, 4, 6) }
 

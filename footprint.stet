@@ -3,10 +3,10 @@ import vectors { Vec4, vec4 }
 import extra/space { Bounds }
 import ./block { Lane }
 import ./extent { Extent }
-import ./grid { Grid, Rectangle }
+import ./grid { Grid }
 import ./near_plane { corner_of, crosses, value_at }
-import ./polygon { Side, max_side }
 import ./projection { Projection, relative_error }
+import ./screen { Rectangle, Side, max_side }
 import ./tile { Depth, far_depth }
 
 // A box is `unbounded` if it crosses the near plane, or if its numbers are too odd to say where it

@@ -6,13 +6,11 @@ import ./block {
   bit_of, bits_between, block_height, block_width, could_gain, lane_of, rectangle_masks, tile_masks,
 }
 import ./layout { cell_side }
-import ./polygon { Coordinate, Polygon, Scanner, Side }
+import ./polygon { Polygon, Scanner }
 import ./pyramid { Pyramid }
+import ./screen { Rectangle, Side }
 import ./tile { Depth, all_pixels, far_depth }
 import ./tiles { Tiles }
-
-// The pixels in columns `left..right` of rows `top..bottom`.
-pub data Rectangle { left: Coordinate, top: Coordinate, right: Coordinate, bottom: Coordinate }
 
 // The blocks are stored a strip at a time from the top, and a strip is one block high. A band is
 // two strips, and so one of the pyramid's cells high.

@@ -1,5 +1,5 @@
 // Says which cells each of a pyramid's windows takes in, and where it's stored.
-import ./polygon { max_side }
+import ./screen { max_side }
 
 pub const cell_side = 16
 

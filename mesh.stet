@@ -3,8 +3,9 @@ import masks
 import vectors { Vec3, vec3 }
 import extra/space { Bounds }
 import ./grid { Grid }
-import ./polygon { Polygon, Scanner, Side }
+import ./polygon { Polygon, Scanner }
 import ./projection { Projection }
+import ./screen { Side }
 import ./sieve { Batch, Limits }
 import ./tile { far_depth }
 import ./triangle { Facing, Vertex, to_polygon }

@@ -19,14 +19,14 @@ import ./grid { Grid }
 import ./mesh { bounds_of, draw, draw_lone, gains_only_mesh, gains_only_triangle }
 import ./near_plane { crosses, near_plane, seen_from }
 import ./object
-import ./polygon
 import ./projection { Projection }
 import ./scene
+import ./screen
 import ./tile { far_depth }
 import ./triangle
 
 // A width or a height in pixels, from 1 to 32,768.
-pub type Side = polygon.Side
+pub type Side = screen.Side
 
 // `:zero_to_one`, `:minus_one_to_one` as in OpenGL, or `:one_to_zero` for reversed Z.
 pub type DepthRange = projection.DepthRange

@@ -1,16 +1,9 @@
 // A blocker as it lies on the screen. The center of the pixel in column x and row y is at (x, y).
 import ./block { block_height, block_width, lane_left, lane_of, lane_top }
+import ./compare { greater, lesser }
 import ./discard { Mark, no_mark }
+import ./screen { Coordinate, Side, max_side }
 import ./tile { Depth, far_depth, tile_height, tile_width }
-
-// The largest render target that graphics cards have.
-pub const max_side = 32_768
-
-// A width or a height, in pixels.
-pub type Side = Int where 1 <= it <= max_side
-
-// A column or a row, or the end of a range of them.
-pub type Coordinate = i32 where 0 <= it <= max_side
 
 // The function `per_column * x + per_row * y + at_origin`.
 pub data Linear { per_column: F64, per_row: F64, at_origin: F64 }
@@ -222,13 +215,4 @@ inline fn greatest_of_each(rows: [[Coordinate; 8]; 4]) -> [Coordinate; 4] {
 
   for k in 0..4 { greatest[k] = max(mixed[k], mixed[k + 4]) }
   greatest
-}
-
-// Unlike `min` and `max`, these take one instruction. If either number is NaN, they return `b`.
-pub inline fn lesser(a: F64, b: F64) -> F64 {
-  if a < b { a } else { b }
-}
-
-pub inline fn greater(a: F64, b: F64) -> F64 {
-  if a > b { a } else { b }
 }

@@ -5,7 +5,7 @@ part proofs/pyramid
 import ./layout {
   Count, Layout, Level, cell_bits, cell_level, cell_side, rows_are_apart, window_of, windows_along,
 }
-import ./polygon { max_side }
+import ./screen { max_side }
 import ./tile { Depth, far_depth }
 
 type Position = Int where 0 <= it <= max_side / cell_side

@@ -2,8 +2,9 @@
 // only sifts out those that triangle.stet would refuse, and those that can't cover a pixel.
 import vectors { Vec3, Vec4, vec3, vec4 }
 import ./block { Lane }
-import ./polygon { Coordinate, Side, greater, lesser, max_side }
+import ./compare { greater, lesser }
 import ./projection { Projection }
+import ./screen { Coordinate, Side, max_side }
 import ./tile { Depth, far_depth }
 import ./triangle { Facing, line_through }
 

@@ -3,9 +3,11 @@
 // Its edges come straight from clip space, as in Olano and Greer's homogeneous rasterization. So
 // nothing is cut up, a corner may be behind the camera, and the near plane is just a fourth edge.
 import vectors { Vec3, Vec4, vec3 }
+import ./compare { greater, lesser }
 import ./discard { Mark }
-import ./polygon { Coordinate, Linear, Polygon, Side, greater, lesser }
+import ./polygon { Linear, Polygon }
 import ./projection { Projection, relative_error }
+import ./screen { Coordinate, Side }
 import ./tile { far_depth }
 
 // Which triangles block, by the order of their corners in clip space, with y up. This has to match
