@@ -1,7 +1,7 @@
 // The first tests check that an estimate is of some use, and the rest that it's never wrong.
 import random { Rng }
 import vectors { vec3 }
-import ./footprint { Footprint, corner }
+import ./footprint { Corners, Footprint }
 import ./projection { DepthRange }
 import ./triangle { Vertex, to_polygon }
 
@@ -92,10 +92,11 @@ test "each lane's range has every corner, and the doubt that the exact test has 
     estimator = Estimator(case.camera, 64, 64)
     estimate = case.estimate(estimator)
     if not (every k in 4..8 { estimate.bulk[k] <= estimator.bulk_limits[k] }) { continue }
+    corners = Corners.of(case.box, case.projection())
     for i in 0..8 {
-      at = corner(case.projection(), case.box, i)
+      (x, y, z, w) = (corners.xs[i], corners.ys[i], corners.zs[i], corners.ws[i])
       doubt = case.projection().error_at(case.box.low.abs().max(case.box.high.abs()).to_f64())
-      for k, value in [-at.x, at.y, at.x, -at.y, at.w - at.z, at.z - at.w, at.w, -at.w] {
+      for k, value in [-x, y, x, -y, w - z, z - w, w, -w] {
         expect F64(estimate.center[k] - estimate.radius[k]) <= 2.0 * (value - doubt)
         expect F64(estimate.center[k] + estimate.radius[k]) >= 2.0 * (value + doubt)
       }

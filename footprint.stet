@@ -1,5 +1,5 @@
 // Finds where an object's bounding box lies on the screen.
-import vectors { Vec4, vec4 }
+import vectors { Vec3, vec4 }
 import extra/space { Bounds }
 import ./block { Lane }
 import ./extent { Extent }
@@ -28,26 +28,27 @@ const for_extent = Margins { border: for_box.border + 1.0 / 128.0, steps: for_bo
 // If a corner's w is this many times its error, its depth is right to half a step.
 const needed_precision = F64(4 * far_depth)
 
-// Bit 0 of `k` picks the corner's x, bit 1 its y and bit 2 its z.
-pub inline fn corner(projection: Projection, box: Bounds<F32>, k: Int) -> Vec4<F64> {
-  projection.apply(
-    if k & 1 == 0 { F64(box.low.x) } else { F64(box.high.x) },
-    if k & 2 == 0 { F64(box.low.y) } else { F64(box.high.y) },
-    if k & 4 == 0 { F64(box.low.z) } else { F64(box.high.z) },
-  )
-}
-
 // A box's corners in clip space. They're worked on together, in the lanes of a vector.
-data Corners { xs: [F64; 8], ys: [F64; 8], zs: [F64; 8], ws: [F64; 8] }
+pub data Corners { xs: [F64; 8], ys: [F64; 8], zs: [F64; 8], ws: [F64; 8] }
 
-inline fn Corners.of(box: Bounds<F32>, projection: Projection) -> Corners {
+pub inline fn Corners.of(box: Bounds<F32>, projection: Projection) -> Corners {
   claim every k in 0..8 {
     identical(result.zs[k], value_at(projection.near_plane(), corner_of(box, k)))
   }
 
+  Corners.between(box.low.to_f64(), box.high.to_f64(), projection)
+}
+
+// Bit 0 of a corner's lane picks its x, bit 1 its y and bit 2 its z.
+inline fn Corners.between(low: Vec3<F64>, high: Vec3<F64>, projection: Projection) -> Corners {
   var xs = [0.0; 8], ys = [0.0; 8], zs = [0.0; 8], ws = [0.0; 8]
   for k in 0..8 {
-    point = corner(projection, box, k)
+    point = projection.apply(
+      if k & 1 == 0 { low.x } else { high.x },
+      if k & 2 == 0 { low.y } else { high.y },
+      if k & 4 == 0 { low.z } else { high.z },
+    )
+
     (xs[k], ys[k], zs[k], ws[k]) = (point.x, point.y, point.z, point.w)
   }
 
@@ -99,17 +100,7 @@ pub inline fn Footprint.around(
   width: Side,
   height: Side,
 ) -> Footprint {
-  var corners = Corners { xs: [0.0; 8], ys: [0.0; 8], zs: [0.0; 8], ws: [0.0; 8] }
-  for k in 0..8 {
-    point = camera.apply(
-      if k & 1 == 0 { extent.low.x } else { extent.high.x },
-      if k & 2 == 0 { extent.low.y } else { extent.high.y },
-      if k & 4 == 0 { extent.low.z } else { extent.high.z },
-    )
-
-    (corners.xs[k], corners.ys[k], corners.zs[k], corners.ws[k]) =
-      (point.x, point.y, point.z, point.w)
-  }
+  corners = Corners.between(extent.low, extent.high, camera)
 
   // No box's own error is over `error`. Its rounding, the extent's and that of these corners add up
   // to under twice that, so each limit here is strict enough for the box to meet its own.
