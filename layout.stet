@@ -13,6 +13,7 @@ pub const cell_level = cell_bits - 1
 
 pub type Level = Int where 0 <= it <= 32
 pub type Count = Int where 1 <= it <= max_side / cell_side
+pub type Position = Int where 0 <= it <= max_side / cell_side
 type Stride = Int where 0 <= it <= max_side / cell_side + 2
 type Start = Int where 0 <= it <= 1 << 27
 
@@ -43,13 +44,25 @@ pub type Layout {
       and windows_along(@down, level) == 1
   }
 
+// The last of a level's windows that starts at or before a cell.
+inline fn window_at(cell: Position, level: Level) -> Position { cell >> max(level - cell_bits, 0) }
+
+// The same for claims, which keep their own copy so that they can check the code's.
+pub spec fn window_of(cell: Int, level: Level) -> Int { cell >> max(level - cell_bits, 0) }
+
 // How many windows a level has along a side of so many cells.
-pub inline fn windows_along(cells: Count, level: Level) -> Count {
-  ((cells - 1) >> max(level - cell_bits, 0)) + 1
+pub inline fn windows_along(cells: Count, level: Level) -> Count { window_at(cells - 1, level) + 1 }
+
+// How many of a level's windows end before a cell.
+pub inline fn windows_before(cell: Position, level: Level) -> Size {
+  max(window_at(cell, level) - 1, 0)
 }
 
-// The last of a level's windows that starts at or before a cell.
-pub spec fn window_of(cell: Int, level: Level) -> Int { cell >> max(level - cell_bits, 0) }
+// The window that starts with one cell, and the one that ends with another.
+pub inline fn windows_over(first: Position, last: Position, level: Level) -> (Size, Size) {
+  start = window_at(first, level)
+  (start, max(windows_before(last, level), start))
+}
 
 // A row has room for `Pyramid.join` to read past its end.
 fn stride_of(across: Count, level: Level) -> Stride {

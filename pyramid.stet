@@ -3,12 +3,11 @@
 part proofs/pyramid
 
 import ./layout {
-  Count, Layout, Level, cell_bits, cell_level, cell_side, rows_are_apart, window_of, windows_along,
+  Count, Layout, Level, Position, cell_bits, cell_level, cell_side, rows_are_apart, window_of,
+  windows_along, windows_before, windows_over,
 }
 import ./screen { max_side }
 import ./tile { Depth, far_depth }
-
-type Position = Int where 0 <= it <= max_side / cell_side
 
 // The cells in columns `left..right` of rows `top..bottom`, which the windows may not know about.
 data Stale { left: Position, top: Position, right: Position, bottom: Position }
@@ -171,11 +170,6 @@ pub simd fn Pyramid.spread(edit self) {
   }
 }
 
-// How many of a level's windows end before a cell.
-inline fn windows_before(cell: Position, level: Level) -> Size {
-  max((cell >> max(level - cell_bits, 0)) - 1, 0)
-}
-
 // Works out eight windows from `n` columns of the level below. That's 8 cells, or 16 windows of
 // which every other one is used.
 inline fn Pyramid.join<n>(edit self, level: Level, x: Size, y: Size) {
@@ -300,10 +294,4 @@ pub inline fn Pyramid.farthest_in(self, left: Size, top: Size, right: Size, bott
     max(@depths[upper + x], @depths[upper + last_x]),
     max(@depths[lower + x], @depths[lower + last_x]),
   )
-}
-
-// The window that starts with one cell, and the one that ends with another.
-inline fn windows_over(first: Position, last: Position, level: Level) -> (Size, Size) {
-  start = first >> max(level - cell_bits, 0)
-  (start, max(windows_before(last, level), start))
 }
