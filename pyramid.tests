@@ -1,9 +1,9 @@
-type Extent = Int where 1 <= it <= 20
+type SmallCount = Int where 1 <= it <= 20
 
 data Change { x: u8, y: u8, depths: (Depth, Depth), spreads_first: Bool }
 
 // Every cell is set to 1, and then the changes are made.
-fn pyramid_after(blocks: Extent, bands: Extent, changes: [Change]) -> Pyramid {
+fn pyramid_after(blocks: SmallCount, bands: SmallCount, changes: [Change]) -> Pyramid {
   var pyramid = Pyramid(2 * blocks, bands)
   for y in 0..pyramid.layout.down {
     pyramid.set_band(0, pyramid.layout.across / 2, y, _ => (1, 1))
@@ -20,8 +20,8 @@ fn pyramid_after(blocks: Extent, bands: Extent, changes: [Change]) -> Pyramid {
 }
 
 test "each window holds the farthest of the cells in it" (
-  blocks: Extent,
-  bands: Extent,
+  blocks: SmallCount,
+  bands: SmallCount,
   changes: List<Change>,
 ) {
   pyramid = pyramid_after(blocks, bands, changes)
@@ -43,7 +43,11 @@ test "each window holds the farthest of the cells in it" (
   }
 }
 
-test "clearing forgets every change" (blocks: Extent, bands: Extent, changes: List<Change>) {
+test "clearing forgets every change" (
+  blocks: SmallCount,
+  bands: SmallCount,
+  changes: List<Change>,
+) {
   var pyramid = pyramid_after(blocks, bands, changes)
   pyramid.clear()
   expect pyramid == Pyramid(2 * blocks, bands)

@@ -68,12 +68,12 @@ pub inline fn Batch.sift(
     :clockwise => -1.0
   }
 
-  var kept: u8 = 0, edges = [[0.0; 8]; 5]
+  var kept: u8 = 0, unrounded = [[0.0; 8]; 5]
   for k in 0..8 {
     (a, b, c) = (@corner(0, k, camera), @corner(1, k, camera), @corner(2, k, camera))
     faces_away = line_through(b, c).dot(vec3(a.x, a.y, a.w)) * turn < 0.0
     kept |= if faces_away | (most(a.z, b.z, c.z) < 0.0) { 0 } else { u8(1) << k }
-    for i, edge in edges_of(a, b, c, width, height) { edges[i][k] = edge }
+    for i, limit in unrounded_limits(a, b, c, width, height) { unrounded[i][k] = limit }
   }
 
   var sifted = Sifted {
@@ -87,8 +87,11 @@ pub inline fn Batch.sift(
 
   var has_pixels: u8 = 0
   for k in 0..8 {
-    limits =
-      Limits.at([edges[0][k], edges[1][k], edges[2][k], edges[3][k], edges[4][k]], width, height)
+    limits = Limits.rounded(
+      [unrounded[0][k], unrounded[1][k], unrounded[2][k], unrounded[3][k], unrounded[4][k]],
+      width,
+      height,
+    )
     (sifted.lefts[k], sifted.tops[k]) = (limits.left, limits.top)
     (sifted.rights[k], sifted.bottoms[k]) = (limits.right, limits.bottom)
     sifted.nearests[k] = limits.nearest
@@ -116,7 +119,7 @@ pub inline fn Limits.of(
   width: Side,
   height: Side,
 ) -> Limits {
-  Limits.at(edges_of(a, b, c, width, height), width, height)
+  Limits.rounded(unrounded_limits(a, b, c, width, height), width, height)
 }
 
 pub inline fn Limits.has_pixels(self) -> Bool { (@left < @right) & (@top < @bottom) }
@@ -125,18 +128,18 @@ pub spec fn Limits.is_on_screen(self, width: Side, height: Side) -> Bool {
   @left < @right <= width and @top < @bottom <= height
 }
 
-inline fn Limits.at(edges: [F64; 5], width: Side, height: Side) -> Limits {
+inline fn Limits.rounded(unrounded: [F64; 5], width: Side, height: Side) -> Limits {
   Limits {
-    left: pixel_at(edges[0], width),
-    top: pixel_at(edges[1], height),
-    right: pixel_at(edges[2], width),
-    bottom: pixel_at(edges[3], height),
-    nearest: i32(edges[4].to_int_clamped(0, far_depth)),
+    left: pixel_at(unrounded[0], width),
+    top: pixel_at(unrounded[1], height),
+    right: pixel_at(unrounded[2], width),
+    bottom: pixel_at(unrounded[3], height),
+    nearest: i32(unrounded[4].to_int_clamped(0, far_depth)),
   }
 }
 
-// A triangle's limits, in their order, before they're rounded down.
-inline fn edges_of(
+// A triangle's left, top, right, bottom and nearest depth, before they're rounded down.
+inline fn unrounded_limits(
   a: Vec4<F64>,
   b: Vec4<F64>,
   c: Vec4<F64>,

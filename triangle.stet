@@ -68,9 +68,9 @@ pub inline fn to_polygon(
 
   // The corners' errors can tilt a thin triangle a long way, but they move no point of it by more
   // than the largest of them.
-  extent = Extent.of([a, b, c])
+  extremes = Extremes.of([a, b, c])
   largest = greater(greater(corners[0].error, corners[1].error), corners[2].error)
-  edge_error = lesser(2.0 * largest * extent.magnification, of_corners) + of_products
+  edge_error = lesser(2.0 * largest * extremes.magnification, of_corners) + of_products
   if not (edge_error * F64(max(width, height)) < max_edge_error) { return none }
 
   // Finite corners can still overflow, since each of these has products of three.
@@ -94,10 +94,10 @@ pub inline fn to_polygon(
       pixels.linear(if is_whole { vec3(0.0, 0.0, 1.0) } else { depth - margin }),
     ],
     depth: pixels.linear((depth + margin) * F64(far_depth)),
-    farthest: (extent.farthest + doubt) * F64(far_depth),
+    farthest: (extremes.farthest + doubt) * F64(far_depth),
     mark: Mark.for_doubt(doubt),
-    top: row_at(extent.highest, height, 0.0),
-    bottom: row_at(extent.lowest, height, 1.0),
+    top: row_at(extremes.highest, height, 0.0),
+    bottom: row_at(extremes.lowest, height, 1.0),
   }
 }
 
@@ -182,23 +182,23 @@ inline fn Pixels.edge(self, line: Vec3<F64>, error: F64, height: Side) -> Linear
 
 // The range of y / w, the greatest z / w and the greatest 1 / w, over the part of a triangle that's
 // past the near plane.
-data Extent { lowest: F64, highest: F64, farthest: F64, magnification: F64 }
+data Extremes { lowest: F64, highest: F64, farthest: F64, magnification: F64 }
 
-inline fn Extent.of(corners: [Vec4<F64>; 3]) -> Extent {
-  var extent = Extent { lowest: 1.0, highest: -1.0, farthest: 0.0, magnification: 0.0 }
+inline fn Extremes.of(corners: [Vec4<F64>; 3]) -> Extremes {
+  var extremes = Extremes { lowest: 1.0, highest: -1.0, farthest: 0.0, magnification: 0.0 }
   for i in 0..3 {
     (from, to) = (corners[i], corners[(i + 1) % 3])
-    if from.z >= 0.0 { extent.include(from) }
-    if (from.z >= 0.0) != (to.z >= 0.0) { extent.include(from.mix(to, from.z / (from.z - to.z))) }
+    if from.z >= 0.0 { extremes.include(from) }
+    if (from.z >= 0.0) != (to.z >= 0.0) { extremes.include(from.mix(to, from.z / (from.z - to.z))) }
   }
 
-  extent
+  extremes
 }
 
-inline fn Extent.include(edit self, point: Vec4<F64>) {
+inline fn Extremes.include(edit self, point: Vec4<F64>) {
   // With a tilted near plane, a point can be past it and yet behind the camera.
   if point.w <= 0.0 {
-    self = Extent { lowest: -1.0, highest: 1.0, farthest: 1.0, magnification: F64.infinity() }
+    self = Extremes { lowest: -1.0, highest: 1.0, farthest: 1.0, magnification: F64.infinity() }
     return
   }
 

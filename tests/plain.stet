@@ -156,7 +156,7 @@ pub fn PlainBuffer.add(edit self, points: [Vec3<F32>; 3], facing: Facing, placem
   doubt = of_corners + of_products
   if not (doubt < 1.0 / 256.0) { return }
 
-  (lowest, highest, farthest, magnification) = extent_of(corners)
+  (lowest, highest, farthest, magnification) = extremes_of(corners)
   shift = 2.0 * max(max(errors[0], errors[1]), errors[2]) * magnification
   edge_error = shift.min_ignoring_nan(of_corners) + of_products
   if not (edge_error * F64(max(@width, @height)) < 1.0 / 256.0) { return }
@@ -260,7 +260,7 @@ fn is_top_or_left(edge: Vec3<F64>) -> Bool { edge.x > 0.0 or (edge.x == 0.0 and 
 
 // The least and greatest y / w, and the greatest z / w and 1 / w, of the part that's past the near
 // plane.
-fn extent_of(corners: [Vec4<F64>; 3]) -> (F64, F64, F64, F64) {
+fn extremes_of(corners: [Vec4<F64>; 3]) -> (F64, F64, F64, F64) {
   var points = List<Vec4<F64>>()
   for i, from in corners {
     to = corners[(i + 1) % 3]
