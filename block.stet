@@ -14,7 +14,9 @@ pub type Lane = Int where 0 <= it < 8
 // Each of a tile's fields has its own array, so that one instruction loads it for all eight.
 pub data Block { masks: [u32; 8], partial: [Depth; 8], guaranteed: [Depth; 8] }
 
-pub const empty_block = Block { masks: [0; 8], partial: [far_depth; 8], guaranteed: [far_depth; 8] }
+// A block with no blockers. An empty mask's depth is 0, so that the first blocker to be merged into
+// it keeps its own depth, and so that `Tiles` can store such masks as memory that's never touched.
+pub const bare_block = Block { masks: [0; 8], partial: [0; 8], guaranteed: [far_depth; 8] }
 
 pub inline fn Block.tile(self, lane: Lane) -> Tile {
   Tile { mask: @masks[lane], partial: @partial[lane], guaranteed: @guaranteed[lane] }
@@ -66,7 +68,7 @@ pub inline fn Block.add_blocker(
   claim every lane in 0..8 { @guaranteed[lane] <= (old self).guaranteed[lane] }
   claim @gains_only(old self, coverage, depths)
 
-  var next = empty_block
+  var next = bare_block
   for lane in 0..8 {
     tile = @tile(lane).with_blocker(coverage[lane], depths[lane], plane_depths[lane])
     next.masks[lane] = tile.mask

@@ -22,7 +22,7 @@ test "each pixel of a block has one bit, in the tile that it lies in" {
 
 test "a blocker over the left 12 columns hides just those" {
   left = tile_masks([~bits_from(12); 8])
-  var block = empty_block
+  var block = bare_block
   block.add_blocker(left, [50; 8], [50; 8])
   expect block.tile(0).guaranteed == 50 and block.tile(1).guaranteed == far_depth
   expect not block.is_open(left, 51)

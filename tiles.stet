@@ -1,13 +1,12 @@
 // Stores the blocks of a screen. Most blocks are either bare or wholly covered by each blocker, so
 // only their guaranteed depths are kept. The others are given a layer when they first need one.
-import ./block { Block, could_gain }
+import ./block { Block, bare_block, could_gain }
 import ./tile { Depth, all_pixels, far_depth }
 
 // The masks of a block's tiles, and the depths that go with them.
 data Layer { masks: [u32; 8], partial: [Depth; 8] }
 
-const no_layer = Layer { masks: [0; 8], partial: [0; 8] }
-pub const bare_block = Block { masks: [0; 8], partial: [0; 8], guaranteed: [far_depth; 8] }
+const no_layer = Layer { masks: bare_block.masks, partial: bare_block.partial }
 
 // Block i's layer is `layers[slots[i]]`, and layer 0 stays empty. There's room for every block to
 // have one, so a frame needn't allocate. They're used in order, so the rest of that memory is never

@@ -1,4 +1,3 @@
-import ./block { empty_block }
 import ./tile { all_pixels }
 
 type Place = Int where 0 <= it < 3
@@ -11,7 +10,9 @@ fn rows_of(byte: u8) -> u32 {
 }
 
 test "the stored blocks act as whole ones do" (steps: List<Step>) {
-  var tiles = Tiles(3), blocks = [empty_block; 3]
+  // It makes no difference whether an empty mask is at the near plane or the far one.
+  bare = each(bare_block, Block { ..bare_block, partial: [far_depth; 8] })
+  var tiles = Tiles(3), blocks = [bare; 3]
   for step in steps {
     var coverage = [all_pixels; 8], depths: [Depth; 8] = [0; 8]
     match step {
@@ -31,7 +32,7 @@ test "the stored blocks act as whole ones do" (steps: List<Step>) {
       }
       :clear => {
         tiles.clear()
-        blocks = [empty_block; 3]
+        blocks = [bare; 3]
       }
     }
 
