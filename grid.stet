@@ -174,7 +174,7 @@ pub simd fn Grid.merge(edit self, other: Grid) {
   @settle()
 }
 
-// Sets the pyramid's cells for a range of a band's blocks. Each block has two.
+// Updates the pyramid's cells for a range of a band's blocks. Each block has two.
 inline fn Grid.summarize(edit self, from: Size, to: Size, band: Size) {
   proved require from < to, (to - 1) * block_width < @width, band * cell_side < @height
 
@@ -184,7 +184,7 @@ inline fn Grid.summarize(edit self, from: Size, to: Size, band: Size) {
   (upper, lower) = (2 * band * across, min(2 * band + 1, blocks_down(@height) - 1) * across)
   uppers = @tiles.guaranteed[upper..upper + across]
   lowers = @tiles.guaranteed[lower..lower + across]
-  @pyramid.set_band(from, to, band, column => cells_of(uppers[column], lowers[column]))
+  @pyramid.bring_nearer(from, to, band, column => cells_of(uppers[column], lowers[column]))
 }
 
 // The farthest depths in the left and right halves of two blocks.

@@ -83,9 +83,9 @@ pub simd fn Pyramid.clear(edit self) {
   }
 }
 
-// Brings the two cells of each block in a range of a band nearer. The windows are then out of date,
-// though still cautious, until `spread` is called.
-pub inline fn Pyramid.set_band(
+// Offers depths to the two cells of each block in a range of a band, and each cell keeps the
+// nearer. The windows are then out of date, though still cautious, until `spread` is called.
+pub inline fn Pyramid.bring_nearer(
   edit self,
   from: Size,
   to: Size,
@@ -122,7 +122,7 @@ pub inline fn Pyramid.set_band(
         == min(before[row + x], if x % 2 == 0 { cells_of(x / 2).0 } else { cells_of(x / 2).1 })
     }
 
-    changes |= store_pair(edit @depths, row + 2 * column, cells_of(column))
+    changes |= bring_pair_nearer(edit @depths, row + 2 * column, cells_of(column))
   }
 
   proof other_rows_are_kept(@layout, before, @depths, cell_level, y)
@@ -136,9 +136,9 @@ pub inline fn Pyramid.set_band(
   }
 }
 
-// Returns the bits that changed. This is apart from `set_band` because claims can't remove a guard
-// from a function that takes a closure, in a package where a trait has claims.
-inline fn store_pair(edit depths: List<Depth>, at: Size, pair: (Depth, Depth)) -> i32 {
+// Returns the bits that changed. This is apart from `bring_nearer` because claims can't remove a
+// guard from a function that takes a closure, in a package where a trait has claims.
+inline fn bring_pair_nearer(edit depths: List<Depth>, at: Size, pair: (Depth, Depth)) -> i32 {
   proved require at + 1 < depths.size
 
   nearer = (min(depths[at], pair.0), min(depths[at + 1], pair.1))

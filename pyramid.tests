@@ -2,21 +2,37 @@ type SmallCount = Int where 1 <= it <= 20
 
 data Change { x: u8, y: u8, depths: (Depth, Depth), spreads_first: Bool }
 
-// Every cell is set to 1, and then the changes are made.
+// The column and the band of the block that it changes.
+fn Change.block(self, blocks: SmallCount, bands: SmallCount) -> (Size, Size) {
+  (Int(@x) % blocks, Int(@y) % bands)
+}
+
+// A cell only comes nearer, and a window shows only its farthest cell. So the cells that will
+// change start at the far plane, and all the others at 1.
 fn pyramid_after(blocks: SmallCount, bands: SmallCount, changes: [Change]) -> Pyramid {
   var pyramid = Pyramid(2 * blocks, bands)
-  for y in 0..pyramid.layout.down {
-    pyramid.set_band(0, pyramid.layout.across / 2, y, _ => (1, 1))
+  changed = Set.of(changes.map(change => change.block(blocks, bands)))
+  for y in 0..bands {
+    pyramid.bring_nearer(0, blocks, y, column => {
+      if changed.has((column, y)) { (far_depth, far_depth) } else { (1, 1) }
+    })
   }
 
   for change in changes {
     if change.spreads_first { pyramid.spread() }
-    (column, y) = (Int(change.x) % (pyramid.layout.across / 2), Int(change.y) % pyramid.layout.down)
-    pyramid.set_band(column, column + 1, y, _ => change.depths)
+    (column, y) = change.block(blocks, bands)
+    pyramid.bring_nearer(column, column + 1, y, _ => change.depths)
   }
 
   pyramid.spread()
   pyramid
+}
+
+test "a cell keeps the nearest of its depths, and that reaches the top window" {
+  first = Change { x: 3, y: 2, depths: (900, 50), spreads_first: true }
+  pyramid = pyramid_after(5, 5, [first, Change { ..first, depths: (700, 800) }])
+  expect pyramid.depths[pyramid.layout.row(cell_level, 2) + 6..][..2] == [700, 50]
+  expect pyramid.farthest(0, 0, u32.max_value(), 0) == 700
 }
 
 test "each window holds the farthest of the cells in it" (
