@@ -47,6 +47,8 @@ inline fn Summary.union(self, other: Summary) -> Summary {
 
 // An entry, or a group. The calls that end in `among` work on a list of them that's in order.
 trait Member: Owned + Copy {
+  const is_entry: Bool
+
   first_key(self) -> Key
 
   last_key(self) -> Key
@@ -59,36 +61,14 @@ trait Member: Owned + Copy {
       @first_key() <= entry.key <= @last_key() and @summarize().covers(Summary.of(entry.object))
     }
 
-  // The entries that are directly inside, if any are.
-  entries(self) -> [Entry]
-
-  // `upcoming` has the entries that may be collected next. Passing the next member itself would
-  // keep a game that says `must not panic` from being released.
-  collect(
-    self,
-    upcoming: [Entry],
+  // Adds the ids of the objects that are wanted, except in the groups that aren't open.
+  collect_among(
+    members: [Self],
     is_open: pure fn(Summary) -> Bool,
     is_wanted: pure fn(Object) -> Bool,
     edit ids: List<u32>,
   )
-    claim every id: u32 { ids.count_of(id) >= (old ids).count_of(id) }
-    claim every id: u32 {
-      if ids.count_of(id) > (old ids).count_of(id) {
-        any entry: Entry {
-          @has(entry) and entry.key.id == id and is_wanted(entry.object)
-        }
-      }
-    }
-    claim every entry: Entry {
-      if @has(entry) and is_wanted(entry.object) and not may_be_skipped(entry.object, is_open) {
-        ids.count_of(entry.key.id) > (old ids).count_of(entry.key.id)
-      }
-    }
-    claim if has_distinct_ids(self) {
-      every id: u32 { ids.count_of(id) <= (old ids).count_of(id) + 1 }
-    }
-
-  entries_among(members: [Self]) -> [Entry]
+    claim are_collected(members, members.size, is_open, is_wanted, old ids, ids)
 
   find_among(members: [Self], key: Key) -> Object?
     proved require are_in_order(members)
@@ -184,35 +164,9 @@ pub fn Tree.list(
   }
 
   ids.clear()
-  collect_among(@groups, [], is_open, is_wanted, edit ids)
+  Top.collect_among(@groups, is_open, is_wanted, edit ids)
   proof entries_have_keys(self)
   prove every id in ids { ids.count_of(id) > 0 }
-}
-
-// Each group's entries are somewhere else in memory, and waiting for them would take as long as
-// testing them. So those that are `upcoming` are fetched meanwhile, one at a time.
-fn collect_among<T: Member>(
-  members: [T],
-  upcoming: [Entry],
-  is_open: pure fn(Summary) -> Bool,
-  is_wanted: pure fn(Object) -> Bool,
-  edit ids: List<u32>,
-) {
-  claim are_collected(members, members.size, is_open, is_wanted, old ids, ids)
-
-  for at in members.size..upcoming.size { upcoming.prefetch(at) }
-  for at, member in members {
-    invariant are_collected(members, at, is_open, is_wanted, old ids, ids)
-
-    upcoming.prefetch(at)
-    next = members[min(at + 1, members.size - 1)]
-    member.collect(next.entries(), is_open, is_wanted, edit ids)
-    prove if are_in_order(members) and have_distinct_ids(members) {
-      every id: u32 { ids.count_of(id) <= (old ids).count_of(id) + 1 }
-    } by {
-      ids_are_apart(members, at)
-    }
-  }
 }
 
 // The position of the first member that doesn't end before this key.
@@ -226,23 +180,25 @@ inline fn position_of<T: Member>(members: [T], key: Key) -> Size {
 }
 
 Entry is Member {
+  is_entry = true
+
   fn first_key(self) -> Key { @key }
   fn last_key(self) -> Key { @key }
   fn summarize(self) -> Summary { Summary.of(@object) }
-  fn entries(self) -> [Entry] { [] }
   spec fn has(self, entry: Entry) -> Bool { identical(self, entry) }
 
-  fn collect(
-    self,
-    _upcoming: [Entry],
-    _is_open: pure fn(Summary) -> Bool,
+  fn collect_among(
+    members: [Entry],
+    is_open: pure fn(Summary) -> Bool,
     is_wanted: pure fn(Object) -> Bool,
     edit ids: List<u32>,
   ) {
-    if is_wanted(@object) { ids.push(@key.id) }
-  }
+    for at, entry in members {
+      invariant are_collected(members, at, is_open, is_wanted, old ids, ids)
 
-  fn entries_among(members: [Entry]) -> [Entry] { members }
+      if is_wanted(entry.object) { ids.push(entry.key.id) }
+    }
+  }
 
   fn find_among(members: [Entry], key: Key) -> Object? {
     entry = try members.get(position_of(members, key))
@@ -266,25 +222,32 @@ Entry is Member {
 }
 
 Group<T: Member> is Member {
+  is_entry = false
+
   fn first_key(self) -> Key { @first }
   fn last_key(self) -> Key { @last }
   fn summarize(self) -> Summary { @summary }
-  fn entries(self) -> [Entry] { T.entries_among(@members) }
   spec fn has(self, entry: Entry) -> Bool { is_among(@members, entry) }
 
-  fn collect(
-    self,
-    upcoming: [Entry],
+  fn collect_among(
+    members: [Group<T>],
     is_open: pure fn(Summary) -> Bool,
     is_wanted: pure fn(Object) -> Bool,
     edit ids: List<u32>,
   ) {
-    if is_open(@summary) {
-      collect_among(@members, upcoming, is_open, is_wanted, edit ids)
+    for at, group in members {
+      invariant are_collected(members, at, is_open, is_wanted, old ids, ids)
+
+      if not is_open(group.summary) { continue }
+      if T.is_entry and members.get(at + 1) is some(next) { next.prefetch() }
+      T.collect_among(group.members, is_open, is_wanted, edit ids)
+      prove if are_in_order(members) and have_distinct_ids(members) {
+        every id: u32 { ids.count_of(id) <= (old ids).count_of(id) + 1 }
+      } by {
+        ids_are_apart(members, at)
+      }
     }
   }
-
-  fn entries_among(_members: [Group<T>]) -> [Entry] { [] }
 
   fn find_among(members: [Group<T>], key: Key) -> Object? {
     group = try members.get(position_of(members, key))
@@ -313,6 +276,13 @@ Group<T: Member> is Member {
       split_if_full(edit members, left)
     }
   }
+}
+
+// Each group's entries are somewhere else in memory, and waiting for them would take as long as
+// testing them. So a search fetches the next group's while it tests this one's. It doesn't do that
+// for groups of groups, since it passes over most of those.
+inline fn Group.prefetch(self) {
+  for at in 0..@members.size { @members.prefetch(at) }
 }
 
 // The group that a new key belongs in. If it falls between two, that's the nearer.
