@@ -29,6 +29,13 @@ inline fn blocks_across(columns: Size) -> Size { (columns + block_width - 1) / b
 inline fn blocks_down(rows: Size) -> Size { (rows + block_height - 1) / block_height }
 inline fn bands_down(rows: Size) -> Size { (rows + cell_side - 1) / cell_side }
 
+// Whether a column of blocks, a strip or a band is on the screen. These mustn't call the three
+// functions above: a `proved require` that reaches ordinary code would keep a game that says
+// `must not panic` from being released.
+spec fn Grid.has_column(self, column: Int) -> Bool { column * block_width < @width }
+spec fn Grid.has_strip(self, strip: Int) -> Bool { strip * block_height < @height }
+spec fn Grid.has_band(self, band: Int) -> Bool { band * cell_side < @height }
+
 pub fn Grid.new(width: Side, height: Side) -> Grid {
   claim result.width == width, result.height == height, result.is_clear()
 
@@ -106,7 +113,7 @@ inline fn Grid.draw_strip(
   from: Size,
   to: Size,
 ) -> (Size, Size) {
-  proved require strip * block_height < @height, from < to, (to - 1) * block_width < @width
+  proved require @has_strip(strip), from < to, @has_column(to - 1)
 
   claim @is_no_farther_than(old self), @gains_only(old self, scanner), result.1 <= to
 
@@ -176,7 +183,7 @@ pub simd fn Grid.merge(edit self, other: Grid) {
 
 // Updates the pyramid's cells for a range of a band's blocks. Each block has two.
 inline fn Grid.summarize(edit self, from: Size, to: Size, band: Size) {
-  proved require from < to, (to - 1) * block_width < @width, band * cell_side < @height
+  proved require from < to, @has_column(to - 1), @has_band(band)
 
   claim @tiles == old @tiles, @width == old @width, @height == old @height
 
@@ -258,9 +265,9 @@ simd fn Grid.is_open_in_cells(
   cells: u64,
   depth: Depth,
 ) -> Bool {
-  proved require area.right <= @width, area.bottom <= @height, band * cell_side < @height
+  proved require area.right <= @width, area.bottom <= @height, @has_band(band)
   proved require every k in 0..64 {
-    if has_bit(cells, k) { (x + k) / 2 * block_width < @width }
+    if has_bit(cells, k) { @has_column((x + k) / 2) }
   }
 
   claim result or every k in 0..64 {
@@ -300,7 +307,7 @@ inline fn Grid.is_open_in_block(
   depth: Depth,
 ) -> Bool {
   proved require area.right <= @width, area.bottom <= @height
-  proved require column * block_width < @width, strip * block_height < @height
+  proved require @has_column(column), @has_strip(strip)
 
   claim result or every y in Int(area.top)..Int(area.bottom) {
     every x in Int(area.left)..Int(area.right) {

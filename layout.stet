@@ -47,7 +47,9 @@ pub type Layout {
 // The last of a level's windows that starts at or before a cell.
 inline fn window_at(cell: Position, level: Level) -> Position { cell >> max(level - cell_bits, 0) }
 
-// The same for claims, which keep their own copy so that they can check the code's.
+// The same for claims, which keep their own copy so that they can check the code's. A
+// `proved require` has to use this one, since calling ordinary code there would keep a game that
+// says `must not panic` from being released.
 pub spec fn window_of(cell: Int, level: Level) -> Int { cell >> max(level - cell_bits, 0) }
 
 // How many windows a level has along a side of so many cells.

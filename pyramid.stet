@@ -173,6 +173,7 @@ pub simd fn Pyramid.spread(edit self) {
 // Works out eight windows from `n` columns of the level below. That's 8 cells, or 16 windows of
 // which every other one is used.
 inline fn Pyramid.join<n>(edit self, level: Level, x: Size, y: Size) {
+  // These can't use `windows_along`, for the reason that's given at `window_of`.
   proved require level >= cell_bits, n == if level == cell_bits { 8 } else { 16 }
   proved require x % 8 == 0,
     x <= window_of(@layout.across - 1, level),

@@ -124,6 +124,8 @@ pub inline fn Limits.of(
 
 pub inline fn Limits.has_pixels(self) -> Bool { (@left < @right) & (@top < @bottom) }
 
+// This is in a `proved require`, so calling `has_pixels` here would keep a game that says
+// `must not panic` from being released.
 pub spec fn Limits.is_on_screen(self, width: Side, height: Side) -> Bool {
   @left < @right <= width and @top < @bottom <= height
 }

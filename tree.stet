@@ -287,6 +287,8 @@ inline fn Group.prefetch(self) {
 
 // The group that a new key belongs in. If it falls between two, that's the nearer.
 fn home_of<T: Member>(groups: [Group<T>], key: Key) -> Size {
+  // Don't fold these two into one. `are_in_order` calls ordinary code, so a game that says
+  // `must not panic` couldn't be released if an index relied on that `proved require`.
   require groups.size > 0
   proved require are_in_order(groups)
 
@@ -306,6 +308,7 @@ fn home_of<T: Member>(groups: [Group<T>], key: Key) -> Size {
 
 // Joins a group and the next one. It's inline so that its caller's guards can see the new size.
 inline fn join<T: Member>(edit groups: List<Group<T>>, at: Size) {
+  // As in `home_of`, a game's release needs this to be a plain `require`.
   require at + 1 < groups.size
   proved require are_in_order(groups)
 
@@ -317,6 +320,7 @@ inline fn join<T: Member>(edit groups: List<Group<T>>, at: Size) {
 }
 
 fn split_if_full<T: Member>(edit groups: List<Group<T>>, at: Size) {
+  // As in `home_of`, a game's release needs this to be a plain `require`.
   require at < groups.size
   proved require are_in_order(groups)
 
