@@ -93,6 +93,7 @@ pub fn Estimator.new(projection: Projection, width: Side, height: Side) -> Estim
     identical(columns[i][5], F32(z[i] - w[i])) and identical(columns[i][7], F32(-w[i]))
   }
 
+  // A placed box gets the same errors, though they're stored in another order.
   prove every i in 0..4 {
     identical(placing_errors[(3 + i) % 4][5], errors[i][5])
       and identical(placing_errors[(1 + i) % 4][7], errors[i][7])

@@ -71,7 +71,6 @@ pub simd fn Pyramid.clear(edit self) {
 
   @stale = none_stale
   for level in cell_level..@layout.top + 1 {
-    invariant @depths.size == @layout.size
     invariant every done in cell_level..level {
       are_rows_far(@layout, @depths, done, windows_along(@layout.down, done))
     }

@@ -79,6 +79,7 @@ proof fn other_rows_are_kept(
 
   claim differs_only_in_row(layout, before, after, level, y)
 
+  // Every other row lies outside the places that changed.
   prove every other in cell_level..=layout.top {
     every row in 0..windows_along(layout.down, other) {
       every x in 0..windows_along(layout.across, other) {
