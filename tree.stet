@@ -240,12 +240,9 @@ Group<T: Member> is Member {
 
       if not is_open(group.summary) { continue }
       if T.is_entry and members.get(at + 1) is some(next) { next.prefetch() }
+      spec before = ids
       T.collect_among(group.members, is_open, is_wanted, edit ids)
-      prove if are_in_order(members) and have_distinct_ids(members) {
-        every id: u32 { ids.count_of(id) <= (old ids).count_of(id) + 1 }
-      } by {
-        ids_are_apart(members, at)
-      }
+      proof one_more_is_collected(members, at, is_open, is_wanted, old ids, before, ids)
     }
   }
 

@@ -103,6 +103,36 @@ proof fn ids_are_apart<T: Member>(members: [T], at: Size) {
   }
 }
 
+// Collecting from a group's members counts as collecting from that group.
+proof fn one_more_is_collected<T: Member>(
+  groups: [Group<T>],
+  at: Size,
+  is_open: pure fn(Summary) -> Bool,
+  is_wanted: pure fn(Object) -> Bool,
+  at_start: [u32],
+  before: [u32],
+  after: [u32],
+) {
+  require at < groups.size, are_collected(groups, at, is_open, is_wanted, at_start, before)
+  require are_collected(
+    groups[at].members,
+    groups[at].members.size,
+    is_open,
+    is_wanted,
+    before,
+    after,
+  )
+
+  claim are_collected(groups, at + 1, is_open, is_wanted, at_start, after)
+
+  prove if are_in_order(groups) and have_distinct_ids(groups) {
+    every id: u32 { after.count_of(id) <= at_start.count_of(id) + 1 }
+  } by {
+    ids_are_apart(groups, at)
+    prove have_distinct_ids(groups[at].members)
+  }
+}
+
 proof fn entries_have_keys(tree: Tree) {
   claim every entry: Entry {
     if tree.has(entry) { tree.has_key(entry.key) }
