@@ -24,8 +24,9 @@ None.
 6. A merge that's refused changes nothing.
 7. Odd numbers, such as NaN or huge coordinates, never make an object vanish, and one object's never
    change whether another is listed. A box with a NaN or an infinity is visible.
-8. No numbers, no merges and no changes to a scene crash the game. So a game that says
-   `must not panic` can be released, whichever of the package's calls it makes.
+8. No numbers, no merges and no changes to a scene crash the game, so long as a screen's size and a
+   pixel's position are in range. A game that says `must not panic` can be released, whichever of
+   the package's calls it makes.
 
 ## Other rules
 Boxes:

@@ -1,10 +1,12 @@
 # occlusion
-Tells a 3D game which objects are certainly hidden behind its walls, so that it needn't draw them.
-Each frame, the game adds its biggest triangles as blockers, and then asks about each object's
-bounding box, or has a scene list the visible ones in one call. The answer errs only one way: a
-hidden box may be called visible.
+This package tells a 3D game which objects are certainly hidden behind its walls, so that it needn't
+draw them. Each frame, the game adds its biggest triangles to a buffer as blockers, and then asks
+about each object's bounding box. The answer errs only one way: a hidden box may be called visible.
 
-Add it to a Stet program with `stet add PATH_TO_THIS_FOLDER game/occlusion`.
+## Getting started
+Make a program with `stet new game tool empty`, and in its folder run
+`stet add PATH_TO_THIS_FOLDER game/occlusion`. Then put this in src/main.stet, and run it with
+`stet run src/main.stet`.
 
 ```stet
 import vectors { vec3 }
@@ -37,36 +39,43 @@ fn main() {
 | `is_visible(box)`, `is_visible_at(box, placement)` | Returns false if the box is behind blockers or out of view. |
 | `guaranteed_depth(x, y)`, `depth_at(x, y)` | Read a tile's depth or a pixel's, for a debug view. |
 
-Blockers have to be opaque, and no larger than what the game draws. Add the nearest first, which is
-faster and hides more. The answers are for a screen of the buffer's size, so a larger one may show
-an object through a gap that falls between the buffer's pixels.
+Add the nearest blockers first, which is faster and hides more.
 
-A flat wall that's alone in a buffer has no cracks, at any angle and in any order of its triangles.
-Coverage may still be discarded where it shares a tile of 8 by 4 pixels with other blockers, or
-where a glancing wall is dealt among merged buffers. That can only make a hidden box visible.
+## Mistakes that make an object vanish
+The buffer can't detect any of these, and each can hide something that the player should see.
+- **The depth range doesn't match the projection.** With a reversed-Z matrix in a `:zero_to_one`
+  buffer, a wall hides what's in front of it.
+- **The facing is wrong,** so faces that aren't drawn hide things. If the game culls its blockers'
+  back faces, pass `facing`. That's the order of the corners after all the matrices, with clip
+  space's y pointing up. So swap it if your projection flips y, as is usual in Vulkan, and for a
+  placement that mirrors a mesh if your engine makes up for that.
+- **The buffer is smaller than the screen.** The answers are for a screen of the buffer's size, so a
+  larger one may show an object through a gap that falls between the buffer's pixels.
+- **A blocker isn't opaque, or is larger than what the game draws.**
+- **A merged buffer still holds an earlier frame.** It's accepted if the camera hasn't moved, so a
+  door that has opened would still block. Begin every buffer's frame, even if it gets no blockers.
+- **A light's near plane is past a shadow's caster.** What's wholly before that plane isn't visible.
+  Many shadow maps clamp such a caster to the plane instead of clipping it, so its shadow would
+  vanish. Put the buffer's near plane before every caster.
 
-A wall that's exactly on the near plane blocks, as a 2D game's foreground should, with an
-orthographic camera that looks along an axis. But wherever rounding leaves in doubt which side of
-that plane a wall is on, it may block nothing. Rounding in the game's own matrix can also put the
-plane a hair past the wall. Neither happens if the camera, its near plane and the wall are all at 0
-on that axis.
+## Harmless limits
+These can only make a hidden box visible. NOTES.md has the finer rules.
+- A flat wall that's alone in a buffer has no cracks. But coverage may be discarded where it shares
+  a tile of 8 by 4 pixels with other blockers, or where a glancing wall is dealt among merged
+  buffers.
+- What's hidden can depend on the blockers' order, and on which buffer is merged into which. A later
+  blocker or merge can even make a box visible again, unless it's behind its tiles' guaranteed
+  depths.
+- A wall that's exactly on the near plane blocks, as a 2D game's foreground should, with an
+  orthographic camera that looks along an axis. But it may block nothing if rounding leaves its side
+  of that plane in doubt, or if the game's own matrix puts the plane a hair past it. Neither happens
+  if the camera, its near plane and the wall are all at 0 on that axis.
 
-If the game culls its blockers' back faces, pass `facing`. That's the order of the corners after all
-the matrices, with clip space's y pointing up. So swap it if your projection flips y, as is usual in
-Vulkan, and for a placement that mirrors a mesh if your engine makes up for that. Otherwise the
-faces that aren't drawn will hide things.
-
-demo/main.stet looks through a doorway from three places, and prints what the buffer holds. Build it
-with `stet build demo/main.stet -o tmp/demo`.
-
-## A scene
+## Listing a scene
 A scene keeps the game's objects from frame to frame, and lists those to draw. The list is exactly
 what asking about each would give, but neighborhoods that are hidden or out of view cost next to
-nothing. A scene belongs to no buffer, so one can serve the camera and each light.
-
-**For a light, put the buffer's near plane before every caster.** What's wholly before that plane
-isn't visible, and so isn't listed. Many shadow maps clamp such a caster to the near plane instead
-of clipping it, and the buffer can't know that, so its shadow would vanish.
+nothing. Listing changes neither the scene nor the buffer, and one scene can serve the camera and
+each light.
 
 ```stet
 import vectors { vec3 }
@@ -110,36 +119,11 @@ fn main() {
 | `get(id)`, `count()`, `clear()` | Read an `Object` back, count the objects, or empty the scene. |
 | `list_visible(buffer, edit ids, mask)` | Replaces the contents of `ids` with the visible objects that share a layer with the mask, in rising order. The mask has all layers by default. If `ids` has room, this allocates nothing. |
 
-These times are from bench/walk/main.stet, bench/open.stet and bench/million.stet, on one core of a
-busy virtual Xeon. The ranges cover objects with and without placements. For a million, they also
-cover the scene as it was first set, and after every object has moved and some enormous, remote and
-NaN ones have been added.
-
-| Objects | Listing | Asking about each |
-|-|-|-|
-| 100,000 in the walk through the town, with 4,500 visible | 1.2 ms | 3.1 ms |
-| 100,000 in the open, all visible | 7.5 to 10.5 ms | 4.5 to 7.5 ms |
-| A million in a field or a line behind a wall, or in one spot | under 0.02 ms | 20 to 45 ms |
-| A million around the camera, out of view | 0.1 to 0.3 ms | 20 to 35 ms |
-| A million that fill nine tenths of a wall's shadow, across and up | 0.4 to 0.8 ms | 30 to 50 ms |
-
-**A game does better to ask about each if more than about a third of its objects are visible,** as
-they may be outdoors. A list has to test each of those too, and then sort their ids.
-
-Among a million, adding an object takes 0.5 to 3 microseconds, removing one 1 to 4, and moving one
-2 to 8. Each takes about 200 bytes, with or without a placement, or 220 after a long series of
-changes (bench/memory.stet).
-
-Listing a million is at least 20 times as fast as asking about each, if at most one in a thousand is
-visible and the rest are well clear of the blockers' edges and surfaces. An object is still asked
-about alone if its neighborhood reaches past a blocker's edge, through its surface or across the
-near plane. So a million that fill a wall's shadow to within two pixels of its edge are listed only
-4 or 5 times as fast, and close behind a slanted wall it may be 7 times.
-
 ## Merging buffers
-A game can deal its blockers out among several buffers, fill those side by side, and merge them
-before it asks about anything. Begin each one's frame with the same matrix, even if it gets no
-blockers. A merge leaves the other buffer as it was, and more blockers or merges may follow.
+A game can deal its blockers out among several buffers that have the same camera, fill those side by
+side, and merge them before it asks about anything. A merge leaves the other buffer as it was, and
+more blockers or merges may follow. Merging a buffer with no blockers changes nothing, and merging
+into one gives it the other's depths and answers.
 
 ```stet
 import parallel
@@ -171,55 +155,62 @@ fn main() {
 }
 ```
 
-These are a frame's averages in the walk through the town, from bench/walk/main.stet with and
-without the argument `merges`. Two buffers either take the blockers in turn, or each takes those
-that reach into its half of the view. They're filled on two cores of a virtual Xeon.
+If the buffers are in a list, write `buffers.edit_two(0, i, (a, b) => a.merge(b))`, since
+`buffers[0].merge(buffers[i])` copies a whole buffer.
 
-| Resolution | Buffers | Clearing and adding | The merge | Visible, of 100,000 boxes |
+## Speed
+These times are from the programs in bench/, on a virtual AMD EPYC with AVX-512.
+
+bench/walk/main.stet takes 1,000 frames of a walk through a furnished building and its streets. A
+frame has 19,000 triangles and 100,000 boxes. Half of the boxes have a placement, and half are in
+view. With the argument `merges`, it fills two buffers on two cores, which either take the blockers
+in turn or each take those that reach into their half of the view.
+
+| Resolution | Buffers | Clearing and adding blockers | Merging | Boxes called visible |
 |-|-|-|-|-|
-| 640 by 360 | One | 0.25 ms | | 4,646 |
-| | Two, by halves | 0.33 ms | 0.012 ms | 4,658 |
-| | Two, in turn | 0.55 ms | 0.015 ms | 4,818 |
-| 1920 by 1080 | One | 0.47 ms | | 4,506 |
-| | Two, by halves | 0.57 ms | 0.07 ms | 4,508 |
-| | Two, in turn | 0.75 ms | 0.07 ms | 4,627 |
+| 640 by 360 | One, of 95 KB | 0.17 ms | | 4,646 |
+| | Two, by halves | 0.15 ms | 0.007 ms | 4,658 |
+| | Two, in turn | 0.26 ms | 0.006 ms | 4,818 |
+| 1920 by 1080 | One, of 510 KB | 0.30 ms | | 4,506 |
+| | Two, by halves | 0.27 ms | 0.03 ms | 4,508 |
+| | Two, in turn | 0.40 ms | 0.05 ms | 4,627 |
 
-**In this walk, two threads are slower than one,** so time your own game. One buffer skips most of
-its blockers, since they're behind nearer ones, but it can't skip those that only another buffer's
-would hide. Dealing by parts of the screen wastes much less than dealing in turn, and hides more.
-A merge itself takes nearly twice as long when the other buffer was filled on another core.
+**A second thread gains little here, and can be slower,** so time your own game. One buffer skips
+the blockers that are behind nearer ones, but not those that only another buffer's would hide.
+
+| Objects | Listing a scene | Asking about each |
+|-|-|-|
+| 100,000 in that walk, at either resolution | 0.7 ms | 1.7 ms |
+| 100,000 in the open, all visible | 5 to 6.5 ms | 3 to 4 ms |
+| A million in a field or a line behind a wall, or in one spot | under 0.01 ms | 8 to 21 ms |
+| A million around the camera, out of view | under 0.1 ms | 8 to 15 ms |
+| A million that fill nine tenths of a wall's shadow, across and up | 0.25 ms | 12 to 18 ms |
+
+**Ask about each object if more than about a third are visible,** as they may be outdoors. Listing a
+million is at least 20 times as fast as asking, if at most one in a thousand is visible and the rest
+are well clear of the blockers' edges and surfaces. If they crowd an edge or are close behind a
+slanted wall, it may be only 4 to 7 times as fast.
+
+Among a million, adding an object takes up to 2 microseconds, removing one up to 3, and moving one
+up to 6. Each takes about 200 bytes, or 225 after a long series of changes.
 
 ## How it works
-A tile is 8 by 4 pixels. It has a guaranteed depth for all of them, and a nearer depth for those in
-its 32-bit mask. A new blocker is merged into the mask, and once that's full the guarantee moves up.
-If the blocker is far in front of what the mask holds, the old coverage is discarded instead, unless
-that could crack a flat wall. One word operation tests all four rows of a tile, and eight tiles go
-side by side in a vector. The idea is from "Masked Software Occlusion Culling", by Hasselgren,
-Andersson and Akenine-Möller. When two buffers are merged, each tile takes the nearer guarantee, and
-then the other's mask as a blocker.
+Each tile has a guaranteed depth for all of its 32 pixels, and a nearer depth for those in its mask.
+A new blocker is merged into the mask, and once that's full the guarantee moves up. If the blocker
+is far in front of the mask, the old coverage may be discarded instead, as discard.stet explains.
+One word operation tests all four rows of a tile, and eight tiles go side by side in a vector. When
+two buffers are merged, each tile takes the nearer guarantee, and then the other's mask as a
+blocker. The idea is from "Masked Software Occlusion Culling", by Hasselgren, Andersson and
+Akenine-Möller.
 
 Most of a frame's work never reaches a tile. A pyramid keeps the farthest guaranteed depth for
 squares of every size. Each box gets a quick, loose estimate of its rectangle and depth, and one
-read of the pyramid rules out over nine boxes in ten. The rest get the exact test. Meshes, triangles
-and parts of triangles are skipped in the same way, if they couldn't change a tile. None of those
-shortcuts changes an answer.
-
-bench/walk/main.stet times 1,000 frames of a walk through a furnished building and its streets.
-Half its boxes have a placement, half are in view, and nine in ten of those are hidden. On one core
-of a busy virtual Xeon with AVX-512, a frame takes:
-
-| Resolution | Clearing, and adding 19,000 triangles | Testing 100,000 boxes | The buffer's memory |
-|-|-|-|-|
-| 640 by 360 | 0.3 ms | 3.3 ms | 95 KB |
-| 1920 by 1080 | 0.6 ms | 3.5 ms | 510 KB |
-
-A box that's visible takes about four times as long as one that's ruled out. So does any box whose
-numbers add up to around a billion or more, since it gets no estimate. bench/main.stet times a
-simpler city.
+read of the pyramid rules out most boxes. The rest get the exact test, which takes a few times as
+long. Hidden meshes and triangles are skipped in the same way.
 
 A scene is a B-tree, in an order that keeps neighbors of a similar size together. Each group has an
-extent: the box around its objects in the world, and a bound on their rounding. A group is skipped
-if its extent is hidden by a stricter form of the exact test.
+extent, which is the box around its objects in the world and a bound on their rounding. A group is
+skipped if its extent is hidden by a stricter form of the exact test.
 
 ## What's proved
 The main rule, that a box is never called hidden if a full depth buffer would show it, is only
@@ -244,8 +235,7 @@ Merges:
   either buffer.** No pixel is blocked nearer than the nearer of its two depths.
 - **A merge that's refused changes nothing.**
 - A merge is refused if the sizes, the depth ranges or the stored cameras differ, and accepted if
-  they're all the same. So a buffer from an earlier frame is accepted if the camera hasn't moved.
-  It's only tested that a buffer stores the game's whole camera, and that the reason given is right.
+  they're all the same. Storing the game's camera and giving the right reason are only tested.
 
 Scenes:
 - **A scene holds just what was set and not removed.** A change leaves the other objects as they
@@ -259,49 +249,35 @@ Panics and memory:
   pixel's position that's out of range. So a game can say `must not panic`, and test/release.sh
   releases some that do.
 - Beginning a frame, adding blockers, merging and testing boxes allocate nothing in a native build.
-  But the game's own code copies a whole buffer if it says `buffers[0].merge(buffers[i])`. Write
-  `buffers.edit_two(0, i, (a, b) => a.merge(b))` instead.
 
-It isn't proved that anything gets hidden. Nor does a hidden box always stay so: a later blocker or
-merge can make it visible again, unless it's behind its tiles' guaranteed depths.
-
-The lemmas are in proofs/. Most of them follow the estimate's rounding for the near-plane rule, so
-changing the order of its sums means changing them too.
+It isn't proved that anything gets hidden.
 
 ## What's only tested
-**That a box is never called hidden if a full depth buffer would show it** is tested as a whole,
-against a plain depth buffer that shares no code with the package. NOTES.md says which depth buffer
-is meant. The random scenes have meshes with holes, tilted near planes and screens of real sizes,
-and each box is slid to where it's only just hidden. The geometry also has tests of its own:
-- Pixels that are exactly on an edge are checked in whole numbers, at any slope, on screens up to
-  32,768 wide or high, and with corners whose numbers get rounded.
-- A triangle's margins for rounding are checked on cameras that are built to lose digits, and walls
-  are drawn at every scale from underflow to overflow.
-- The projection's bound on its rounding is checked in exact arithmetic, and so is whether a wall at
-  the near plane blocks.
-- The estimate's rectangle and depth have to take in the exact test's. Its allowances for rounding
-  are proved to be enough for the near plane, and only tested for the rest.
+- **A box is never called hidden if a full depth buffer would show it.** This is tested as a whole,
+  against a plain depth buffer that shares no code with the package. The blockers are random, and
+  each box is slid to where it's only just hidden.
+- **The geometry is right.** Pixels on an edge, the projection's bound on its rounding and walls at
+  the near plane are checked in exact arithmetic. The other margins for rounding are tried on
+  cameras and placements that are built to lose digits, and on huge, infinite and NaN coordinates.
+- **Walls do hide things, and a lone flat wall has no cracks,** at glancing angles and in any order.
+- **The shortcuts change nothing.** Every pixel's depth and every answer has to be the same as in
+  tests/plain.stet, which has none.
+- **A merge keeps partial coverage,** and one with an empty buffer gives the other's depths.
+- **A scene never leaves out a visible object.** Random crowds, most of which are only just hidden
+  or only just visible, are compared with asking about each object.
+- **A scene's list is in rising order and allocates nothing,** and a scene is as fast and as small
+  as it should be.
 
-**That the shortcuts change nothing** is tested against tests/plain.stet, which has none. Every
-pixel's depth and every answer has to be the same, after merges too.
+## Working on the package
+The package's calls are in occlusion.stet and scene.stet. A module's own tests are beside it, as
+tile.tests is beside tile.stet. A change has to pass `stet prove --thorough`, and then
+`stet test --thorough --scripts`.
 
-**That a merge keeps partial coverage** is only tested: two buffers' parts of a tile fill it, and a
-wall that's dealt among several buffers has no cracks. So is that merging an empty buffer changes
-nothing, and that merging into one gives it the other's depths.
-
-**That a scene never leaves out a visible object** is only tested, since it needs every object in a
-hidden extent to be hidden itself. Random crowds are compared with asking about each object. They
-have odd numbers, cameras and placements, and most are only just hidden or only just visible. An
-extent's margins are tested on placements that are built to lose digits. It's also only tested that
-the list is in rising order and allocates nothing, and that a scene is as fast and as small as it
-should be (test/costs.sh).
-
-For a longer run than the gate's, build test/rules.stet, test/answers.stet or test/crowds.stet, and
-give it a number of scenes. After changing a claim or a `require`, run slow/game.sh, which proves
-each part of the package in a game that imports it.
-
-**That a lone flat wall has no cracks** is tested on random walls at glancing angles, in any order,
-with two sides, and with narrow strips far from the origin.
-
-It's also only tested that walls do hide things, and that huge, infinite or NaN coordinates hide
-nothing wrongly.
+| Folder | What it's for |
+|-|-|
+| tests/ | It has the tests of the whole package, which `stet test` runs, with their slow models and the helpers that all tests share. |
+| test/ | It has the scripts that `--scripts` adds. They try real sizes, check a scene's costs and release a game. For a longer run, build rules.stet, answers.stet or crowds.stet, and give it a count. |
+| slow/ | It has what takes too long for every change. After changing a claim or a `require`, run slow/game.sh, which proves each part of the package in a game that imports it. |
+| bench/ | It has the programs that measure speed and memory. Build one with `stet build`, since `stet run` doesn't optimize. |
+| proofs/ | It has the lemmas. Most follow the estimate's rounding for the near-plane rule, so changing the order of its sums means changing them too. |
+| demo/ | Its program looks through a doorway from three places, and prints what the buffer holds. Run it with `stet run demo/main.stet`. |
