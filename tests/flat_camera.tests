@@ -4,7 +4,7 @@ import random { Rng }
 import vectors { Vec3, vec3 }
 import extra/space { Bounds, Mat4 }
 import ./geometry { in_range }
-import ./room { flat_camera }
+import ./room { Wall, add_wall, flat_camera, sofa, usual_wall }
 import ./whole_numbers { exact_product, whole }
 
 // A shadow map that clamps its depths would draw this caster in both cases.
@@ -22,15 +22,14 @@ test "a wall that's exactly on the near plane blocks, and one that's before it d
   (range, z) = (each(DepthRange.all), each(F32(0), 0.001))
   var buffer = Buffer(640, 360, range)
   buffer.begin_frame(flat_camera(range))
-  wall = [vec3(-3, -2, z), vec3(3, -2, z), vec3(3, 2, z), vec3(-3, 2, z)]
+  wall = Wall { ..usual_wall, z }
   if each(false, true) {
-    buffer.add_mesh(wall, [[0, 1, 2], [0, 2, 3]])
+    buffer.add_mesh(wall.corners(), [[0, 1, 2], [0, 2, 3]])
   } else {
-    buffer.add_triangle([wall[0], wall[1], wall[2]])
-    buffer.add_triangle([wall[0], wall[2], wall[3]])
+    add_wall(edit buffer, wall)
   }
 
-  expect buffer.is_visible(Bounds { low: vec3(-1, -1, -9), high: vec3(1, 0, -8) }) == (z > 0.0)
+  expect buffer.is_visible(sofa) == (z > 0.0)
   expect buffer.is_visible(Bounds { low: vec3(3.2, -1, -9), high: vec3(3.8, 1, -8) })
   expect buffer.is_visible(Bounds { low: vec3(-1, -1, -1), high: vec3(1, 0, 0) })
 }
